@@ -1,0 +1,38 @@
+// What a machine reports, and how it's read from a line of an upload.
+import json { Json }
+import ./earth { Latitude, Longitude, Place }
+
+// A digit for each section of the implement, from the driver's left to right. 1 is down.
+pub type Sections = Text
+  where not it.is_empty() and it.bytes.all(digit => digit is '0' | '1'),
+    "must be a 0 or a 1 for each section"
+
+pub data Position { time_ms: Int, place: Place, width_mm: Int, sections: Sections }
+
+Position is Ordered
+
+pub data Report { machine: Text, position: Position }
+
+type Machine = Text where not it.is_empty(), "can't be empty"
+type Width = F64 where 0.01 <= it <= 200.0, "must be from 0.01 to 200 meters"
+
+data Line is Json {
+  machine: Machine,
+  time: Moment,
+  lat: Latitude,
+  lon: Longitude,
+  width: Width,
+  sections: Sections,
+}
+
+pub fn parse(text: [u8]) -> Report {
+  line = json.decode<Line>(text)
+  position = Position {
+    time_ms: line.time.ms(),
+    place: Place.at(line.lat, line.lon),
+    width_mm: (line.width * 1000.0).round().to_int() else panic("a width is at most 200 m"),
+    sections: line.sections,
+  }
+
+  Report { machine: line.machine, position }
+}
