@@ -1,0 +1,85 @@
+import random
+import ./samples { limits, position }
+
+fn north_at(second: Int) -> Report {
+  Report { machine: "ann", position: position(second, 0.0, F64(second) * 3.0) }
+}
+
+fn summary(changes: [Change]) -> Text {
+  changes.map(it => "{it.action.name} {it.strip.from_ms / 1000}-{it.strip.to_ms / 1000}").join(", ")
+}
+
+test "a late position replaces the strip that was drawn past it" {
+  var tracks = Tracks.new(limits)
+  expect summary(tracks.add([north_at(0), north_at(4)])) == "draw 0-4"
+  expect summary(tracks.add([north_at(1)])) == "erase 0-4, draw 0-1, draw 1-4"
+}
+
+test "a late position closes a gap that was too long" {
+  var tracks = Tracks.new(limits)
+  expect tracks.add([north_at(0), north_at(20)]).is_empty()
+  expect summary(tracks.add([north_at(10)])) == "draw 0-10, draw 10-20"
+}
+
+test "resent positions change nothing" {
+  var tracks = Tracks.new(limits)
+  expect summary(tracks.add([north_at(0), north_at(1), north_at(0), north_at(1)])) == "draw 0-1"
+  expect tracks.add([north_at(1), north_at(0)]).is_empty()
+}
+
+test "two machines' positions are never joined" {
+  var tracks = Tracks.new(limits)
+  expect tracks.add([north_at(0), Report { ..north_at(1), machine: "bo" }]).is_empty()
+}
+
+// Makes the changes, none of which may draw a strip twice or erase one that isn't there.
+fn apply(edit standing: Set<Strip>, changes: [Change]) {
+  for change in changes {
+    match change.action {
+      :draw => expect standing.add(change.strip)
+      :erase => expect standing.swap_remove(change.strip)
+    }
+  }
+}
+
+// A drive that wanders, crawls, stands and falls silent, so that headings reach as far as they can.
+fn wandering(edit rng: random.Rng, gap_seconds: Int) -> List<Position> {
+  var drive = List<Position>(), second = 0, east = 0.0, north = 0.0, angle = 0.0, step = 0.0
+  for _ in 0..80 {
+    if rng.below(8) == 0 { step = [0.0, 0.15, 0.7, 1.2, 3.0, 100.0][rng.below(6)] }
+    second += [1, 1, 2, 5, gap_seconds, gap_seconds, gap_seconds + 1][rng.below(7)]
+    angle += (rng.float() - 0.5) * 0.8
+    east += step * angle.sin()
+    north += step * angle.cos()
+    drive.push(position(second, east, north, ["11", "11", "01", "00"][rng.below(4)]))
+  }
+
+  drive
+}
+
+test "any order of uploads, with resends and conflicts, leaves the whole track's strips" (
+  seed: u64,
+) {
+  var rng = random.new(seed)
+  gap_seconds = [2, 10, 15, 40][rng.below(4)]
+  rules = Limits { ..limits, max_gap_ms: gap_seconds * 1000 }
+  drive = wandering(edit rng, gap_seconds)
+
+  var sent = copy drive
+  for original in drive {
+    if rng.below(4) == 0 { sent.push(original) }
+    if rng.below(4) == 0 {
+      var farther_north = copy original
+      farther_north.place.north += 9000
+      sent.push(farther_north)
+    }
+  }
+
+  rng.shuffle(edit sent)
+  var tracks = Tracks.new(rules), standing = Set<Strip>()
+  for upload in sent.chunks(1 + rng.below(6)) {
+    apply(edit standing, tracks.add(upload.map(it => Report { machine: "ann", position: it })))
+  }
+
+  expect standing == Set.of(strips.along(drive, rules))
+}
