@@ -1,0 +1,54 @@
+import ./samples { place }
+
+const triangle = `{"name":"Top field","boundary":[{"lat":52,"lon":5},{"lat":52.001,"lon":5},{"lat":52,"lon":5.001}]}`
+
+fn farm_json(settings: Str, fields: Str) -> Text { `{` + settings + `"fields":[` + fields + `]}` }
+
+fn problem(settings: Str, fields: Str) -> Text {
+  _ = parse(farm_json(settings, fields)) catch e { return "{e}" }
+  "none"
+}
+
+test "a field gets a grid that just holds it" {
+  farm = parse(farm_json("", triangle))
+  expect farm.limits.max_gap_ms == 10_000
+
+  // A thousandth of a degree is 68.68 m east and 111.27 m north here.
+  field = farm.fields[0]
+  expect (field.grid.columns, field.grid.rows) == (138, 223)
+  expect field.boundary.map(corner => (corner.x / 200, corner.y / 200))
+    == [(0, 1112), (0, 0), (686, 1112)]
+}
+
+test "mistakes in the settings are named" {
+  expect problem(`"max_gap_seconds":0,`, triangle) == `"max_gap_seconds": must be from 0.001 to 600`
+  expect problem(`"max_gap":5,`, triangle).contains("max_gap")
+  expect problem("", "") == `"fields": needs at least one field`
+  expect problem("", triangle.replace(`{"lat":52,"lon":5},`, "")).ends_with("three corners")
+  expect problem("", triangle.replace("Top field", each("", "..", "a/b")))
+    .ends_with("a file's name")
+  expect problem("", "{triangle},{triangle.replace("Top", "top")}")
+    == `two fields are named "top field"`
+  expect problem("", triangle.replace("52.001", each("25.001", "52")))
+    == `"Top field" must be 1 to 20,000 cells across, each way`
+}
+
+test "a strip is put on a grid only if it comes near" {
+  grid = parse(farm_json("", triangle)).fields[0].grid
+  (east, north, is_near) = each(
+    (-1.0, -1.0, true),
+    (68.0, 111.0, true),
+    (-3.0, 0.0, false),
+    (69.0, 0.0, false),
+    (0.0, -3.0, false),
+    (0.0, 112.0, false),
+  )
+
+  corners = [
+    place(east, north),
+    place(east + 2.0, north),
+    place(east, north + 2.0),
+    place(east, north),
+  ]
+  expect (grid.quad(corners) is not none) == is_near
+}
