@@ -1,6 +1,7 @@
 // Places and positions for the tests, in meters from a point in the Netherlands.
 import ./earth { Offset, Place }
-import ./positions { Position, Sections }
+import ./farm { Farm }
+import ./positions { Position, Report, Sections }
 import ./strips { Limits }
 
 pub const origin = Place { north: 52_000_000_000, east: 5_000_000_000 }
@@ -13,4 +14,45 @@ pub fn place(east: F64, north: F64) -> Place {
 // A position of an implement that's 4 m wide.
 pub fn position(second: Int, east: F64, north: F64, sections: Sections = "1") -> Position {
   Position { time_ms: second * 1000, place: place(east, north), width_mm: 4000, sections }
+}
+
+// A ring of corners, as farm.json has it.
+pub fn ring(corners: [(F64, F64)]) -> Text {
+  texts = corners.map(((east, north)) => {
+    corner = place(east, north)
+    "\{\"lat\":{corner.lat()},\"lon\":{corner.lon()}}"
+  })
+
+  "[{texts.join(",")}]"
+}
+
+pub fn rectangle(west: F64, south: F64, east: F64, north: F64) -> Text {
+  ring([(west, south), (west, north), (east, north), (east, south)])
+}
+
+// The settings for one field, "home", with cells of a meter.
+pub fn farm_json(boundary: Str, obstacles: Str = "") -> Text {
+  field = "\"name\":\"home\",\"boundary\":{boundary},\"obstacles\":[{obstacles}]"
+  "\{\"cell_meters\":1,\"fields\":[\{{field}}]}"
+}
+
+// A field that starts at the origin, and is a hair under this size so that it has no extra cells.
+pub fn plot(east: F64, north: F64) -> Farm {
+  farm.parse(farm_json(rectangle(0.0, 0.0, east - 0.01, north - 0.01)))
+}
+
+// A straight drive in equal steps, with a position each second.
+pub fn drive(
+  machine: Str,
+  start: Int,
+  from: (F64, F64),
+  to: (F64, F64),
+  steps: Size,
+) -> List<Report> {
+  List.filled_by(steps + 1, step => {
+    part = F64(step) / F64(steps)
+    east = from.0 + (to.0 - from.0) * part
+    north = from.1 + (to.1 - from.1) * part
+    Report { machine, position: position(start + step, east, north) }
+  })
 }
