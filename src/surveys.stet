@@ -1,0 +1,149 @@
+// What a field's counts mean: the ground that's sown, sown twice, missed or still to do.
+import ./coverage { FieldMap }
+import ./shapes
+
+// Bare ground is `missed` if it's a narrow strip beside sown ground, and otherwise `unsown`.
+pub type Ground = outside | unsown | missed | sown_once | overlap
+
+// The cells in `from..to` of a row, which are all of one kind.
+pub data Run { ground: Ground, row: Int, from: Int, to: Int }
+
+// Each row's runs, from west to east, leaving out what's outside the field.
+pub type Survey { pub readonly rows: List<List<Run>> }
+
+// Cells of one kind that touch each other, even if only at a corner.
+pub type Patch { runs: List<Run> }
+
+pub fn Survey.of(map: FieldMap, missed_strip_meters: F64) -> Survey {
+  grid = map.field.grid
+  var cells = List<Ground>()
+  for row in 0..grid.rows { cells.append(ground_in_row(map, row)) }
+
+  narrow = missed_strip_meters / grid.cell_meters
+  for row in 0..grid.rows {
+    find_missed(edit cells, row * grid.columns, 1, grid.columns, narrow)
+  }
+
+  for column in 0..grid.columns {
+    find_missed(edit cells, column, grid.columns, grid.rows, narrow)
+  }
+
+  Survey {
+    rows: List.filled_by(
+      grid.rows,
+      row => runs_in(cells[row * grid.columns..][..grid.columns], row),
+    ),
+  }
+}
+
+table ground_after(passes: u32) -> Ground {
+  0    => :unsown
+  1    => :sown_once
+  else => :overlap
+}
+
+fn ground_in_row(map: FieldMap, row: shapes.Index) -> List<Ground> {
+  counts = map.row(row)
+  var cells = List.filled(counts.size, Ground.outside)
+  for span in shapes.polygon_spans(map.field.boundary, row) {
+    for column in span.from..span.to { cells[column] = ground_after(counts[column]) }
+  }
+
+  for obstacle in map.field.obstacles {
+    for span in shapes.polygon_spans(obstacle, row) {
+      for column in span.from..span.to { cells[column] = :outside }
+    }
+  }
+
+  cells
+}
+
+// Goes along a row or a column, and marks each stretch of bare cells as missed if it's narrow and
+// has sown ground at one end or both.
+fn find_missed(edit cells: [Ground], first: Int, stride: Int, size: Int, narrow: F64) {
+  var start = 0, follows_sown = false
+  for end in 0..=size {
+    ground: Ground = if end < size { cells[first + end * stride] } else { :outside }
+    if ground is :unsown | :missed { continue }
+
+    is_sown = ground is not :outside
+    if (follows_sown or is_sown) and F64(end - start) <= narrow {
+      for at in start..end { cells[first + at * stride] = :missed }
+    }
+
+    start = end + 1
+    follows_sown = is_sown
+  }
+}
+
+fn runs_in(cells: [Ground], row: Int) -> List<Run> {
+  var runs = List<Run>(), from = 0
+  for to in 1..=cells.size {
+    if to < cells.size and cells[to] == cells[from] { continue }
+    if cells[from] is not :outside { runs.push(Run { ground: cells[from], row, from, to }) }
+    from = to
+  }
+
+  runs
+}
+
+pub fn Survey.cells(self, ground: Ground) -> Int {
+  @rows.sum(runs => runs.sum(run => if run.ground == ground { run.to - run.from } else { 0 }))
+}
+
+// The patches of one kind of ground, largest first.
+pub fn Survey.patches(self, ground: Ground) -> List<Patch> {
+  var found = List<Patch>(), seen = Set<Run>()
+  for runs in @rows {
+    for first in runs {
+      if first.ground != ground or not seen.add(first) { continue }
+
+      var members: List<Run> = [first], next = 0
+      while next < members.size {
+        for run in @touching(members[next]) {
+          if seen.add(run) { members.push(run) }
+        }
+
+        next += 1
+      }
+
+      found.push(Patch { runs: members })
+    }
+  }
+
+  found.sorted_by(patch => -patch.cells())
+}
+
+fn Survey.touching(self, run: Run) -> List<Run> {
+  var found = List<Run>()
+  for row in [run.row - 1, run.row + 1] {
+    others = @rows.get(row) else continue
+    for other in others[others.partition_point(it => it.to < run.from)..] {
+      if other.from > run.to { break }
+      if other.ground == run.ground { found.push(other) }
+    }
+  }
+
+  found
+}
+
+pub fn Patch.cells(self) -> Int { @runs.sum(run => run.to - run.from) }
+
+// The size of the box around the patch, in columns and rows.
+pub fn Patch.extent(self) -> (Int, Int) {
+  var west = @runs[0].from, east = @runs[0].to, south = @runs[0].row
+  for run in @runs {
+    west = min(west, run.from)
+    east = max(east, run.to)
+    south = max(south, run.row)
+  }
+
+  (east - west, south + 1 - @runs[0].row)
+}
+
+// A point to drive to, in columns and rows. Unlike a centroid, it's in the patch even if that
+// bends.
+pub fn Patch.middle(self) -> (F64, F64) {
+  run = @runs.sorted_by(it => (it.row, it.from))[@runs.size / 2]
+  (F64(run.from + run.to) / 2.0, F64(run.row) + 0.5)
+}

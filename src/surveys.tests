@@ -1,0 +1,79 @@
+import ./coverage { Coverage }
+import ./farm { Farm }
+import ./samples { drive, farm_json, plot, rectangle, ring }
+
+// Surveys a field after a pass from south to north, 4 m wide, at each of these distances east.
+fn survey_after(settings: Farm, passes: [F64]) -> Survey {
+  var all = Coverage.new(settings)
+  for at, east in passes {
+    all.add(drive("ann", at * 100, (east, -2.0), (east, 10.0), 4))
+  }
+
+  Survey.of(all.maps[0], settings.missed_strip_meters)
+}
+
+table letter(ground: Ground) -> Str {
+  :outside   => " "
+  :unsown    => "."
+  :missed    => "m"
+  :sown_once => "1"
+  :overlap   => "2"
+}
+
+fn picture(survey: Survey) -> List<Text> {
+  survey.rows.map(runs => {
+    var line = ""
+    for run in runs {
+      line = line.pad_end(run.from) + letter(run.ground).repeat(run.to - run.from)
+    }
+
+    line
+  })
+}
+
+test "bare ground is missed if it's narrow, and unsown if it's wide" {
+  survey = survey_after(plot(30.0, 2.0), [3.0, 6.0, 15.0, 25.0])
+  expect picture(survey) == List.filled(2, "m1112111mmmmm1111......1111mmm")
+  expect Ground.all.map(ground => survey.cells(ground)) == [0, 12, 18, 28, 2]
+}
+
+test "a narrow field that nobody has been in has no missed strips" {
+  expect picture(survey_after(plot(3.0, 2.0), [])) == ["...", "..."]
+}
+
+test "a strip that runs east and west is found too" {
+  var all = Coverage.new(plot(7.0, 9.0))
+  all.add(drive("ann", 0, (-1.0, 2.0), (8.0, 2.0), 3) + drive("bo", 0, (8.0, 7.0), (-1.0, 7.0), 3))
+  [strip] = Survey.of(all.maps[0], 5.0).patches(:missed) else panic("there's one strip")
+  expect strip.cells() == 7 and strip.extent() == (7, 1) and strip.middle() == (3.5, 4.5)
+}
+
+test "ground beyond the boundary or in an obstacle isn't counted" {
+  boundary = ring([(0.0, 0.0), (0.0, 3.99), (3.9, 0.0)])
+  settings = farm.parse(farm_json(boundary, rectangle(1.0, 0.0, 2.0, 1.0)))
+  expect picture(survey_after(settings, [2.0])) == ["", "1", "11", "1 1"]
+}
+
+fn survey_of(lines: [Str]) -> Survey {
+  Survey {
+    rows: List.filled_by(lines.size, row => {
+      runs_in(lines[row].bytes.map(c => if c == 'm' { Ground.missed } else { :sown_once }), row)
+    }),
+  }
+}
+
+test "patches follow corners and bends, and the largest comes first" {
+  patches = survey_of(["m11m1m1m", "1m1m1m11", "111mmm1m"]).patches(:missed)
+  expect patches.map(patch => (patch.cells(), patch.extent()))
+    == [(7, (3, 3)), (2, (2, 2)), (1, (1, 1)), (1, (1, 1))]
+}
+
+test "each cell is in one patch, whose middle is of its kind" (cells: [[Bool; 6]; 6]) {
+  lines = cells.map(row => row.map(is_missed => if is_missed { "m" } else { "1" }).join(""))
+  patches = survey_of(lines.map(line => line[..])).patches(:missed)
+  expect patches.sum(patch => patch.cells()) == lines.join("").count("m")
+  for patch in patches {
+    (column, row) = patch.middle()
+    expect cells[row.to_int() else -1][column.to_int() else -1]
+  }
+}
