@@ -1,4 +1,5 @@
 // Places and positions for the tests, in meters from a point in the Netherlands.
+import json
 import ./earth { Offset, Place }
 import ./farm { Farm }
 import ./positions { Position, Report, Sections }
@@ -55,4 +56,22 @@ pub fn drive(
     north = from.1 + (to.1 - from.1) * part
     Report { machine, position: position(start + step, east, north) }
   })
+}
+
+// The reports as a machine would upload them.
+pub fn upload_text(reports: [Report]) -> Text {
+  reports
+    .map(report => {
+      position = report.position
+      json.object()
+          .put("machine", report.machine)
+          .put("time", Moment.from_ms(position.time_ms))
+          .put("lat", position.place.lat())
+          .put("lon", position.place.lon())
+          .put("width", F64(position.width_mm) / 1000.0)
+          .put("sections", position.sections)
+          .finish()
+        + "\n"
+    })
+    .join("")
 }

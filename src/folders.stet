@@ -1,0 +1,47 @@
+// The worker's folder. An upload is renamed from inbox/ to accepted/ before it's read, and stays
+// there, so the maps can always be made again and there's no other state to save.
+import io
+
+pub type Folder { top: Path }
+
+pub fn Folder.at(top: Path) -> Folder { Folder { top } }
+
+pub fn Folder.settings(self) -> Path { "{@top}/farm.json" }
+pub fn Folder.in_inbox(self, name: Str) -> Path { "{@top}/inbox/{name}" }
+pub fn Folder.in_accepted(self, name: Str) -> Path { "{@top}/accepted/{name}" }
+pub fn Folder.in_maps(self, name: Str) -> Path { "{@top}/maps/{name}" }
+
+// Makes the subfolders, and keeps other workers out until the result is dropped.
+pub fn Folder.open(self) -> io.Lock {
+  lock = io.lock("{@top}/", 0s)
+  for name in ["inbox", "accepted", "maps"] { io.make_folders("{@top}/{name}") }
+  lock
+}
+
+pub fn Folder.inbox(self) -> List<io.Entry> { uploads_in("{@top}/inbox") }
+pub fn Folder.accepted(self) -> List<io.Entry> { uploads_in("{@top}/accepted") }
+
+// Senders give a file a hidden name until it's complete.
+fn uploads_in(folder: Path) -> List<io.Entry> {
+  io.list(folder).filter(entry => entry.stat.kind is :file and not entry.name.starts_with("."))
+}
+
+// Moves an upload out of the inbox, and returns its new name. Returns none if it has been removed
+// or changed since it was listed.
+pub fn Folder.accept(self, upload: io.Entry) -> Text? {
+  if io.stat_no_follow(@in_inbox(upload.name)) != upload.stat { return none }
+
+  // Machines may use a name again, and the earlier upload has to be kept.
+  var stamp = Clock.now().ms()
+  loop {
+    name = "{stamp}-{upload.name.last_bytes(200)}"
+    io.rename_new(@in_inbox(upload.name), @in_accepted(name)) catch e {
+      if e.reason is :missing and not io.exists(@in_inbox(upload.name)) { return none }
+      if e.reason is not :exists { fail e }
+      stamp += 1
+      continue
+    }
+
+    return name
+  }
+}
