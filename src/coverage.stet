@@ -28,6 +28,8 @@ pub fn Coverage.add(edit self, reports: [Report]) {
   @maps.parallel_each((_, edit map) => map.apply(changes))
 }
 
+pub fn Coverage.snapshot(self) -> List<FieldMap> { @maps }
+
 fn FieldMap.new(field: Field) -> FieldMap {
   tiles_across = field.grid.columns.ceil_div(side)
   tiles_down = field.grid.rows.ceil_div(side)

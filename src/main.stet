@@ -1,39 +1,34 @@
-// coverage FOLDER
+// coverage FOLDER [--once] [--save-every DURATION] [--live-within DURATION]
 //
 // Turns the positions that are uploaded to FOLDER/inbox into a map of each field, in FOLDER/maps.
 import cli
 import io
-import ./coverage { Coverage }
-import ./farm { Farm }
+import sockets
+import ./farm
 import ./folders { Folder }
-import ./saving
-import ./uploads
+import ./intake
+import ./worker
 
 // Turns farm machines' positions into a coverage map of each field.
 data Options {
-  folder: cli.File,  // has farm.json, and gets inbox/, accepted/ and maps/
+  folder: cli.File,            // has farm.json, and gets inbox/, accepted/ and maps/
+  once: Bool,                  // draw what's in the inbox now, save the maps and exit
+  save_every: Interval = 30s,  // how often to save the maps that have changed
+  live_within: Interval = 2m,  // how recent an upload has to be to go ahead of backlogs
 }
 
-Options is cli.Cli { folder as "FOLDER" }
-
-// Returns false if part of a new upload had to be skipped.
-fn work(folder: Folder, settings: Farm) -> Bool {
-  var all = Coverage.new(settings), is_whole = true
-  for upload in folder.accepted() {
-    _ = uploads.read(folder, upload.name, batch => all.add(batch))
-  }
-
-  for upload in folder.inbox() {
-    name = folder.accept(upload) else continue
-    if not uploads.read(folder, name, batch => all.add(batch)) { is_whole = false }
-  }
-
-  for map in all.maps { saving.save(folder, map, settings.missed_strip_meters) }
-  is_whole
+Options is cli.Cli {
+  folder as "FOLDER"
+  save_every as "--save-every DURATION"
+  live_within as "--live-within DURATION"
 }
 
-fn main() -> u8 {
-  options = cli.read<Options>("coverage") catch e { return cli.report(e) }
+type Interval = Duration where it > 0s, "must be more than 0s"
+
+// How long the last save may take, after a signal.
+const grace = 2m
+
+fn run(options: Options) -> u8 {
   folder = Folder.at(options.folder.path())
   text = io.read(folder.settings()) catch e { return io.report(2, "coverage: {e}") }
   settings = farm.parse(text) catch e { return io.report(2, "coverage: farm.json: {e}") }
@@ -45,6 +40,21 @@ fn main() -> u8 {
     return io.report(1, "coverage: {e}")
   }
 
-  is_whole = work(folder, settings) catch e { return io.report(1, "coverage: {e}") }
-  if is_whole { 0 } else { 3 }
+  worker_options = worker.Options {
+    intake: intake.Options { once: options.once, live_within: options.live_within },
+    save_every: options.save_every,
+  }
+
+  match worker.run(folder, settings, worker_options) {
+    :done | :stopped => 0
+    :skipped_some => 3
+    :failed(e) => io.report(1, "coverage: {e}")
+  }
+}
+
+fn main() -> u8 {
+  options = cli.read<Options>("coverage") catch e { return cli.report(e) }
+  (exit_code, received) = sockets.until_signal([:int, :term, :hup], grace, () => run(options))
+  if received is some(signal) { Signals.exit_with_signal(signal) }
+  exit_code
 }

@@ -1,8 +1,12 @@
 // These tests run the real main on a simulated machine. The field is 8 m by 2 m, with cells of 1 m.
-import server/scenarios { CommandResult, main_host, read_file, run_command, write_file }
+import tasks
+import server/scenarios {
+  CommandResult, becomes_true, checkpoint, consistently, main_host, read_file, run_command,
+  set_disk_fault, start_command, wait, write_file,
+}
 import ./samples { drive, farm_json, rectangle, upload_text }
 
-const once = "farm"
+const once = "farm --once"
 
 fn with_farm(scene: fn()) {
   settings = farm_json(rectangle(0.0, 0.0, 7.99, 1.99))
@@ -85,5 +89,101 @@ test "missing or wrong settings stop the worker before it touches an upload" wit
     }
 
     expect run_command("elsewhere").exit_code == 2 and names_in("inbox") == ["a"]
+  })
+}
+
+fn now_seconds() -> Int { checkpoint().at / 1000 }
+
+test "a running worker saves regularly, but only what has changed" with scenarios {
+  with_farm(() => {
+    running = start_command("farm --save-every 5s")
+    expect becomes_true(6s, () => saved_row() == "0 0 0 0 0 0 0 0")
+    send("a", pass("ann", now_seconds(), 2.0))
+    expect becomes_true(7s, () => saved_row() == "1 1 1 1 0 0 0 0")
+
+    send("a", pass("ann", 0, 5.0))
+    expect becomes_true(7s, () => saved_row() == "1 1 1 2 1 1 1 0")
+    send("a", pass("ann", 0, 5.0))
+    wait(30s)
+    expect running.stdout().lines().size == 3 and names_in("accepted").size == 3
+  })
+}
+
+test "a live machine is on the map while a backlog is still being read" with scenarios {
+  with_farm(() => {
+    _ = start_command("farm --save-every 1s")
+    wait(2s)
+
+    // With a slow disk, the backlog takes a minute or more. Its last upload is in the east.
+    set_disk_fault(:slow(500ms))
+    for n in 100..220 {
+      send("backlog-{n}", pass("bo", n * 100, if n < 219 { 50.0 } else { 6.0 }))
+    }
+
+    wait(3s)
+    send("live", pass("ann", now_seconds(), 2.0))
+    expect becomes_true(12s, () => saved_row() == "1 1 1 1 0 0 0 0")
+    expect names_in("inbox").size > 60
+
+    set_disk_fault(:ok)
+    expect becomes_true(1m, () => saved_row() == "1 1 1 1 1 1 1 1")
+  })
+}
+
+test "machines that send at the same time, and send everything twice, are all drawn once"
+    with scenarios {
+  with_farm(() => {
+    _ = start_command("farm --save-every 1s")
+    simulate(only: [], () => {
+      tasks.each_index(4, n => {
+        lines = pass("machine {n}", if n < 2 { 0 } else { now_seconds() }, F64(n) * 2.0)
+          .lines()
+          .map(it => copy it)
+        for turn, at in [3, 0, 2, 0, 1, 3, 1, 2] {
+          send("{n}-{turn}", lines[at])
+          _ = tasks.sleep(300ms)
+        }
+      })
+
+      expect becomes_true(1m, () => names_in("inbox").is_empty())
+    })
+
+    wait(10s)
+    expect saved_row() == "2 2 2 2 2 2 1 1" and names_in("accepted").size == 32
+  })
+}
+
+test "a worker that's told to stop saves first" with scenarios {
+  with_farm(() => {
+    running = start_command("farm --save-every 1h")
+    send("a", pass("ann", 0, 2.0))
+    wait(3s)
+    running.signal(each(:term, :int))
+    expect running.wait_for_exit(5s) is not none
+    expect saved_row() == "1 1 1 1 0 0 0 0" and running.stderr() == ""
+  })
+}
+
+test "a map that can't be saved is kept as it was, and saved later" with scenarios {
+  with_farm(() => {
+    running = start_command("farm --save-every 5s")
+    wait(6s)
+    send("a", pass("ann", 0, 2.0))
+    wait(2s)
+    set_disk_fault(:full)
+    expect consistently(12s, () => saved_row() == "0 0 0 0 0 0 0 0")
+    expect running.stderr().contains("couldn't save the maps")
+
+    set_disk_fault(:ok)
+    expect becomes_true(6s, () => saved_row() == "1 1 1 1 0 0 0 0")
+  })
+}
+
+test "a second worker refuses to share the folder" with scenarios {
+  with_farm(() => {
+    _ = start_command("farm")
+    wait(1s)
+    expect run_command(once)
+      == CommandResult { exit_code: 1, stderr: "coverage: another worker is using this folder\n" }
   })
 }

@@ -1,4 +1,4 @@
-// Saves the fields' maps.
+// Saves the maps of the fields that have changed.
 import cores
 import io
 import json
@@ -7,6 +7,8 @@ import ./folders { Folder }
 import ./pictures
 import ./reports { Summary }
 import ./surveys { Survey }
+
+pub type Saver { folder: Folder, missed_strip_meters: F64, saved_revisions: Map<Text, Int> = Map() }
 
 data Files { headline: Text, summary: Text, counts: Text, picture: Text }
 
@@ -21,12 +23,35 @@ fn render(map: FieldMap, missed_strip_meters: F64) -> Files {
   }
 }
 
-pub fn save(folder: Folder, map: FieldMap, missed_strip_meters: F64) {
+pub fn Saver.new(folder: Folder, missed_strip_meters: F64) -> Saver {
+  Saver { folder, missed_strip_meters }
+}
+
+// If one field can't be saved, it still tries the others before it fails.
+pub fn Saver.save_changed(edit self, maps: [FieldMap]) {
+  var failure: io.Error? = none
+  for map in maps {
+    if @saved_revisions.get(map.field.name) == map.revision { continue }
+    @save(map) catch e {
+      failure = e
+      continue
+    }
+
+    @saved_revisions[map.field.name] = map.revision
+  }
+
+  if failure is some(e) { fail e }
+}
+
+fn Saver.save(self, map: FieldMap) {
   name = map.field.name
-  files = cores.compute(() => Frozen.of(render(map, missed_strip_meters)))
-    else fail io.error(folder.in_maps(name), :canceled)
-  io.save(folder.in_maps("{name}.asc"), files.counts)
-  io.save(folder.in_maps("{name}.svg"), files.picture)
-  io.save(folder.in_maps("{name}.json"), files.summary)
+  meters = @missed_strip_meters
+
+  // A helper thread does this, so that the drawing can go on.
+  files = cores.compute(() => Frozen.of(render(map, meters)))
+    else fail io.error(@folder.in_maps(name), :canceled)
+  io.save(@folder.in_maps("{name}.asc"), files.counts)
+  io.save(@folder.in_maps("{name}.svg"), files.picture)
+  io.save(@folder.in_maps("{name}.json"), files.summary)
   Console.print("{name}: {files.headline}")
 }

@@ -18,5 +18,5 @@ pass() {
 }
 
 pass ann 0.0002 > farm/inbox/a
-"$PROGRAM" farm
+"$PROGRAM" farm --once
 grep -q '"covered_m2": 1000,' farm/maps/home.json
