@@ -14,16 +14,20 @@ pub fn Folder.in_maps(self, name: Str) -> Path { "{@top}/maps/{name}" }
 // Makes the subfolders, and keeps other workers out until the result is dropped.
 pub fn Folder.open(self) -> io.Lock {
   lock = io.lock("{@top}/", 0s)
-  for name in ["inbox", "accepted", "maps"] { io.make_folders("{@top}/{name}") }
+  for name in ["accepted", "inbox", "maps"] {
+    io.make_folders("{@top}/{name}")
+    io.sync("{@top}/{name}")  // The last run may have been killed in the middle of a rename.
+  }
+
   lock
 }
 
-pub fn Folder.inbox(self) -> List<io.Entry> { uploads_in("{@top}/inbox") }
-pub fn Folder.accepted(self) -> List<io.Entry> { uploads_in("{@top}/accepted") }
+pub fn Folder.inbox(self) -> List<Text> { visible_names("{@top}/inbox") }
+pub fn Folder.accepted(self) -> List<Text> { visible_names("{@top}/accepted") }
 
 // Senders give a file a hidden name until it's complete.
-fn uploads_in(folder: Path) -> List<io.Entry> {
-  io.list(folder).filter(entry => entry.stat.kind is :file and not entry.name.starts_with("."))
+fn visible_names(folder: Path) -> List<Text> {
+  io.list_names(folder).filter(name => not name.starts_with("."))
 }
 
 // Moves an upload out of the inbox, and returns its new name. Returns none if it has been removed

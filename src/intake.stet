@@ -62,35 +62,36 @@ fn take_in(folder: Folder, upload: io.Entry, lane: Lane) -> Bool {
 }
 
 fn Watcher.look(edit self, defer: fn(io.Entry)) {
-  earlier = replace(edit @seen, Map())
-  for upload in @folder.inbox() {
+  names = Set.of(@folder.inbox())
+  @seen.retain((name, _) => names.has(name))
+  for name in names {
     if not tasks.yield_now() { return }
-    if earlier.get(upload.name) != upload.stat {
-      match @lane_for(upload) else continue {
-        :live => if not take_in(@folder, upload, :live) { @is_whole = false }
-        :backlog => defer(upload)
-      }
+    arrival = @arrival(name) catch e {
+      if e.reason is :missing | :canceled { continue }
+      if @unreadable.add(name) { Log.line("left in the inbox: {e}") }
+      @is_whole = false
+      continue
     }
 
-    @seen[upload.name] = upload.stat
+    (upload, lane) = arrival else continue
+    @seen[name] = upload.stat
+    match lane {
+      :live => if not take_in(@folder, upload, :live) { @is_whole = false }
+      :backlog => defer(upload)
+    }
   }
 }
 
-// Returns none if the upload has to stay in the inbox for now.
-fn Watcher.lane_for(edit self, upload: io.Entry) -> Lane? {
-  path = @folder.in_inbox(upload.name)
-  tail = {
-    if io.is_open_for_writing(path) == true { return none }
-    size = min(upload.stat.size, tail_bytes)
-    try io.open(path).read_exact(upload.stat.size - size, size)
-  } catch e {
-    if e.reason is :missing | :canceled { return none }
-    if @unreadable.add(upload.name) { Log.line("left in the inbox: {e}") }
-    @is_whole = false
-    return none
-  }
+// Returns none unless this is a new upload that's ready to be read.
+fn Watcher.arrival(self, name: Str) -> (io.Entry, Lane)? {
+  path = @folder.in_inbox(name)
+  stat = try io.stat_no_follow(path)
+  if stat.kind is not :file or @seen.get(name) == stat { return none }
+  if io.is_open_for_writing(path) == true { return none }
 
-  lane_of(upload.stat.size, tail, Clock.now(), @live_within)
+  size = min(stat.size, tail_bytes)
+  tail = try io.open(path).read_exact(stat.size - size, size)
+  (io.Entry { name, stat }, lane_of(stat.size, tail, Clock.now(), @live_within))
 }
 
 // A time far in the future comes from a wrong clock, and is no more live than an old one.

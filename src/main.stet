@@ -28,7 +28,8 @@ type Interval = Duration where it > 0s, "must be more than 0s"
 // How long the last save may take, after a signal.
 const grace = 2m
 
-fn run(options: Options) -> u8 {
+fn main() -> u8 {
+  options = cli.read<Options>("coverage") catch e { return cli.report(e) }
   folder = Folder.at(options.folder.path())
   text = io.read(folder.settings()) catch e { return io.report(2, "coverage: {e}") }
   settings = farm.parse(text) catch e { return io.report(2, "coverage: farm.json: {e}") }
@@ -45,16 +46,18 @@ fn run(options: Options) -> u8 {
     save_every: options.save_every,
   }
 
-  match worker.run(folder, settings, worker_options) {
+  (exit_code, received) = sockets.until_signal([:int, :term, :hup], grace, () => {
+    report(worker.run(folder, settings, worker_options))
+  })
+
+  if received is some(signal) { Signals.exit_with_signal(signal) }
+  exit_code
+}
+
+fn report(ending: worker.Ending) -> u8 {
+  match ending {
     :done | :stopped => 0
     :skipped_some => 3
     :failed(e) => io.report(1, "coverage: {e}")
   }
-}
-
-fn main() -> u8 {
-  options = cli.read<Options>("coverage") catch e { return cli.report(e) }
-  (exit_code, received) = sockets.until_signal([:int, :term, :hup], grace, () => run(options))
-  if received is some(signal) { Signals.exit_with_signal(signal) }
-  exit_code
 }

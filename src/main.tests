@@ -187,3 +187,72 @@ test "a second worker refuses to share the folder" with scenarios {
       == CommandResult { exit_code: 1, stderr: "coverage: another worker is using this folder\n" }
   })
 }
+
+fn saved_maps(folder: Str) -> List<Text> {
+  ["asc", "json", "svg"].map(kind => read_file("{folder}/maps/home.{kind}") else "no map")
+}
+
+// The files that an undisturbed run saves for this upload, in a folder of its own.
+fn maps_of(folder: Str, upload: Str) -> List<Text> {
+  write_file("{folder}/farm.json", read_file("farm/farm.json") else panic("it's in every scene"))
+  write_file("{folder}/inbox/a", upload)
+  expect run_command("{folder} --once").exit_code == 0
+  saved_maps(folder)
+}
+
+test "whatever fails, no upload is lost or drawn twice, and no map is half written" with scenarios {
+  with_farm(() => {
+    (ann, bo, cy) = (pass("ann", 0, 2.0), pass("bo", 0, 5.0), pass("cy", now_seconds(), 6.0))
+    complete = maps_of("all", ann + bo + cy)
+    partial = maps_of("ann", ann) + maps_of("bo", ann + bo) + maps_of("cy", ann + cy)
+    send("a", ann)
+    expect run_command(once).exit_code == 0
+
+    send("a", bo)
+    send("live", cy)
+    simulate(() => {
+      if run_command(once).exit_code == 0 { expect saved_maps("farm") == complete }
+    })
+
+    for file in saved_maps("farm") { expect complete.has(file) or partial.has(file) }
+    expect run_command(once).exit_code == 0
+    expect saved_maps("farm") == complete and names_in("inbox").is_empty()
+  })
+}
+
+test "an upload that can't be read is reported once, and taken when it can be" with scenarios {
+  with_farm(() => {
+    send("a", pass("ann", 0, 2.0))
+    main_host().edit_disk(disk => { disk.denied = ["farm/inbox/a"] })
+    running = start_command("farm --save-every 1s")
+    wait(10s)
+    expect running.stderr().count("left in the inbox") == 1 and saved_row() == "0 0 0 0 0 0 0 0"
+
+    main_host().edit_disk(disk => { disk.denied = [] })
+    expect becomes_true(10s, () => saved_row() == "1 1 1 1 0 0 0 0")
+  })
+}
+
+test "a worker that's stopped at any moment after a restart never takes anything off a map" (
+  moment: u8,
+) with scenarios {
+  with_farm(() => {
+    for n in 0..3 { send("{n}", pass("ann", n * 100, F64(n) * 2.0)) }
+    expect run_command(once).exit_code == 0
+
+    running = start_command("farm --save-every 1ms")
+    wait(1ms * Int(moment))
+    running.signal(:term)
+    expect running.wait_for_exit(1m) is not none and running.stderr() == ""
+    expect saved_row() == "2 2 2 2 1 1 0 0"
+  })
+}
+
+test "a run that can't save its maps fails" with scenarios {
+  with_farm(() => {
+    expect run_command(once).exit_code == 0
+    set_disk_fault(:full)
+    result = run_command(once)
+    expect result.exit_code == 1 and result.stderr.contains("farm/maps/home.asc")
+  })
+}

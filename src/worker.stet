@@ -46,9 +46,7 @@ pub fn run(folder: Folder, settings: Farm, options: Options) -> Ending {
 }
 
 fn redraw_accepted(folder: Folder) {
-  for upload in folder.accepted() {
-    _ = uploads.read(folder, upload.name, batch => Maps.add(batch))
-  }
+  for name in folder.accepted() { _ = uploads.read(folder, name, batch => Maps.add(batch)) }
 }
 
 fn draw_uploads(folder: Folder, options: intake.Options) -> Ending {
