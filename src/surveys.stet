@@ -1,5 +1,6 @@
 // What a field's counts mean: the ground that's sown, sown twice, missed or still to do.
 import ./coverage { FieldMap }
+import ./grids { Extent }
 import ./shapes
 
 // Bare ground is `missed` if it's a narrow strip beside sown ground, and otherwise `unsown`.
@@ -28,12 +29,31 @@ pub fn Survey.of(map: FieldMap, missed_strip_meters: F64) -> Survey {
     find_missed(edit cells, column, grid.columns, grid.rows, narrow)
   }
 
+  // Wide ground is narrow in its corners, unless it lies square to the grid. Those aren't strips.
+  draft = Survey.of_cells(cells, grid.columns)
+  for patch in draft.patches(:missed) {
+    if not draft.is_corner(patch, narrow) { continue }
+    for run in patch.runs {
+      for column in run.from..run.to { cells[run.row * grid.columns + column] = :unsown }
+    }
+  }
+
+  Survey.of_cells(cells, grid.columns)
+}
+
+fn Survey.of_cells(cells: [Ground], columns: Extent) -> Survey {
   Survey {
     rows: List.filled_by(
-      grid.rows,
-      row => runs_in(cells[row * grid.columns..][..grid.columns], row),
+      cells.size / columns,
+      row => runs_in(cells[row * columns..][..columns], row),
     ),
   }
+}
+
+fn Survey.is_corner(self, patch: Patch, narrow: F64) -> Bool {
+  (columns, rows) = patch.extent()
+  F64(max(columns, rows)) <= narrow
+    and patch.runs.any(run => not @touching(run, :unsown).is_empty())
 }
 
 table ground_after(passes: u32) -> Ground {
@@ -100,7 +120,7 @@ pub fn Survey.patches(self, ground: Ground) -> List<Patch> {
 
       var members: List<Run> = [first], next = 0
       while next < members.size {
-        for run in @touching(members[next]) {
+        for run in @touching(members[next], ground) {
           if seen.add(run) { members.push(run) }
         }
 
@@ -114,13 +134,13 @@ pub fn Survey.patches(self, ground: Ground) -> List<Patch> {
   found.sorted_by(patch => -patch.cells())
 }
 
-fn Survey.touching(self, run: Run) -> List<Run> {
+fn Survey.touching(self, run: Run, ground: Ground) -> List<Run> {
   var found = List<Run>()
-  for row in [run.row - 1, run.row + 1] {
+  for row in run.row - 1..=run.row + 1 {
     others = @rows.get(row) else continue
     for other in others[others.partition_point(it => it.to < run.from)..] {
       if other.from > run.to { break }
-      if other.ground == run.ground { found.push(other) }
+      if other.ground == ground { found.push(other) }
     }
   }
 

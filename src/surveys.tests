@@ -48,6 +48,19 @@ test "a strip that runs east and west is found too" {
   expect strip.cells() == 7 and strip.extent() == (7, 1) and strip.middle() == (3.5, 4.5)
 }
 
+test "the corners of wide ground aren't missed strips" {
+  var all = Coverage.new(plot(30.0, 30.0))
+  all.add(drive("ann", 0, (-5.0, -5.0), (35.0, 35.0), 10))
+  survey = Survey.of(all.maps[0], 5.0)
+  expect survey.cells(:missed) == 0 and survey.patches(:unsown).size == 2
+}
+
+test "a short skip between sown ground is missed, however small" {
+  var all = Coverage.new(plot(4.0, 5.0))
+  all.add(drive("ann", 0, (2.0, -1.0), (2.0, 2.0), 1) + drive("ann", 60, (2.0, 3.0), (2.0, 6.0), 1))
+  expect picture(Survey.of(all.maps[0], 5.0)) == ["1111", "1111", "mmmm", "1111", "1111"]
+}
+
 test "ground beyond the boundary or in an obstacle isn't counted" {
   boundary = ring([(0.0, 0.0), (0.0, 3.99), (3.9, 0.0)])
   settings = farm.parse(farm_json(boundary, rectangle(1.0, 0.0, 2.0, 1.0)))
