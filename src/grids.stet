@@ -2,7 +2,7 @@
 import ./earth { Offset, Place, Scale }
 import ./shapes { Coordinate, Point, Quad, units_per_cell }
 
-// The cells along a side. A survey takes a byte for each cell, so the largest takes 400 MB.
+// The cells along a side. Saving the largest field takes about 2 GB of memory.
 pub type Extent = Int where 1 <= it <= 20_000
 
 pub data Grid {

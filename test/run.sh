@@ -1,6 +1,20 @@
 #!/bin/sh
-# Tests the built program, $PROGRAM, with real files. It runs in an empty folder.
+# Tests the built program, $PROGRAM, with real files and signals. It runs in an empty folder.
 set -eu
+
+# wait_for TEST...: waits up to thirty seconds for the test to pass.
+wait_for() {
+  for _ in $(seq 300); do
+    if "$@"; then return; fi
+    sleep 0.1
+  done
+  echo "still not true: $*"
+  exit 1
+}
+
+sh "$(dirname "$0")/../demo/setup.sh" demo
+"$PROGRAM" demo --once > out
+echo 'Long Acre: 3.46 ha of 3.54 ha covered, 894 m² of it twice or more, 276 m² in missed strips' | diff - out
 
 mkdir -p farm/inbox
 cat > farm/farm.json <<'END'
@@ -17,6 +31,34 @@ pass() {
   done
 }
 
-pass ann 0.0002 > farm/inbox/a
-"$PROGRAM" farm --once
-grep -q '"covered_m2": 1000,' farm/maps/home.json
+has_covered() { grep -qs "\"covered_m2\": $1," farm/maps/home.json; }
+
+"$PROGRAM" farm --save-every 100ms > out &
+worker=$!
+trap 'kill $worker 2> /dev/null || true' EXIT
+
+# An upload that's still being written is left alone, while another is drawn.
+exec 3> farm/inbox/slow
+pass bo 0.0004 | head -n 5 >&3
+pass ann 0.0002 > farm/inbox/.new
+mv farm/inbox/.new farm/inbox/quick
+wait_for has_covered 1000
+test -e farm/inbox/slow
+
+pass bo 0.0004 | tail -n 5 >&3
+exec 3>&-
+wait_for has_covered 2000
+
+if "$PROGRAM" farm --once 2> err; then echo "a second worker started"; exit 1; fi
+
+kill -TERM $worker
+status=0
+wait $worker || status=$?
+trap - EXIT
+test $status = 143  # This is how the shell reports SIGTERM.
+
+# The next run remembers what was sent.
+pass ann 0.0002 > farm/inbox/quick
+"$PROGRAM" farm --once > out
+has_covered 2000
+grep -q '"double_covered_m2": 0,' farm/maps/home.json

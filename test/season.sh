@@ -1,0 +1,42 @@
+#!/bin/sh
+# Runs a season's uploads through the built program, $PROGRAM: 1,200,000 positions from four
+# machines, over twenty fields of 36 ha. It runs in an empty folder.
+set -eu
+export LC_ALL=C
+
+mkdir -p ordered/inbox mixed/inbox
+awk '
+  function place(x, y) { return sprintf("\"lat\":%.9f,\"lon\":%.9f", y / 110574.276, x / 111319.491) }
+  function corner(x, y) { return "{" place(x, y) "}" }
+
+  BEGIN {
+    for (field = 0; field < 20; field++) {
+      west = field * 700
+      fields = fields (field ? "," : "") "{\"name\":\"field" field "\",\"boundary\":[" corner(west, 0) "," \
+        corner(west, 599.9) "," corner(west + 599.9, 599.9) "," corner(west + 599.9, 0) "]}"
+      for (pass = 0; pass < 100; pass++) {
+        for (step = 0; step <= 600; step++) {
+          tick = pass * 700 + step  # There are two to a second.
+          printf "{\"machine\":\"m%d\",\"time\":\"2026-10-%02dT%02d:%02d:%04.1fZ\",%s,\"width\":6,\"sections\":\"1111\"}\n",
+            field % 4, 1 + field / 4, tick / 7200, tick / 120 % 60, tick % 120 / 2,
+            place(west + 3 + pass * 6, pass % 2 ? 600 - step : step) > "season"
+        }
+      }
+    }
+    print "{\"fields\":[" fields "]}" > "ordered/farm.json"
+  }
+'
+cp ordered/farm.json mixed/
+
+# One worker gets the season in order. The other gets the odd lines, then the even lines backward,
+# and then a part of the season again.
+awk 'NR % 2' season > mixed/inbox/1
+awk 'NR % 2 == 0' season | tac > mixed/inbox/2
+head -n 200000 season > mixed/inbox/3
+mv season ordered/inbox/
+
+"$PROGRAM" ordered --once > out
+test "$(grep -c ': 36.00 ha of 36.00 ha covered, 0 m² of it twice or more, 0 m² in missed' out)" = 20
+
+"$PROGRAM" mixed --once > out
+diff -r -q ordered/maps mixed/maps
