@@ -4,34 +4,47 @@ import tasks
 import ./folders { Folder }
 import ./positions { Report }
 
-// A batch takes some milliseconds to draw, which is how long a live position may wait for it.
-const batch_size = 2000
+// Every other task waits while a batch is drawn, so these keep that to some milliseconds. A track
+// is redrawn around each minute that has a new position, which makes a shuffled upload costly.
+const max_batch_size = 2000
+const max_batch_minutes = 64
 
 // A file of the wrong kind shouldn't flood the log.
 const max_logged_lines = 5
 
+type Batcher { reports: List<Report> = [], minutes: Set<(Text, Int)> = Set() }
+
+// Returns the batch if this fills it.
+fn Batcher.add(edit self, take report: Report) -> List<Report>? {
+  @minutes.add((report.machine, report.position.time_ms.floor_div(60_000)))
+  @reports.push(report)
+  if @reports.size < max_batch_size and @minutes.size < max_batch_minutes { return none }
+  @minutes.clear()
+  replace(edit @reports, [])
+}
+
 // Passes on an accepted upload's positions in batches. Logs the lines that aren't positions, and
 // returns false if there were any.
 pub fn read<E>(folder: Folder, name: Str, deliver: fn(take List<Report>) fails E) -> Bool {
-  var batch = List<Report>(), line_number = 0, skipped = 0
+  var batcher = Batcher {}, line_number = 0, skipped = 0
   io.reader(folder.in_accepted(name)).each_line(line => {
     line_number += 1
     if not tasks.yield_now() { fail io.error(folder.in_accepted(name), :canceled) }
     if line.trim().is_empty() { return }
 
-    batch.push(positions.parse(line) catch e {
+    report = positions.parse(line) catch e {
       skipped += 1
       if skipped <= max_logged_lines {
         Log.line("accepted/{name}: skipped line {line_number}: {e}")
       }
 
       return
-    })
+    }
 
-    if batch.size == batch_size { deliver(replace(edit batch, [])) }
+    if batcher.add(report) is some(batch) { deliver(batch) }
   })
 
-  if not batch.is_empty() { deliver(batch) }
+  if not batcher.reports.is_empty() { deliver(batcher.reports) }
   if skipped > max_logged_lines { Log.line("accepted/{name}: skipped {skipped} lines in all") }
   skipped == 0
 }
