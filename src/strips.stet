@@ -31,10 +31,24 @@ fn Limits.joins(self, from: Position, to: Position) -> Bool {
   from.place.scale().offset(from.place, to.place).length() <= @max_speed * F64(gap_ms) / 1000.0
 }
 
+// Whether the strip runs from one position of the track to the very next.
+spec fn is_one_step(strip: Strip, track: [Position]) -> Bool {
+  any at in 1..track.size {
+    strip.from_ms == track[at - 1].time_ms and strip.to_ms == track[at].time_ms
+  }
+}
+
 // The strips along positions that are in order of time.
 pub fn along(track: [Position], limits: Limits) -> List<Strip> {
+  claim every strip in result { strip.to_ms - strip.from_ms <= limits.max_gap_ms }
+  claim every strip in result { is_one_step(strip, track) }
+
   var found = List<Strip>(), start = 0
   for end in 1..=track.size {
+    invariant every at in start + 1..end {
+      track[at].time_ms - track[at - 1].time_ms <= limits.max_gap_ms
+    }
+
     if end < track.size and limits.joins(track[end - 1], track[end]) { continue }
     found.append(along_unbroken(track[start..end]))
     start = end
@@ -44,6 +58,8 @@ pub fn along(track: [Position], limits: Limits) -> List<Strip> {
 }
 
 fn along_unbroken(run: [Position]) -> List<Strip> {
+  claim every strip in result { is_one_step(strip, run) }
+
   headings = List.filled_by(run.size, at => heading(run, at))
   var found = List<Strip>()
   for at in 1..run.size {
@@ -79,6 +95,8 @@ fn direction_to_neighbor(run: [Position], at: Size, step: Int) -> Offset? {
 
 // The width and sections that a position reports hold until the next one.
 fn swept(from: Position, from_heading: Offset, to: Position, to_heading: Offset) -> List<Strip> {
+  claim every strip in result { strip.from_ms == from.time_ms and strip.to_ms == to.time_ms }
+
   sections = from.sections.bytes
   var found = List<Strip>(), first = sections.skip(0, "0")
   while first < sections.size {

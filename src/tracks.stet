@@ -17,6 +17,10 @@ pub fn Tracks.new(limits: Limits) -> Tracks { Tracks { limits } }
 
 // Returns the changes in the order to make them in. A strip is erased only after it was drawn.
 pub fn Tracks.add(edit self, reports: [Report]) -> List<Change> {
+  claim every change in result {
+    change.strip.to_ms - change.strip.from_ms <= @limits.max_gap_ms
+  }
+
   var arrived = Map<Text, List<Position>>()
   for report in reports {
     arrived.get_or_insert(report.machine, []).push(report.position)
@@ -31,6 +35,8 @@ pub fn Tracks.add(edit self, reports: [Report]) -> List<Change> {
   changes
 }
 
+spec fn Track.has(self, position: Position) -> Bool { @by_time.get(position.time_ms) == position }
+
 // Of two positions for the same time, the one that sorts first is kept, whichever came first.
 fn Track.is_news(self, position: Position) -> Bool {
   known = @by_time.get(position.time_ms) else return true
@@ -42,6 +48,15 @@ fn Track.keep(edit self, position: Position) {
 }
 
 fn Track.add(edit self, batch: [Position], limits: Limits) -> List<Change> {
+  claim every change in result {
+    change.strip.to_ms - change.strip.from_ms <= limits.max_gap_ms
+  }
+
+  // Positions that the track already has change nothing.
+  claim if every position in batch { (old self).has(position) } {
+    result.is_empty() and identical(self, old self)
+  }
+
   // A position changes only strips that have an end within reach of it, and this takes in all that
   // those depend on. Strips near the window's edges may be wrong, but equally so before and after.
   margin = 2 * limits.reach_ms() + limits.max_gap_ms
@@ -67,6 +82,8 @@ fn Track.strips_between(self, from_ms: Int, to_ms: Int, limits: Limits) -> List<
 }
 
 fn difference(before: [Strip], after: [Strip]) -> List<Change> {
+  claim every change in result { before.has(change.strip) or after.has(change.strip) }
+
   var gone = Set.of(before), drawn = List<Change>()
   for strip in after {
     if not gone.swap_remove(strip) { drawn.push(Change { action: :draw, strip }) }
