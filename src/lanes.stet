@@ -18,9 +18,14 @@ pub type Lanes {
   is_closed: Bool = false,
 }
 
+spec fn Lanes.in_line(self) -> [Batch] { @live.items() + @backlog.items() }
+
 pub fn Lanes.new() -> Lanes { Lanes {} }
 
 fn Lanes.add(edit self, lane: Lane, take batch: Batch) {
+  claim @live.items() == (old @live).items() + if lane is :live { [old batch] } else { [] }
+  claim @backlog.items() == (old @backlog).items() + if lane is :backlog { [old batch] } else { [] }
+
   match lane {
     :live => @live.push_back(batch)
     :backlog => @backlog.push_back(batch)
@@ -30,6 +35,10 @@ fn Lanes.add(edit self, lane: Lane, take batch: Batch) {
 }
 
 fn Lanes.next(edit self) -> Batch? {
+  // It hands out the first in line, where the live batches stand ahead, and loses no other.
+  claim result == (old self).in_line().first()
+  claim if result is some(first) { [first] + @in_line() == (old self).in_line() }
+
   batch = try (@live.pop_front() else @backlog.pop_front())
   changed.wake_all()
   batch
