@@ -67,14 +67,25 @@ fn FieldMap.route(edit self, mark: Mark) {
 
 // The columns and rows of the tiles in which a quad may cover a cell.
 fn tiles_under(quad: Quad, tiles_across: Int, tiles_down: Int) -> (Span, Span) {
-  (
-    tiles_holding(quad.columns()).within(0, tiles_across),
-    tiles_holding(quad.rows()).within(0, tiles_down),
-  )
+  claim every column in 0..tiles_across * side, row in 0..tiles_down * side {
+    if quad.covers(column, row) { result.0.has(column / side) and result.1.has(row / side) }
+  }
+
+  columns = quad.columns()
+  rows = quad.rows()
+  prove every column in 0..tiles_across * side, row in 0..tiles_down * side {
+    if quad.covers(column, row) { columns.has(column) and rows.has(row) }
+  }
+
+  (tiles_holding(columns, tiles_across), tiles_holding(rows, tiles_down))
 }
 
-fn tiles_holding(cells: Span) -> Span {
-  Span { from: cells.from.floor_div(side), to: cells.to.ceil_div(side) }
+fn tiles_holding(cells: Span, tile_count: Int) -> Span {
+  claim every cell in 0..tile_count * side {
+    if cells.has(cell) { result.has(cell / side) }
+  }
+
+  Span { from: cells.from.floor_div(side), to: cells.to.ceil_div(side) }.within(0, tile_count)
 }
 
 fn Handler.run(edit self, across: Int, down: Int) {
