@@ -17,3 +17,27 @@
    or overlaps.
 5. A live machine doesn't wait behind a backlog, and the backlog still gets drawn.
 6. No upload is lost, and no map is left half written, whenever the worker is stopped.
+
+## Other rules
+- A position is known by its machine's exact name and its time, to the millisecond. Of two that
+  differ, the southernmost is kept, then the westernmost, the narrowest and the lowest `sections`.
+- A position's width and sections hold until the machine's next position.
+- A cell counts as covered if its center is. Ground in two fields counts in both.
+- The heading comes from the last 2 m of travel. A machine that moves less than 2 m in 15 s is
+  standing, and sweeps nothing. After a turn of over 30° in one step, a strip starts square to its
+  own direction, so a sharp corner shows a wedge of gap and one of overlap.
+- A missed strip's width is measured east to west or north to south, whichever is less. A scrap in
+  the corner of wide unsown ground isn't one.
+- Patches under 1 m² count in the totals, but aren't listed.
+- An upload over 1 MiB is a backlog, however recent. So is one that's dated too far in the future.
+- A line that isn't a position is skipped and logged, up to five for each upload and then a total.
+  It's logged again at each start, but doesn't affect that run's exit code.
+- An upload stays in the inbox while it can't be read, or while it's open for writing, where the
+  system can tell. Folders and links stay there too.
+- After a start, nothing is taken in or saved until accepted/ has been drawn again, so a map never
+  loses what it showed.
+- A regular save that fails is logged and tried again. Each file is replaced whole, but a field's
+  three files are replaced one after another.
+- Latitudes run from -85 to 85, and widths from 0.01 to 200 m. Cells are 0.1 to 100 m, the gap limit
+  is at most 600 s, and the top speed at most 300 km/h. A field can't cross longitude 180.
+- Only one worker can use a folder at a time.
