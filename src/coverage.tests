@@ -1,7 +1,6 @@
 import random
-import ./samples { drive, plot, position }
+import ./samples { drive, plot, position, strips_of }
 import ./shapes { Point }
-import ./strips
 
 fn counts(map: FieldMap) -> List<u32> {
   List.filled_by(map.field.grid.rows, row => map.row(row)).flatten()
@@ -83,7 +82,7 @@ test "in any order, and with resends, the counts are those of a plain model" (se
       sent.grow_by(1 + rng.below(2), Report { machine, position: it })
     }
 
-    for strip in strips.along(track, settings.limits) {
+    for strip in strips_of(track, settings.limits) {
       corners = strip.corners.map(corner => grid.point(corner))
       for row in 110..140 {
         for column in 110..140 {

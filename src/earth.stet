@@ -48,9 +48,14 @@ pub fn Scale.moved(self, from: Place, offset: Offset) -> Place {
   }
 }
 
+pub fn Offset.plus(self, other: Offset) -> Offset {
+  Offset { north: @north + other.north, east: @east + other.east }
+}
+
 pub fn Offset.dot(self, other: Offset) -> F64 { @north * other.north + @east * other.east }
 pub fn Offset.length(self) -> F64 { @dot(self).sqrt() }
 pub fn Offset.times(self, n: F64) -> Offset { Offset { north: @north * n, east: @east * n } }
+pub fn Offset.unit(self) -> Offset { @times(1.0 / @length()) }
 pub fn Offset.turned_right(self) -> Offset { Offset { north: -@east, east: @north } }
 
 test "a degree has its published length" {

@@ -11,6 +11,8 @@ pub data Position { time_ms: Int, place: Place, width_mm: Int, sections: Section
 
 Position is Ordered
 
+pub fn Position.width_meters(self) -> F64 { F64(@width_mm) / 1000.0 }
+
 pub data Report { machine: Text, position: Position }
 
 type Machine = Text where not it.is_empty(), "can't be empty"

@@ -3,7 +3,7 @@ import json
 import ./earth { Offset, Place }
 import ./farm { Farm }
 import ./positions { Position, Report, Sections }
-import ./strips { Limits }
+import ./strips { Limits, Strip, Sweeper }
 
 pub const origin = Place { north: 52_000_000_000, east: 5_000_000_000 }
 pub const limits = Limits { max_gap_ms: 10_000, max_speed: 30.0 }
@@ -15,6 +15,12 @@ pub fn place(east: F64, north: F64) -> Place {
 // A position of an implement that's 4 m wide.
 pub fn position(second: Int, east: F64, north: F64, sections: Sections = "1") -> Position {
   Position { time_ms: second * 1000, place: place(east, north), width_mm: 4000, sections }
+}
+
+// The strips of a whole track, swept in one go.
+pub fn strips_of(track: [Position], rules: Limits = limits) -> List<Strip> {
+  var sweeper = Sweeper.new()
+  sweeper.along(track, rules)
 }
 
 // A ring of corners, as farm.json has it.

@@ -1,8 +1,9 @@
 // Turns a machine's consecutive positions into the strips of ground that its implement swept.
 //
-// At each position the implement is a bar, centered on the position and square to the heading. A
-// strip is the ground between one bar and the next, so in a bend the strips still meet exactly.
-import ./earth { Offset, Place }
+// A strip is the ground between one place of the implement's bar and the next, so in a bend the
+// strips still meet exactly.
+import ./bars { Bar, Move, Trail }
+import ./earth { Place, Scale }
 import ./positions { Position }
 
 pub type GapMs = Int where 1 <= it <= 600_000
@@ -13,17 +14,18 @@ pub data Limits { max_gap_ms: GapMs, max_speed: F64 }
 // What one run of lowered sections swept, between two consecutive positions.
 pub data Strip { from_ms: Int, to_ms: Int, first_section: Int, corners: [Place; 4] }
 
-// A heading is measured over this distance or more, or else a receiver's noise would spin the bar.
-const heading_meters = 2.0
+// Two consecutive positions.
+data Step { from: Position, to: Position }
 
-// A machine that doesn't move that far in this time is standing, and has no heading.
-const heading_ms = 15_000
+// All that a machine's later strips need to know of its positions so far. It stays small, however
+// long the machine stands or creeps.
+pub type Sweeper {
+  last: Position? = none,
+  trail: Trail? = none,  // There's none until the machine has gone far enough to have a heading.
+  waiting: List<Step> = [],  // The steps that it took before then.
+}
 
-// The cosine of 30 degrees. After a sharper turn, a strip doesn't start from the last one's bar.
-const sharp_turn = 0.866
-
-// A strip depends only on the positions that are within this time of its own two.
-pub fn Limits.reach_ms(self) -> Int { max(heading_ms, @max_gap_ms) }
+pub fn Sweeper.new() -> Sweeper { Sweeper {} }
 
 fn Limits.joins(self, from: Position, to: Position) -> Bool {
   gap_ms = to.time_ms - from.time_ms
@@ -31,86 +33,110 @@ fn Limits.joins(self, from: Position, to: Position) -> Bool {
   from.place.scale().offset(from.place, to.place).length() <= @max_speed * F64(gap_ms) / 1000.0
 }
 
-// Whether the strip runs from one position of the track to the very next.
-spec fn is_one_step(strip: Strip, track: [Position]) -> Bool {
-  any at in 1..track.size {
-    strip.from_ms == track[at - 1].time_ms and strip.to_ms == track[at].time_ms
-  }
+pub spec fn Sweeper.is_within(self, limits: Limits) -> Bool {
+  every step in @waiting { step.to.time_ms - step.from.time_ms <= limits.max_gap_ms }
 }
 
-// The strips along positions that are in order of time.
-pub fn along(track: [Position], limits: Limits) -> List<Strip> {
-  claim every strip in result { strip.to_ms - strip.from_ms <= limits.max_gap_ms }
-  claim every strip in result { is_one_step(strip, track) }
-
-  var found = List<Strip>(), start = 0
-  for end in 1..=track.size {
-    invariant every at in start + 1..end {
-      track[at].time_ms - track[at - 1].time_ms <= limits.max_gap_ms
+// Whether these are the times of one position and the very next, as the sweeper goes on along the
+// track.
+spec fn Sweeper.is_one_step(self, track: [Position], from_ms: Int, to_ms: Int) -> Bool {
+  @waiting.any(step => step.runs(from_ms, to_ms))
+    or (@last?.time_ms == from_ms and track.first()?.time_ms == to_ms)
+    or any at in 1..track.size {
+      from_ms == track[at - 1].time_ms and to_ms == track[at].time_ms
     }
-
-    if end < track.size and limits.joins(track[end - 1], track[end]) { continue }
-    found.append(along_unbroken(track[start..end]))
-    start = end
-  }
-
-  found
 }
 
-fn along_unbroken(run: [Position]) -> List<Strip> {
-  claim every strip in result { is_one_step(strip, run) }
+spec fn Step.runs(self, from_ms: Int, to_ms: Int) -> Bool {
+  @from.time_ms == from_ms and @to.time_ms == to_ms
+}
 
-  headings = List.filled_by(run.size, at => heading(run, at))
+// Goes on along the next positions, which are in order of time, and returns the strips they add.
+pub fn Sweeper.along(edit self, track: [Position], limits: Limits) -> List<Strip> {
+  proved require @is_within(limits)
+  claim @is_within(limits)
+  claim every strip in result { strip.to_ms - strip.from_ms <= limits.max_gap_ms }
+  claim every strip in result { (old self).is_one_step(track, strip.from_ms, strip.to_ms) }
+  claim every step in @waiting {
+    (old self).is_one_step(track, step.from.time_ms, step.to.time_ms)
+  }
+
   var found = List<Strip>()
-  for at in 1..run.size {
-    end = headings[at] else headings[at - 1] else continue
-    start = if headings[at - 1] is some(last) and last.dot(end) >= sharp_turn { last } else { end }
-    found.append(swept(run[at - 1], start, run[at], end))
+  for at, to in track {
+    invariant @last == if at == 0 { old @last } else { track[at - 1] }
+
+    from = replace(edit @last, to) else continue
+    if limits.joins(from, to) {
+      found.append(@take_step(Step { from, to }))
+    } else {
+      @trail = none
+      @waiting.clear()
+    }
   }
 
   found
 }
 
-// The direction that the machine came from, or if it's just setting off, the one that it goes in.
-// The result is one meter long.
-fn heading(run: [Position], at: Size) -> Offset? {
-  behind = direction_to_neighbor(run, at, -1) else return direction_to_neighbor(run, at, 1)
-  behind.times(-1.0)
-}
-
-// The direction to the first position that's far enough away, going back (-1) or on (1) in time.
-fn direction_to_neighbor(run: [Position], at: Size, step: Int) -> Offset? {
-  here = run[at]
-  scale = here.place.scale()
-  var other = at + step
-  while run.get(other) is some(there) {
-    if other != at + step and (there.time_ms - here.time_ms).abs() > heading_ms { break }
-    offset = scale.offset(here.place, there.place)
-    if offset.length() >= heading_meters { return offset.times(1.0 / offset.length()) }
-    other += step
+fn Sweeper.take_step(edit self, step: Step) -> List<Strip> {
+  claim every it in @waiting { it == step or (old @waiting).has(it) }
+  claim every strip in result {
+    step.runs(strip.from_ms, strip.to_ms)
+      or (old @waiting).any(it => it.runs(strip.from_ms, strip.to_ms))
   }
 
-  none
+  if edit @trail is some(trail) { return step.sweep(edit trail) }
+
+  start = @waiting.first()?.from.place else step.from.place
+  scale = start.scale()
+  offset = scale.offset(start, step.to.place)
+  if offset.length() < bars.heading_meters {
+    if @should_wait(step.to.place, scale) { @waiting.push(step) }
+    return []
+  }
+
+  @waiting.push(step)
+  var trail = Trail.new(Bar { place: start, facing: offset.unit() }), found = List<Strip>()
+  for it in @waiting { found.append(it.sweep(edit trail)) }
+  @waiting.clear()
+  @trail = trail
+  found
+}
+
+// The first step holds the start. A later one is only wobble, unless it gets farther from there or
+// well away from the last one.
+fn Sweeper.should_wait(self, place: Place, scale: Scale) -> Bool {
+  if @waiting.is_empty() { return true }
+  (start, last) = (@waiting[0].from.place, @waiting[@waiting.size - 1].to.place)
+  gain = scale.offset(start, place).length() - scale.offset(start, last).length()
+  is_travel = gain >= bars.least_advance or scale.offset(last, place).length() >= bars.wobble_meters
+  is_travel and @waiting.size < bars.max_trail
+}
+
+fn Step.sweep(self, edit trail: Trail) -> List<Strip> {
+  move = trail.follow(@to.place, @from.width_meters(), @from.sections.has('1')) else return []
+  @swept(move)
 }
 
 // The width and sections that a position reports hold until the next one.
-fn swept(from: Position, from_heading: Offset, to: Position, to_heading: Offset) -> List<Strip> {
-  claim every strip in result { strip.from_ms == from.time_ms and strip.to_ms == to.time_ms }
+fn Step.swept(self, move: Move) -> List<Strip> {
+  claim every strip in result {
+    strip.from_ms == @from.time_ms and strip.to_ms == @to.time_ms
+  }
 
-  sections = from.sections.bytes
+  sections = @from.sections.bytes
   var found = List<Strip>(), first = sections.skip(0, "0")
   while first < sections.size {
     end = sections.skip(first, "1")
-    left = meters_right_of_center(from, first)
-    right = meters_right_of_center(from, end)
+    left = meters_right_of_center(@from, first)
+    right = meters_right_of_center(@from, end)
     corners = [
-      beside(from.place, from_heading, left),
-      beside(from.place, from_heading, right),
-      beside(to.place, to_heading, right),
-      beside(to.place, to_heading, left),
+      move.from.beside(left),
+      move.from.beside(right),
+      move.to.beside(right),
+      move.to.beside(left),
     ]
 
-    found.push(Strip { from_ms: from.time_ms, to_ms: to.time_ms, first_section: first, corners })
+    found.push(Strip { from_ms: @from.time_ms, to_ms: @to.time_ms, first_section: first, corners })
     first = sections.skip(end, "0")
   }
 
@@ -119,9 +145,5 @@ fn swept(from: Position, from_heading: Offset, to: Position, to_heading: Offset)
 
 // Where a section begins. The sections are equally wide.
 fn meters_right_of_center(position: Position, section: Int) -> F64 {
-  F64(position.width_mm) / 1000.0 * (F64(section) / F64(position.sections.size) - 0.5)
-}
-
-fn beside(place: Place, facing: Offset, meters_right: F64) -> Place {
-  place.scale().moved(place, facing.turned_right().times(meters_right))
+  position.width_meters() * (F64(section) / F64(position.sections.size) - 0.5)
 }

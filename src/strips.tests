@@ -1,4 +1,4 @@
-import ./samples { limits, origin, position }
+import ./samples { limits, origin, position, strips_of }
 
 // A strip's corners in whole meters, as "east,north".
 fn outline(strip: Strip) -> Text {
@@ -10,7 +10,7 @@ fn outline(strip: Strip) -> Text {
     .join(" ")
 }
 
-fn outlines(track: [Position]) -> List<Text> { along(track, limits).map(outline) }
+fn outlines(track: [Position]) -> List<Text> { strips_of(track).map(outline) }
 
 test "a strip is as wide as the implement" {
   expect outlines([position(0, 0.0, 0.0), position(1, 0.0, 3.0)]) == ["-2,0 2,0 2,3 -2,3"]
@@ -32,7 +32,7 @@ test "a gap of just the limit is drawn, and one that's a millisecond longer isn'
 
 test "a limit that's longer than the time for a heading still joins sparse positions" {
   track = [position(0, 0.0, 0.0), position(60, 0.0, 100.0)]
-  expect along(track, Limits { ..limits, max_gap_ms: 60_000 }).size == 1
+  expect strips_of(track, Limits { ..limits, max_gap_ms: 60_000 }).size == 1
 }
 
 test "no strip leads to a position where the receiver lost its fix" {
@@ -47,7 +47,7 @@ test "in a bend, each strip starts where the last one ended" {
     position(second, 15.0 * angle.cos(), 15.0 * angle.sin())
   })
 
-  found = along(track, limits)
+  found = strips_of(track)
   expect found.size == 19
   for at in 1..found.size {
     expect found[at].corners[0] == found[at - 1].corners[3]
@@ -70,6 +70,44 @@ test "noise doesn't make a standing machine sweep" {
   expect outlines(track).is_empty()
 }
 
+fn northward(meters: [F64]) -> List<Position> {
+  List.filled_by(meters.size, second => position(second, 0.0, meters[second]))
+}
+
+test "going back less than 30 cm is wobble, and going back more is travel" {
+  expect strips_of(northward([0.0, 3.0, 2.71, 3.0, 6.0])).map(it => it.to_ms) == [1000, 4000]
+  expect strips_of(northward([0.0, 3.0, 2.69, 3.0, 6.0])).size == 4
+}
+
+test "backing up counts even before the machine has a heading" {
+  expect strips_of(northward([0.0, 1.5, 0.5, 1.5, 3.0])).size == 4
+}
+
+test "a machine that never gets a heading keeps only so many steps" {
+  var sweeper = Sweeper.new()
+  expect sweeper.along(northward(List.filled_by(1000, at => F64(at % 2))), limits).is_empty()
+  expect sweeper.waiting.size == bars.max_trail
+}
+
+test "wobble after backing up and lowering the sections isn't swept both ways" {
+  var track = northward([10.0, 5.0, 0.0, -0.1, 3.0])
+  for edit it in track[..2] { it.sections = "0" }
+  found = strips_of(track)
+  expect found.size == 2 and found[0].corners[0] == found[1].corners[1]
+}
+
+test "a crawl of a millimeter a second is drawn, and follows a bend" {
+  track = List.filled_by(20_000, second => {
+    angle = F64(second) * 0.001 / 20.0
+    position(second, 20.0 - 20.0 * angle.cos(), 20.0 * angle.sin())
+  })
+
+  found = strips_of(track)
+  expect outline(found[0]) == "-2,0 2,0 2,0 -2,0"
+  expect outline(found[found.size - 1]) == "8,18 10,15 10,15 8,18"
+  for at in 1..found.size { expect found[at].corners[0] == found[at - 1].corners[3] }
+}
+
 type Pause = half_limit | limit | just_over | hour
 
 table pause_ms(pause: Pause) -> Int {
@@ -89,5 +127,5 @@ test "a moving machine has a strip for each gap within the limit, and no other" 
     if pause is :half_limit | :limit { expected.push((from, from + pause_ms(pause))) }
   }
 
-  expect along(track, limits).map(strip => (strip.from_ms, strip.to_ms)) == expected
+  expect strips_of(track).map(strip => (strip.from_ms, strip.to_ms)) == expected
 }

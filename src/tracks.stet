@@ -4,14 +4,29 @@
 // late position erases the strips that it changes, and draws the ones that take their place.
 import sorted { SortedMap }
 import ./positions { Position, Report }
-import ./strips { Limits, Strip }
+import ./strips { Limits, Strip, Sweeper }
 import ./tiles { Action }
 
 pub data Change { action: Action, strip: Strip }
 
 pub type Tracks { limits: Limits, by_machine: Map<Text, Track> = Map() }
+  claim every _, track in @by_machine { track.is_within(@limits) }
 
-type Track { by_time: SortedMap<Int, Position> }
+// A track is redrawn in periods of this length.
+const period_ms = 15_000
+
+// A strip may depend on positions from any time before it, as after a long stop. So the track keeps
+// the sweeper as it was at the end of each period that has a position, to go on from there.
+type Track {
+  by_time: SortedMap<Int, Position> = SortedMap.new(),
+  by_period: SortedMap<Int, Sweeper> = SortedMap.new(),
+}
+
+spec fn Track.is_within(self, limits: Limits) -> Bool {
+  @by_period.is_valid() and every entry in @by_period.entries() { entry.value.is_within(limits) }
+}
+
+fn period_of(position: Position) -> Int { position.time_ms.floor_div(period_ms) }
 
 pub fn Tracks.new(limits: Limits) -> Tracks { Tracks { limits } }
 
@@ -28,7 +43,7 @@ pub fn Tracks.add(edit self, reports: [Report]) -> List<Change> {
 
   var changes = List<Change>()
   for machine, batch in arrived {
-    edit track = @by_machine.get_or_insert(machine, Track { by_time: SortedMap.new() })
+    edit track = @by_machine.get_or_insert(machine, Track {})
     changes.append(track.add(batch, @limits))
   }
 
@@ -48,6 +63,8 @@ fn Track.keep(edit self, position: Position) {
 }
 
 fn Track.add(edit self, batch: [Position], limits: Limits) -> List<Change> {
+  proved require @is_within(limits)
+  claim @is_within(limits)
   claim every change in result {
     change.strip.to_ms - change.strip.from_ms <= limits.max_gap_ms
   }
@@ -57,28 +74,65 @@ fn Track.add(edit self, batch: [Position], limits: Limits) -> List<Change> {
     result.is_empty() and identical(self, old self)
   }
 
-  // A position changes only strips that have an end within reach of it, and this takes in all that
-  // those depend on. Strips near the window's edges may be wrong, but equally so before and after.
-  margin = 2 * limits.reach_ms() + limits.max_gap_ms
-
   news = batch.filter(position => @is_news(position)).sorted()
-  var changes = List<Change>(), start = 0
-  for end in 1..=news.size {
-    if end < news.size and news[end].time_ms - news[end - 1].time_ms <= 2 * margin { continue }
-    from_ms = news[start].time_ms - margin
-    to_ms = news[end - 1].time_ms + margin
-    before = @strips_between(from_ms, to_ms, limits)
-    for position in news[start..end] { @keep(position) }
-    changes.append(difference(before, @strips_between(from_ms, to_ms, limits)))
-    start = end
+  var changes = List<Change>(), done = 0
+  while done < news.size {
+    (count, redrawn) = @redraw(news[done..], limits)
+    changes.append(redrawn)
+    done += count
   }
 
   changes
 }
 
-fn Track.strips_between(self, from_ms: Int, to_ms: Int, limits: Limits) -> List<Strip> {
-  window = @by_time.iter().at_least(from_ms).at_most(to_ms).map((_, position) => copy position)
-  strips.along(window, limits)
+// Redraws from the first new position's period, until the sweeper ends a period just as it did
+// before, since the strips after that can't have changed. Returns how many positions it took in.
+fn Track.redraw(edit self, news: [Position], limits: Limits) -> (Int, List<Change>) {
+  require not news.is_empty()
+  proved require @is_within(limits)
+  claim @is_within(limits)
+  claim every change in result.1 {
+    change.strip.to_ms - change.strip.from_ms <= limits.max_gap_ms
+  }
+
+  var period = period_of(news[0]), count = 0
+  var was = @sweeper_before(period), now = @sweeper_before(period)
+  var before = List<Strip>(), after = List<Strip>()
+  loop {
+    invariant @is_within(limits) and was.is_within(limits) and now.is_within(limits)
+    invariant every strip in before { strip.to_ms - strip.from_ms <= limits.max_gap_ms }
+    invariant every strip in after { strip.to_ms - strip.from_ms <= limits.max_gap_ms }
+
+    before.append(was.along(@positions_in(period), limits))
+    while news.get(count) is some(position) and period_of(position) == period {
+      @keep(position)
+      count += 1
+    }
+
+    after.append(now.along(@positions_in(period), limits))
+    _ = @by_period.put(period, now)
+    if now == was { break }
+
+    later = [@period_after(period), news.get(count).map(it => period_of(it))]
+    period = later.filter_map(it => it).min() else break
+  }
+
+  (count, difference(before, after))
+}
+
+fn Track.sweeper_before(self, period: Int) -> Sweeper {
+  var earlier = @by_period.iter().less_than(period).descending()
+  earlier.next()?.value else Sweeper.new()
+}
+
+fn Track.period_after(self, period: Int) -> Int? {
+  var later = @by_period.iter().greater_than(period)
+  later.next()?.key
+}
+
+fn Track.positions_in(self, period: Int) -> List<Position> {
+  in_period = @by_time.iter().at_least(period * period_ms).less_than((period + 1) * period_ms)
+  in_period.map((_, position) => copy position)
 }
 
 fn difference(before: [Strip], after: [Strip]) -> List<Change> {

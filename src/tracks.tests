@@ -1,5 +1,5 @@
 import random
-import ./samples { limits, position }
+import ./samples { limits, position, strips_of }
 
 fn north_at(second: Int) -> Report {
   Report { machine: "ann", position: position(second, 0.0, F64(second) * 3.0) }
@@ -42,7 +42,7 @@ fn apply(edit standing: Set<Strip>, changes: [Change]) {
   }
 }
 
-// A drive that wanders, crawls, stands and falls silent, so that headings reach as far as they can.
+// A drive that wanders, crawls, stands and falls silent.
 fn wandering(edit rng: random.Rng, gap_seconds: Int) -> List<Position> {
   var drive = List<Position>(), second = 0, east = 0.0, north = 0.0, angle = 0.0, step = 0.0
   for _ in 0..80 {
@@ -57,13 +57,31 @@ fn wandering(edit rng: random.Rng, gap_seconds: Int) -> List<Position> {
   drive
 }
 
+// A drive with wobble, whose stops and crawls last for many periods, and which sometimes backs up.
+fn halting(edit rng: random.Rng, gap_seconds: Int) -> List<Position> {
+  var drive = List<Position>(), second = 0, north = 0.0, step = 0.0
+  for _ in 0..300 {
+    if rng.below(40) == 0 { step = [0.0, 0.0, 0.005, 0.05, 0.3, -0.2][rng.below(6)] }
+    second += if rng.below(100) == 0 { gap_seconds + 1 } else { 1 }
+    north += step
+    sections = ["11", "11", "01", "00"][rng.below(4)]
+    drive.push(position(second, 0.1 * rng.float(), north + 0.1 * rng.float(), sections))
+  }
+
+  drive
+}
+
 test "any order of uploads, with resends and conflicts, leaves the whole track's strips" (
   seed: u64,
 ) {
   var rng = random.new(seed)
   gap_seconds = [2, 10, 15, 40][rng.below(4)]
   rules = Limits { ..limits, max_gap_ms: gap_seconds * 1000 }
-  drive = wandering(edit rng, gap_seconds)
+  drive = if each(false, true) {
+    halting(edit rng, gap_seconds)
+  } else {
+    wandering(edit rng, gap_seconds)
+  }
 
   var sent = copy drive
   for original in drive {
@@ -81,5 +99,5 @@ test "any order of uploads, with resends and conflicts, leaves the whole track's
     apply(edit standing, tracks.add(upload.map(it => Report { machine: "ann", position: it })))
   }
 
-  expect standing == Set.of(strips.along(drive, rules))
+  expect standing == Set.of(strips_of(drive, rules))
 }
