@@ -86,6 +86,11 @@ test "a pass with a stop still isn't drawn across a long gap" with scenarios {
   expect_map([pass[..4] + pass[14..]], "0.04", 0)
 }
 
+test "a stop in which the machine falls silent is sown once" with scenarios {
+  pass = pass_with_stop()
+  expect_map([pass[..22] + pass[34..]], "0.06", 0)
+}
+
 const wobbly_stop = """
   7,48015 18,48129 14,48230 -28,48305 27,48418 24,48488 -2,48598 3,48720 -29,48801 -13,48945
   16,49002 18,49103 7,49205 -30,49352 -17,49415 29,49556 -13,49664 2,49749 -18,49867 11,49971
