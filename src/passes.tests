@@ -6,7 +6,7 @@ import ./coverage { Coverage }
 import ./earth { Offset }
 import ./farm
 import ./positions { Position, Report }
-import ./samples { origin, place, rectangle }
+import ./samples { limits, origin, place, rectangle }
 
 // Where the drill really is, in meters along the line.
 data Truth { time_ms: Int, meters: F64, is_down: Bool }
@@ -49,14 +49,22 @@ fn Drive.leg(edit self, edit rng: random.Rng, meters: F64, speeds: [F64], is_dow
   if rng.chance(0.4) { @go(0.0, rng.between(1, 250), rng.chance(0.8)) }
 }
 
-// No position can tell wobble from a few centimeters of real travel. So sections that are lifted
-// and lowered at a stop may or may not end a stretch, and this gives it either way.
-fn Drive.stretches(self, does_lifting_end: Bool) -> List<Stretch> {
+// Goes on with the drill down, but sends nothing for longer than the limit.
+fn Drive.fall_silent(edit self, meters: F64) {
+  @go(meters, 1, true)
+  @truths[@truths.size - 1].time_ms += limits.max_gap_ms
+}
+
+// No position can tell wobble from a few centimeters of real travel. So a pause at a stop, with the
+// sections lifted or the machine silent, may or may not end a stretch, and this gives it either
+// way.
+fn Drive.stretches(self, does_pause_end: Bool) -> List<Stretch> {
   var found = List<Stretch>(), is_ended = false
   for at in 1..@truths.size {
     (from, to) = (@truths[at - 1].meters, @truths[at].meters)
-    if not @truths[at - 1].is_down {
-      is_ended = is_ended or does_lifting_end or from != to
+    is_silent = @truths[at].time_ms - @truths[at - 1].time_ms > limits.max_gap_ms
+    if is_silent or not @truths[at - 1].is_down {
+      is_ended = is_ended or does_pause_end or from != to
     } else if not is_ended
         and found.last() is some(last)
         and (from - last.from) * (to - from) >= 0.0 {
@@ -112,7 +120,7 @@ fn Drive.expect_counts(self, edit rng: random.Rng, wobble: Wobble?, at_sides: F6
   var all = Coverage.new(farm.parse("\{\"cell_meters\":0.25,\"fields\":[{field}]}"))
   for upload in uploads { all.add(upload) }
 
-  (broken, joined) = (@stretches(does_lifting_end: true), @stretches(does_lifting_end: false))
+  (broken, joined) = (@stretches(does_pause_end: true), @stretches(does_pause_end: false))
   grid = all.maps[0].field.grid
   scale = origin.scale()
   for row in 0..grid.rows {
@@ -164,4 +172,17 @@ test "without wobble, a pass starts and ends just where the sections are lowered
   }
 
   drive.expect_counts(edit rng, none, at_sides: 0.002, at_ends: 0.002)
+}
+
+test "a silence adds no pass, and nothing is drawn across it" (seed: u64, wobble: Wobble?) {
+  var rng = random.new(seed), drive = Drive.new(edit rng)
+  for _ in 0..4 {
+    drive.leg(edit rng, between(edit rng, 2.2, 3.0), any_speed[3..], true)
+    for _ in 0..rng.between(1, 2) {
+      drive.fall_silent([0.0, 0.0, 0.0, 0.1, 0.25, 1.0][rng.below(6)])
+    }
+  }
+
+  (at_sides, at_ends) = if wobble is none { (0.002, 0.002) } else { (0.07, 0.4) }
+  drive.expect_counts(edit rng, wobble, at_sides, at_ends)
 }
