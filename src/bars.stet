@@ -29,7 +29,7 @@ const sharp_turn = 0.866
 pub const max_trail = 400
 
 // The bar, and where it has been since the place that its heading was measured from.
-pub type Trail { bar: Bar, behind: List<Visit> = [] }
+pub type Trail { pub readonly bar: Bar, behind: List<Visit> = [] }
 
 // `is_down` says whether any section was down as the bar moved on from there.
 data Visit { bar: Bar, is_down: Bool }
@@ -84,6 +84,14 @@ fn Bar.eased_toward(self, wanted: Offset, advance: F64, width_meters: F64) -> Of
   swing = wanted.dot(right)
   if swing.abs() <= max_slope * wanted.dot(@facing) { return wanted }
   @facing.plus(right.times(if swing > 0.0 { max_slope } else { -max_slope })).unit()
+}
+
+// Where to start after a gap. If the machine only stood through it, this bar may be behind or
+// across the one from before, so it's lined up with that. It never starts farther back.
+pub fn Bar.resumed_after(self, earlier: Bar) -> Bar {
+  offset = @place.scale().offset(earlier.place, @place)
+  if offset.length() >= wobble_meters or @facing.dot(earlier.facing) < real_bend { return self }
+  if offset.dot(earlier.facing) > 0.0 { Bar { ..earlier, place: @place } } else { earlier }
 }
 
 pub fn Bar.beside(self, meters_right: F64) -> Place {

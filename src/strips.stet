@@ -23,6 +23,7 @@ pub type Sweeper {
   last: Position? = none,
   trail: Trail? = none,  // There's none until the machine has gone far enough to have a heading.
   waiting: List<Step> = [],  // The steps that it took before then.
+  before_gap: Bar? = none,  // Meanwhile, where its last trail ended.
 }
 
 pub fn Sweeper.new() -> Sweeper { Sweeper {} }
@@ -69,7 +70,7 @@ pub fn Sweeper.along(edit self, track: [Position], limits: Limits) -> List<Strip
     if limits.joins(from, to) {
       found.append(@take_step(Step { from, to }))
     } else {
-      @trail = none
+      if @trail.take() is some(ended) { @before_gap = ended.bar }
       @waiting.clear()
     }
   }
@@ -95,7 +96,9 @@ fn Sweeper.take_step(edit self, step: Step) -> List<Strip> {
   }
 
   @waiting.push(step)
-  var trail = Trail.new(Bar { place: start, facing: offset.unit() }), found = List<Strip>()
+  var bar = Bar { place: start, facing: offset.unit() }
+  if @before_gap.take() is some(earlier) { bar = bar.resumed_after(earlier) }
+  var trail = Trail.new(bar), found = List<Strip>()
   for it in @waiting { found.append(it.sweep(edit trail)) }
   @waiting.clear()
   @trail = trail

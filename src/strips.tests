@@ -60,6 +60,17 @@ test "after a sharp turn, a strip has its full width from the start" {
     == ["-2,0 2,0 2,10 -2,10", "0,12 0,8 10,8 10,12"]
 }
 
+test "after a gap, a pass in a new direction starts square to itself" {
+  track = [
+    position(0, 0.0, 0.0),
+    position(5, 0.0, 10.0),
+    position(60, 0.0, 10.0),
+    position(61, 1.0, 10.0),
+    position(62, 3.0, 10.0),
+  ]
+  expect outlines(track)[1] == "0,12 0,8 1,8 1,12"
+}
+
 test "short steps are drawn from the first one on" {
   found = outlines(List.filled_by(9, second => position(second, 0.0, F64(second) * 0.6)))
   expect found.size == 8 and found[0] == "-2,0 2,0 2,1 -2,1"
