@@ -1,0 +1,36 @@
+#!/bin/sh
+# Runs a pass with an eight-hour stop through the built program, $PROGRAM. The drill is 12 m wide,
+# stays down, and reports ten times a second with up to 5 cm of wobble. It runs in an empty folder.
+set -eu
+export LC_ALL=C
+
+mkdir -p ordered/inbox mixed/inbox
+awk '
+  function place(x, y) { return sprintf("\"lat\":%.9f,\"lon\":%.9f", y / 110574.276, x / 111319.491) }
+  function corner(x, y) { return "{" place(x, y) "}" }
+
+  BEGIN {
+    print "{\"fields\":[{\"name\":\"home\",\"boundary\":[" corner(-5.5, 0) "," corner(-5.5, 99.99) "," \
+      corner(5.49, 99.99) "," corner(5.49, 0) "]}]}" > "ordered/farm.json"
+    for (y = -5; y < 105; tick++) {
+      if (y != 50.25 || stood++ == 288000) y += 0.25
+      printf "{\"machine\":\"ann\",\"time\":\"2026-10-05T%02d:%02d:%04.1fZ\",%s,\"width\":12,\"sections\":\"1\"}\n",
+        tick / 36000, tick / 600 % 60, tick % 600 / 10,
+        place(0.07 * (rand() - 0.5), y + 0.07 * (rand() - 0.5)) > "pass"
+    }
+  }
+'
+cp ordered/farm.json mixed/
+
+# One worker gets an upload for each minute. The other gets the odd lines, and then the even lines
+# backward.
+split -a 3 -l 600 pass ordered/inbox/
+awk 'NR % 2' pass > mixed/inbox/1
+awk 'NR % 2 == 0' pass | tac > mixed/inbox/2
+
+"$PROGRAM" ordered --once > out
+grep -q '"covered_m2": 1100,' ordered/maps/home.json
+grep -q '"double_covered_m2": 0,' ordered/maps/home.json
+
+"$PROGRAM" mixed --once > out
+diff -r -q ordered/maps mixed/maps
