@@ -8,13 +8,16 @@
   first" or "the last" would depend on the order of uploads. We keep the one that sorts first.
 - **What if a position jumps, as when a receiver loses its fix?** A strip to it would show unsown
   ground as sown, so we draw none for a step above a top speed. That's a setting too.
+- **How far can a receiver wobble?** We're told 5 cm, and take going back 30 cm or more as real. A
+  poorer receiver makes overlaps for as long as it stands with the sections down. A larger limit
+  would hide those, but also a short second pass.
 
 ## Rules that must always hold
 1. No strip is drawn across a reporting gap that's longer than the limit.
 2. A position that's sent again never counts as a second pass.
 3. The final cell counts are the same whatever order the uploads arrived in.
-4. One pass counts once in each cell: tile edges and the joints between strips never show as gaps
-   or overlaps.
+4. One pass counts once in each cell, also where the machine stopped or crept: wobble, tile edges
+   and the joints between strips never show as gaps or overlaps.
 5. A live machine doesn't wait behind a backlog, and the backlog still gets drawn.
 6. No upload is lost, and no map is left half written, whenever the worker is stopped.
 
@@ -23,9 +26,16 @@
   differ, the southernmost is kept, then the westernmost, the narrowest and the lowest `sections`.
 - A position's width and sections hold until the machine's next position.
 - A cell counts as covered if its center is. Ground in two fields counts in both.
-- The heading comes from the last 2 m of travel. A machine that moves less than 2 m in 15 s is
-  standing, and sweeps nothing. After a turn of over 30° in one step, a strip starts square to its
-  own direction, so a sharp corner shows a wedge of gap and one of overlap.
+- The heading comes from the last 2 m of travel, however long that took. At the start, and after a
+  gap, nothing is drawn until the machine is 2 m from where it began. Those 2 m are then drawn too.
+- The implement advances a centimeter or more at a time. It turns no faster than lets both its ends
+  advance, unless the heading has changed by over 11.5° in 2 m.
+- After a turn of over 30° in one step, a strip starts square to its own direction, so a sharp
+  corner shows a wedge of gap and one of overlap. Within 30° of straight back, it's backing up.
+- Positions don't say which way a machine faces, so left and right go by its direction of travel,
+  also while it backs up.
+- A machine that goes on the same way after a gap, from within 30 cm of where it was, doesn't sweep
+  again what it had reached. Ground that it gained in the gap stays bare.
 - A missed strip's width is measured east to west or north to south, whichever is less. A scrap in
   the corner of wide unsown ground isn't one.
 - Patches under 1 m² count in the totals, but aren't listed.

@@ -51,13 +51,25 @@ settings apply to the whole job, and removing a file while the worker is stopped
   overlaps and unsown patches, largest first, each with a point to drive to.
 - NAME.asc has the number of passes over each cell, as an ASCII grid in degrees.
 
-A season of 1.2 million positions over 720 ha takes about 4 s and 250 MB, or about 90 s if every
-line is shuffled. The largest field, 20,000 cells each way, takes 10 s and 1.8 GB.
+A season of 1.2 million positions over 720 ha takes about 4 s and 250 MB, or about 40 s if every
+line is shuffled. The largest field, 20,000 cells each way, takes 10 s and 1.8 GB. A long stop is
+quick, unless it comes in many small uploads, newest first: two hours at ten reports a second, sent
+five seconds at a time, then take about 15 s, and twice the hours take four times as long.
+
+## Wobble
+A straight pass counts once whether the machine drives, creeps or stands, for however long. That
+holds for a drill up to 12 m wide, one to ten reports a second, and positions within 5 cm of the
+truth. Cells within 7 cm of the pass's sides or 40 cm of its ends may or may not count. Lifting the
+sections is an end, and so is a gap in the reports.
+
+The rule is that **going back less than 30 cm is wobble.** The implement stays at the farthest point
+that it reached, until the machine passes it. So backing up by less than that isn't seen as a second
+pass, and a receiver that wobbles by more than that does make overlaps.
 
 ## What's proved and what's tested
 Proved, for all inputs:
 - Every strip that's drawn runs between two times that are no further apart than the gap limit.
-  That its corners lie at those positions is only tested.
+  Where its corners lie, and so that the ground that's passed in a gap stays bare, is only tested.
 - Positions that a machine's track already holds change nothing when they come again. That the track
   keeps every position it's given is only tested.
 - A tile adds exactly one pass (or takes one back) in each cell whose center is in the strip, and
@@ -69,6 +81,8 @@ Proved, for all inputs:
 Only tested:
 - The final counts are the same in any order of uploads. Shuffled, resent and conflicting uploads
   are compared with a plain model, and a whole season is run in two orders.
+- Wobble adds no pass and leaves no crack, and a real second pass counts. Generated drives with
+  stops, crawls, backing up and silences are compared with what the drill really sowed.
 - The strips' shapes, their joints, the areas, and finding missed strips and overlaps.
 - No upload is lost and no file is half written after a kill, a power cut or a failing disk, which
   are simulated.
