@@ -1,8 +1,10 @@
 // Each field's map of passes. Strips are routed to the tiles that they may touch, and the tiles are
 // then marked on all cores, each by one handler.
 import ./farm { Farm, Field }
+import ./grids { Grid }
 import ./positions { Report }
 import ./shapes { Quad, Span }
+import ./strips { Strip }
 import ./tiles { Mark, Tile, side }
 import ./tracks { Change, Tracks }
 
@@ -16,8 +18,44 @@ pub type FieldMap {
   tiles_down: Int,
   handlers: List<Handler>,  // They go row by row.
 }
+  claim @tiles_across > 0 and @handlers.size == @tiles_across * @tiles_down
+  claim @field.grid.columns <= @tiles_across * side and @field.grid.rows <= @tiles_down * side
+  claim every handler in @handlers { handler.inbox.is_empty() }
 
 type Handler { tile: Frozen<Tile>, inbox: List<Mark> = [] }
+
+// The number of passes that the map has for a cell.
+pub spec fn FieldMap.passes_at(self, column: Int, row: Int) -> Int {
+  handler = @handlers.get(row / side * @tiles_across + column / side) else return 0
+  handler.passes_at(column, row)
+}
+
+spec fn Handler.passes_at(self, column: Int, row: Int) -> Int {
+  @tile.counts.get(row % side * side + column % side) else 0
+}
+
+// Whether the cell's center is in the strip.
+pub spec fn covers(strip: Strip, grid: Grid, column: Int, row: Int) -> Bool {
+  grid.quad(strip.corners) is some(quad) and quad.covers(column, row)
+}
+
+// The passes that the changes add to a cell, less those that they take back.
+spec fn passes_added(changes: [Change], grid: Grid, column: Int, row: Int) -> Int {
+  changes.sum(change => {
+    if not covers(change.strip, grid, column, row) {
+      0
+    } else if change.action is :draw {
+      1
+    } else {
+      -1
+    }
+  })
+}
+
+// What a handler's marks will add to a cell.
+spec fn Handler.pending(self, column: Int, row: Int) -> Int {
+  @inbox.sum(mark => mark.change_at(column, row))
+}
 
 pub fn Coverage.new(settings: Farm) -> Coverage {
   Coverage { tracks: Tracks.new(settings.limits), maps: settings.fields.map(FieldMap.new) }
@@ -31,6 +69,11 @@ pub fn Coverage.add(edit self, reports: [Report]) {
 pub fn Coverage.snapshot(self) -> List<FieldMap> { @maps }
 
 fn FieldMap.new(field: Field) -> FieldMap {
+  claim identical(result.field, field)
+  claim every column in 0..field.grid.columns, row in 0..field.grid.rows {
+    result.passes_at(column, row) == 0
+  }
+
   tiles_across = field.grid.columns.ceil_div(side)
   tiles_down = field.grid.rows.ceil_div(side)
   blank = Handler { tile: Frozen.of(Tile.blank()) }
@@ -43,26 +86,121 @@ fn FieldMap.new(field: Field) -> FieldMap {
 }
 
 fn FieldMap.apply(edit self, changes: [Change]) {
+  claim identical(@field, old @field)
+
+  // Each cell gets the change of every strip that covers it, once, whichever tile it's in.
+  claim every column in 0..@field.grid.columns, row in 0..@field.grid.rows {
+    @passes_at(column, row)
+      == (old self).passes_at(column, row) + passes_added(changes, @field.grid, column, row)
+  }
+
+  // A map whose counts have changed is never taken for the one that was saved.
+  claim @revision > old @revision or identical(self, old self)
+
   var is_touched = false
-  for change in changes {
+  for done, change in changes {
+    invariant is_touched or identical(@handlers, old @handlers)
+    invariant @handlers.size == @tiles_across * @tiles_down
+    invariant every at in 0..@handlers.size {
+      identical(@handlers[at].tile, (old @handlers)[at].tile)
+    }
+
+    invariant every at in 0..@handlers.size, column: Int, row: Int {
+      if is_in_tile(column, row, at, @tiles_across) {
+        @handlers[at].pending(column, row)
+          == passes_added(changes[..done], @field.grid, column, row)
+      }
+    }
+
     quad = @field.grid.quad(change.strip.corners) else continue
-    @route(Mark { action: change.action, quad })
+    route(edit @handlers, @tiles_across, @tiles_down, Mark { action: change.action, quad })
     is_touched = true
   }
 
+  proof every_cell_has_a_tile(@tiles_across, @tiles_down)
   if not is_touched { return }
-  tiles_across = @tiles_across
-  @handlers.parallel_each((at, edit handler) => handler.run(at % tiles_across, at / tiles_across))
+  run_handlers(edit @handlers, @tiles_across)
   @revision += 1
 }
 
-fn FieldMap.route(edit self, mark: Mark) {
-  (columns, rows) = tiles_under(mark.quad, @tiles_across, @tiles_down)
-  for down in rows.from..rows.to {
-    for across in columns.from..columns.to {
-      @handlers[down * @tiles_across + across].inbox.push(mark)
+// Whether the cell belongs to the handler at this index.
+spec fn is_in_tile(column: Int, row: Int, at: Int, tiles_across: Int) -> Bool {
+  tiles_across > 0
+    and column >= 0
+    and row >= 0
+    and column / side == at % tiles_across
+    and row / side == at / tiles_across
+}
+
+proof fn every_cell_has_a_tile(tiles_across: Int, tiles_down: Int) {
+  claim every column in 0..tiles_across * side, row in 0..tiles_down * side {
+    at = row / side * tiles_across + column / side
+    0 <= at < tiles_across * tiles_down and is_in_tile(column, row, at, tiles_across)
+  } by {
+    tiles_go_by_rows(column / side, row / side, tiles_across, tiles_down)
+  }
+}
+
+proof fn tiles_go_by_rows(across: Int, down: Int, tiles_across: Int, tiles_down: Int) {
+  require 0 <= across < tiles_across, 0 <= down < tiles_down
+
+  spec at = down * tiles_across + across
+  claim 0 <= at < tiles_across * tiles_down
+  claim at % tiles_across == across and at / tiles_across == down
+}
+
+fn run_handlers(edit handlers: [Handler], tiles_across: Int) {
+  claim every handler in handlers { handler.inbox.is_empty() }
+  claim every at in 0..handlers.size, column: Int, row: Int {
+    if is_in_tile(column, row, at, tiles_across) {
+      handlers[at].passes_at(column, row)
+        == (old handlers)[at].passes_at(column, row) + (old handlers)[at].pending(column, row)
     }
   }
+
+  handlers.parallel_each((at, edit handler) => handler.run(at % tiles_across, at / tiles_across))
+}
+
+// Hands a mark to every tile in which it covers a cell, once.
+fn route(edit handlers: [Handler], tiles_across: Int, tiles_down: Int, mark: Mark) {
+  proved require tiles_across > 0 and handlers.size == tiles_across * tiles_down
+  claim every at in 0..handlers.size { identical(handlers[at].tile, (old handlers)[at].tile) }
+  claim every at in 0..handlers.size, column: Int, row: Int {
+    if is_in_tile(column, row, at, tiles_across) {
+      handlers[at].pending(column, row)
+        == (old handlers)[at].pending(column, row) + mark.change_at(column, row)
+    }
+  }
+
+  (columns, rows) = tiles_under(mark.quad, tiles_across, tiles_down)
+  for down in rows.from..rows.to {
+    invariant every at in 0..handlers.size {
+      handlers[at].is_after(
+        (old handlers)[at],
+        mark,
+        columns.has(at % tiles_across) and rows.from <= at / tiles_across < down,
+      )
+    }
+
+    for across in columns.from..columns.to {
+      invariant every at in 0..handlers.size {
+        handlers[at].is_after(
+          (old handlers)[at],
+          mark,
+          columns.has(at % tiles_across)
+            and (rows.from <= at / tiles_across < down
+              or (at / tiles_across == down and at % tiles_across < across)),
+        )
+      }
+
+      proof tiles_go_by_rows(across, down, tiles_across, tiles_down)
+      handlers[down * tiles_across + across].inbox.push(mark)
+    }
+  }
+}
+
+spec fn Handler.is_after(self, was: Handler, mark: Mark, is_handed: Bool) -> Bool {
+  identical(@tile, was.tile) and @inbox == if is_handed { was.inbox + [mark] } else { was.inbox }
 }
 
 // The columns and rows of the tiles in which a quad may cover a cell.
@@ -89,20 +227,40 @@ fn tiles_holding(cells: Span, tile_count: Int) -> Span {
 }
 
 fn Handler.run(edit self, across: Int, down: Int) {
+  claim @inbox.is_empty()
+  claim every column in across * side..(across + 1) * side, row in down * side..(down + 1) * side {
+    @passes_at(column, row) == (old self).passes_at(column, row) + (old self).pending(column, row)
+  }
+
   if @inbox.is_empty() { return }
+  spec counts_before = @tile.counts
   marks = replace(edit @inbox, [])
   @tile.edit_value(tile => {
-    for mark in marks { tile.mark(across, down, mark) }
+    for done, mark in marks {
+      invariant every at in 0..side * side {
+        tile.counts[at]
+          == counts_before[at] + marks[..done].sum(
+            it => it.change_at(across * side + at % side, down * side + at / side)
+          )
+      }
+
+      tile.mark(across, down, mark)
+    }
   })
 }
 
 // The number of passes over each cell of a row, whether or not it's inside the boundary.
 pub fn FieldMap.row(self, row: Size) -> List<u32> {
   require row < @field.grid.rows
+  claim result.size == @field.grid.columns
+  claim every column in 0..result.size { result[column] == @passes_at(column, row) }
 
   var counts = List<u32>()
   start = row % side * side
   for across in 0..@tiles_across {
+    invariant counts.size == across * side
+    invariant every column in 0..counts.size { counts[column] == @passes_at(column, row) }
+
     counts.extend(@handlers[row / side * @tiles_across + across].tile.counts[start..start + side])
   }
 
