@@ -52,6 +52,38 @@ spec fn Step.runs(self, from_ms: Int, to_ms: Int) -> Bool {
   @from.time_ms == from_ms and @to.time_ms == to_ms
 }
 
+// What `go_to` leaves and returns, in a form that a claim can call.
+fn Sweeper.tried(self, to: Position, limits: Limits) -> (Sweeper, List<Strip>) {
+  var next = copy self
+  found = next.go_to(to, limits)
+  (next, found)
+}
+
+// The sweeper after it's given a track, one position at a time.
+pub spec fn Sweeper.after(self, track: [Position], limits: Limits) -> Sweeper {
+  last = track.last() else return self
+  before = @after(track[..track.size - 1], limits)
+  if before.tried(last, limits) returns _ { before.tried(last, limits).0 } else { before }
+}
+
+// The strips that it makes on the way.
+pub spec fn Sweeper.strips(self, track: [Position], limits: Limits) -> [Strip] {
+  last = track.last() else return []
+  earlier = track[..track.size - 1]
+  before = @after(earlier, limits)
+  @strips(earlier, limits)
+    + if before.tried(last, limits) returns _ { before.tried(last, limits).1 } else { [] }
+}
+
+// It makes no difference where a track is cut into pieces.
+pub proof fn Sweeper.goes_on(self, first: [Position], rest: [Position], limits: Limits) {
+  claim identical(@after(first + rest, limits), @after(first, limits).after(rest, limits))
+  claim @strips(first + rest, limits)
+    == @strips(first, limits) + @after(first, limits).strips(rest, limits)
+
+  if rest.size > 0 { @goes_on(first, rest[..rest.size - 1], limits) }
+}
+
 // Goes on along the next positions, which are in order of time, and returns the strips they add.
 pub fn Sweeper.along(edit self, track: [Position], limits: Limits) -> List<Strip> {
   proved require @is_within(limits)
@@ -62,20 +94,28 @@ pub fn Sweeper.along(edit self, track: [Position], limits: Limits) -> List<Strip
     (old self).is_one_step(track, step.from.time_ms, step.to.time_ms)
   }
 
+  claim identical(self, (old self).after(track, limits))
+  claim result == (old self).strips(track, limits)
+
   var found = List<Strip>()
   for at, to in track {
     invariant @last == if at == 0 { old @last } else { track[at - 1] }
+    invariant identical(self, (old self).after(track[..at], limits))
+    invariant found == (old self).strips(track[..at], limits)
 
-    from = replace(edit @last, to) else continue
-    if limits.joins(from, to) {
-      found.append(@take_step(Step { from, to }))
-    } else {
-      if @trail.take() is some(ended) { @before_gap = ended.bar }
-      @waiting.clear()
-    }
+    found.append(@go_to(to, limits))
   }
 
   found
+}
+
+fn Sweeper.go_to(edit self, to: Position, limits: Limits) -> List<Strip> {
+  from = replace(edit @last, to) else return []
+  if limits.joins(from, to) { return @take_step(Step { from, to }) }
+
+  if @trail.take() is some(ended) { @before_gap = ended.bar }
+  @waiting.clear()
+  []
 }
 
 fn Sweeper.take_step(edit self, step: Step) -> List<Strip> {
