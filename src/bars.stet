@@ -34,10 +34,26 @@ pub type Trail { pub readonly bar: Bar, behind: List<Visit> = [] }
 // `is_down` says whether any section was down as the bar moved on from there.
 data Visit { bar: Bar, is_down: Bool }
 
+// Whether the trail holds this place, so that a later move could start there.
+pub spec fn Trail.holds(self, place: Place) -> Bool {
+  @bar.place == place or any visit in @behind { visit.bar.place == place }
+}
+
+pub spec fn is_within_30_cm(a: Place, b: Place) -> Bool {
+  distance(a, b) returns _ and distance(a, b) < 0.3
+}
+
+fn distance(a: Place, b: Place) -> F64 { b.scale().offset(a, b).length() }
+
 pub fn Trail.new(bar: Bar) -> Trail { Trail { bar } }
 
 // Moves the bar to a place, or returns none if that's only wobble.
 pub fn Trail.follow(edit self, place: Place, width_meters: F64, is_down: Bool) -> Move? {
+  claim if result is some(move) { (old self).holds(move.from.place) and move.to.place == place }
+  claim every it: Place {
+    if @holds(it) { it == place or (old self).holds(it) }
+  }
+
   scale = place.scale()
   step = scale.offset(@bar.place, place)
   if step.dot(@bar.facing) < least_advance and step.length() < wobble_meters { return none }
@@ -67,6 +83,8 @@ fn Trail.last_visit_beyond(self, meters: F64, scale: Scale) -> Int? {
 // A driver backs up, stops and lowers the sections, and then wobble takes the bar a little farther.
 // That sliver has been swept, so the way forward starts from where they were lowered.
 fn Trail.turn_back(edit self, scale: Scale) {
+  claim (old self).holds(@bar.place) and @behind.is_empty()
+
   if @last_visit_beyond(wobble_meters / 2.0, scale) is some(at) and not @behind[at].is_down {
     @bar = @behind[at..].first_where(visit => visit.is_down)?.bar else @bar
   }
@@ -89,8 +107,11 @@ fn Bar.eased_toward(self, wanted: Offset, advance: F64, width_meters: F64) -> Of
 // Where to start after a gap. If the machine only stood through it, this bar may be behind or
 // across the one from before, so it's lined up with that. It never starts farther back.
 pub fn Bar.resumed_after(self, earlier: Bar) -> Bar {
+  claim result.place == @place or is_within_30_cm(result.place, @place)
+
   offset = @place.scale().offset(earlier.place, @place)
-  if offset.length() >= wobble_meters or @facing.dot(earlier.facing) < real_bend { return self }
+  only_stood = offset.length() < wobble_meters and @facing.dot(earlier.facing) >= real_bend
+  if not only_stood { return self }
   if offset.dot(earlier.facing) > 0.0 { Bar { ..earlier, place: @place } } else { earlier }
 }
 

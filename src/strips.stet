@@ -2,6 +2,8 @@
 //
 // A strip is the ground between one place of the implement's bar and the next, so in a bend the
 // strips still meet exactly.
+part gaps
+
 import ./bars { Bar, Move, Trail }
 import ./earth { Place, Scale }
 import ./positions { Position }
@@ -59,11 +61,12 @@ fn Sweeper.tried(self, to: Position, limits: Limits) -> (Sweeper, List<Strip>) {
   (next, found)
 }
 
-// The sweeper after it's given a track, one position at a time.
+// The sweeper after it's given a track, one position at a time. A panic ends the program, so it
+// doesn't matter what this gives after one.
 pub spec fn Sweeper.after(self, track: [Position], limits: Limits) -> Sweeper {
   last = track.last() else return self
   before = @after(track[..track.size - 1], limits)
-  if before.tried(last, limits) returns _ { before.tried(last, limits).0 } else { before }
+  if before.tried(last, limits) returns _ { before.tried(last, limits).0 } else { Sweeper { last } }
 }
 
 // The strips that it makes on the way.
@@ -110,6 +113,12 @@ pub fn Sweeper.along(edit self, track: [Position], limits: Limits) -> List<Strip
 }
 
 fn Sweeper.go_to(edit self, to: Position, limits: Limits) -> List<Strip> {
+  claim every run: Run {
+    if (old self).is_on(run) {
+      @is_on(run.then(to, limits)) and every strip in result { strip.is_on(run.then(to, limits)) }
+    }
+  }
+
   from = replace(edit @last, to) else return []
   if limits.joins(from, to) { return @take_step(Step { from, to }) }
 
@@ -123,6 +132,13 @@ fn Sweeper.take_step(edit self, step: Step) -> List<Strip> {
   claim every strip in result {
     step.runs(strip.from_ms, strip.to_ms)
       or (old @waiting).any(it => it.runs(strip.from_ms, strip.to_ms))
+  }
+
+  claim identical(@last, old @last)
+  claim every run: Run {
+    if (old self).keeps_to(run) and run.has(step) {
+      @keeps_to(run) and every strip in result { strip.is_on(run) }
+    }
   }
 
   if edit @trail is some(trail) { return step.sweep(edit trail) }
@@ -139,7 +155,16 @@ fn Sweeper.take_step(edit self, step: Step) -> List<Strip> {
   var bar = Bar { place: start, facing: offset.unit() }
   if @before_gap.take() is some(earlier) { bar = bar.resumed_after(earlier) }
   var trail = Trail.new(bar), found = List<Strip>()
-  for it in @waiting { found.append(it.sweep(edit trail)) }
+  for it in @waiting {
+    invariant every run: Run {
+      if (old self).keeps_to(run) and run.has(step) {
+        run.passes_all(trail) and every strip in found { strip.is_on(run) }
+      }
+    }
+
+    found.append(it.sweep(edit trail))
+  }
+
   @waiting.clear()
   @trail = trail
   found
@@ -156,6 +181,12 @@ fn Sweeper.should_wait(self, place: Place, scale: Scale) -> Bool {
 }
 
 fn Step.sweep(self, edit trail: Trail) -> List<Strip> {
+  claim every run: Run {
+    if run.passes_all(old trail) and run.has(self) {
+      run.passes_all(trail) and every strip in result { strip.is_on(run) }
+    }
+  }
+
   move = trail.follow(@to.place, @from.width_meters(), @from.sections.has('1')) else return []
   @swept(move)
 }
@@ -166,9 +197,13 @@ fn Step.swept(self, move: Move) -> List<Strip> {
     strip.from_ms == @from.time_ms and strip.to_ms == @to.time_ms
   }
 
+  claim every strip in result { strip.runs_between(move.from.place, move.to.place) }
+
   sections = @from.sections.bytes
   var found = List<Strip>(), first = sections.skip(0, "0")
   while first < sections.size {
+    invariant every strip in found { strip.runs_between(move.from.place, move.to.place) }
+
     end = sections.skip(first, "1")
     left = meters_right_of_center(@from, first)
     right = meters_right_of_center(@from, end)
@@ -179,6 +214,8 @@ fn Step.swept(self, move: Move) -> List<Strip> {
       move.to.beside(left),
     ]
 
+    proof is_beside_its_place(move.from, left, right)
+    proof is_beside_its_place(move.to, left, right)
     found.push(Strip { from_ms: @from.time_ms, to_ms: @to.time_ms, first_section: first, corners })
     first = sections.skip(end, "0")
   }
