@@ -27,6 +27,29 @@ test "resent positions change nothing" {
   expect tracks.add([north_at(1), north_at(0)]).is_empty()
 }
 
+test "a batch that's partly resent draws only what's new" {
+  var tracks = Tracks.new(limits)
+  expect summary(tracks.add([north_at(0), north_at(1)])) == "draw 0-1"
+  expect summary(tracks.add([north_at(1), north_at(2), north_at(0)])) == "draw 1-2"
+}
+
+test "of two positions for one time, the southernmost is kept, then the westernmost, and so on" {
+  kept = position(0, 0.0, 0.0, "10")
+  other = each(
+    Position { ..position(0, -0.1, 0.1, "01"), width_mm: 3000 },
+    Position { ..position(0, 0.1, 0.0, "01"), width_mm: 3000 },
+    Position { ..kept, width_mm: 5000, sections: "01" },
+    Position { ..kept, sections: "11" },
+  )
+
+  var tracks = Tracks.new(limits)
+  for it in each([kept, other], [other, kept]) {
+    _ = tracks.add([Report { machine: "ann", position: it }])
+  }
+
+  expect tracks.by_machine["ann"].by_time.values() == [kept]
+}
+
 test "two machines' positions are never joined" {
   var tracks = Tracks.new(limits)
   expect tracks.add([north_at(0), Report { ..north_at(1), machine: "bo" }]).is_empty()
