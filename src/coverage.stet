@@ -1,12 +1,13 @@
 // Each field's map of passes. Strips are routed to the tiles that they may touch, and the tiles are
 // then marked on all cores, each by one handler.
+import ./changes { Change }
 import ./farm { Farm, Field }
 import ./grids { Grid }
 import ./positions { Report }
 import ./shapes { Quad, Span }
 import ./strips { Strip }
 import ./tiles { Mark, Tile, side }
-import ./tracks { Change, Tracks }
+import ./tracks { Tracks }
 
 pub type Coverage { tracks: Tracks, pub readonly maps: List<FieldMap> }
 

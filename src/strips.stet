@@ -16,6 +16,9 @@ pub data Limits { max_gap_ms: GapMs, max_speed: F64 }
 // What one run of lowered sections swept, between two consecutive positions.
 pub data Strip { from_ms: Int, to_ms: Int, first_section: Int, corners: [Place; 4] }
 
+// A machine's strips are swept in this order.
+pub fn Strip.order(self) -> (Int, Int) { (@from_ms, @first_section) }
+
 // Two consecutive positions.
 data Step { from: Position, to: Position }
 

@@ -3,11 +3,9 @@
 // The strips that stand are always those of the whole track, whatever order it arrived in. So a
 // late position erases the strips that it changes, and draws the ones that take their place.
 import sorted { SortedMap }
+import ./changes { Change, difference }
 import ./positions { Position, Report }
 import ./strips { Limits, Strip, Sweeper }
-import ./tiles { Action }
-
-pub data Change { action: Action, strip: Strip }
 
 pub type Tracks {
   limits: Limits,
@@ -205,15 +203,4 @@ fn Track.period_after(self, period: Int) -> Int? {
 fn Track.positions_in(self, period: Int) -> List<Position> {
   in_period = @by_time.iter().at_least(period * period_ms).less_than((period + 1) * period_ms)
   in_period.map((_, position) => copy position)
-}
-
-fn difference(before: [Strip], after: [Strip]) -> List<Change> {
-  claim every change in result { before.has(change.strip) or after.has(change.strip) }
-
-  var gone = Set.of(before), drawn = List<Change>()
-  for strip in after {
-    if not gone.swap_remove(strip) { drawn.push(Change { action: :draw, strip }) }
-  }
-
-  gone.keys().map(strip => Change { action: :erase, strip }) + drawn
 }
