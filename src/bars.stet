@@ -45,6 +45,23 @@ pub spec fn is_within_30_cm(a: Place, b: Place) -> Bool {
 
 fn distance(a: Place, b: Place) -> F64 { b.scale().offset(a, b).length() }
 
+// Unlike `==`, this tells 0.0 from -0.0, so that two bars that pass are sure to go on alike.
+pub fn Bar.is_same(self, other: Bar) -> Bool {
+  claim result == identical(self, other)
+
+  @place == other.place
+    and @facing.north.bits() == other.facing.north.bits()
+    and @facing.east.bits() == other.facing.east.bits()
+}
+
+pub fn Trail.is_same(self, other: Trail) -> Bool {
+  claim result == identical(self, other)
+
+  @bar.is_same(other.bar) and @behind.size == other.behind.size and every at, visit in @behind {
+    visit.bar.is_same(other.behind[at].bar) and visit.is_down == other.behind[at].is_down
+  }
+}
+
 pub fn Trail.new(bar: Bar) -> Trail { Trail { bar } }
 
 // Moves the bar to a place, or returns none if that's only wobble.

@@ -33,6 +33,23 @@ pub type Sweeper {
 
 pub fn Sweeper.new() -> Sweeper { Sweeper {} }
 
+// Whether two sweepers are sure to make the same strips from here on.
+pub fn Sweeper.is_same(self, other: Sweeper) -> Bool {
+  claim result == identical(self, other)
+
+  has_same_trail = match (@trail, other.trail) {
+    (some(a), some(b)) => a.is_same(b)
+    (a, b) => a is none and b is none
+  }
+
+  has_same_bar = match (@before_gap, other.before_gap) {
+    (some(a), some(b)) => a.is_same(b)
+    (a, b) => a is none and b is none
+  }
+
+  has_same_trail and has_same_bar and @last == other.last and @waiting == other.waiting
+}
+
 fn Limits.joins(self, from: Position, to: Position) -> Bool {
   gap_ms = to.time_ms - from.time_ms
   if gap_ms > @max_gap_ms { return false }

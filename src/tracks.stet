@@ -181,7 +181,7 @@ fn Track.redraw(edit self, news: [Position], limits: Limits) -> (Int, List<Chang
 
     after.append(now.along(@positions_in(period), limits))
     _ = @by_period.put(period, now)
-    if now == was { break }
+    if now.is_same(was) { break }
 
     later = [@period_after(period), news.get(count).map(it => period_of(it))]
     period = later.filter_map(it => it).min() else break
