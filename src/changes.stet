@@ -91,3 +91,30 @@ proof fn erasing_comes_first(erased: [Change], drawn: [Change], from: [Strip], t
     }
   }
 }
+
+pub proof fn one_leads_to_another(
+  first: [Change],
+  second: [Change],
+  from: [Strip],
+  between: [Strip],
+  to: [Strip],
+) {
+  require leads(first, from, between), leads(second, between, to)
+  claim leads(first + second, from, to)
+
+  prove every made in first.size..=first.size + second.size, strip: Strip {
+    times_drawn((first + second)[..made], strip)
+      == times_drawn(first, strip) + times_drawn(second[..made - first.size], strip)
+  }
+}
+
+pub proof fn leads_among_others(
+  changes: [Change],
+  from: [Strip],
+  to: [Strip],
+  earlier: [Strip],
+  later: [Strip],
+) {
+  require leads(changes, from, to)
+  claim leads(changes, earlier + from + later, earlier + to + later)
+}

@@ -2,8 +2,10 @@
 //
 // The strips that stand are always those of the whole track, whatever order it arrived in. So a
 // late position erases the strips that it changes, and draws the ones that take their place.
+part periods
+
 import sorted { SortedMap }
-import ./changes { Change, difference }
+import ./changes { Change, difference, leads, leads_among_others, one_leads_to_another }
 import ./positions { Position, Report }
 import ./strips { Limits, Strip, Sweeper }
 
@@ -12,7 +14,7 @@ pub type Tracks {
   by_machine: Map<Text, Track> = Map(),
   pub readonly received: ProofOnly<List<Report>> = proof_only([]),
 }
-  claim every _, track in @by_machine { track.is_within(@limits) }
+  claim every _, track in @by_machine { track.is_within(@limits) and track.is_current(@limits) }
   // No position is lost, unless one that sorts first came for the same machine and time.
   claim every report in @received {
     @by_machine.get(report.machine) is some(track) and track.settles(report.position)
@@ -120,13 +122,17 @@ fn Track.is_news(self, position: Position) -> Bool {
 
 fn Track.keep(edit self, position: Position) {
   claim @took_in(old self, [position])
+  claim every it: Position {
+    it.time_ms == position.time_ms or @has(it) == (old self).has(it)
+  }
 
   if @is_news(position) { _ = @by_time.put(position.time_ms, position) }
 }
 
 fn Track.add(edit self, batch: [Position], limits: Limits) -> List<Change> {
-  proved require @is_within(limits)
-  claim @is_within(limits)
+  proved require @is_within(limits) and @is_current(limits)
+  claim @is_within(limits) and @is_current(limits)
+  claim leads(result, (old self).strips(limits), @strips(limits))
   claim every change in result {
     change.strip.to_ms - change.strip.from_ms <= limits.max_gap_ms
   }
@@ -142,8 +148,17 @@ fn Track.add(edit self, batch: [Position], limits: Limits) -> List<Change> {
   var changes = List<Change>(), done = 0
   while done < news.size {
     invariant 0 <= done <= news.size and @took_in(old self, news[..done])
+    invariant @is_current(limits) and leads(changes, (old self).strips(limits), @strips(limits))
 
+    spec standing = @strips(limits)
     (count, redrawn) = @redraw(news[done..], limits)
+    proof one_leads_to_another(
+      changes,
+      redrawn,
+      (old self).strips(limits),
+      standing,
+      @strips(limits),
+    )
     changes.append(redrawn)
     done += count
   }
@@ -155,8 +170,9 @@ fn Track.add(edit self, batch: [Position], limits: Limits) -> List<Change> {
 // before, since the strips after that can't have changed. Returns how many positions it took in.
 fn Track.redraw(edit self, news: [Position], limits: Limits) -> (Int, List<Change>) {
   require not news.is_empty()
-  proved require @is_within(limits)
-  claim @is_within(limits)
+  proved require is_by_time(news) and @is_within(limits) and @is_current(limits)
+  claim @is_within(limits) and @is_current(limits)
+  claim leads(result.1, (old self).strips(limits), @strips(limits))
   claim 0 <= result.0 <= news.size and @took_in(old self, news[..result.0])
   claim every change in result.1 {
     change.strip.to_ms - change.strip.from_ms <= limits.max_gap_ms
@@ -165,42 +181,110 @@ fn Track.redraw(edit self, news: [Position], limits: Limits) -> (Int, List<Chang
   var period = period_of(news[0]), count = 0
   var was = @sweeper_before(period), now = @sweeper_before(period)
   var before = List<Strip>(), after = List<Strip>()
+  spec earlier = @strips_before(period, limits)
   loop {
     invariant 0 <= count <= news.size and @took_in(old self, news[..count])
     invariant @is_within(limits) and was.is_within(limits) and now.is_within(limits)
     invariant every strip in before { strip.to_ms - strip.from_ms <= limits.max_gap_ms }
     invariant every strip in after { strip.to_ms - strip.from_ms <= limits.max_gap_ms }
+    invariant dawn <= period < dusk
+      and every position in news[count..] { period_of(position) >= period }
+    invariant @is_redrawn_before(period, old self, limits)
+    invariant (old self).has_reached(period, was, earlier + before, limits)
+    invariant @has_reached(period, now, earlier + after, limits)
 
+    spec start = self
+    proof same_positions(self, period, period + 1, old self, period, period + 1)
+    proof sweeping_goes_on(old self, period, period + 1, limits)
     before.append(was.along(@positions_in(period), limits))
     while news.get(count) is some(position) and period_of(position) == period {
       invariant 0 <= count <= news.size and @took_in(old self, news[..count])
+      invariant every it in news[count..] { period_of(it) >= period }
+      invariant @differs_only_in(period, start) and identical(@by_period, start.by_period)
 
       @keep(position)
       count += 1
     }
 
+    proof same_positions(self, dawn, period, start, dawn, period)
+    proof sweeping_goes_on(self, period, period + 1, limits)
     after.append(now.along(@positions_in(period), limits))
     _ = @by_period.put(period, now)
-    if now.is_same(was) { break }
+    prove @has_reached(period + 1, now, earlier + after, limits)
+    prove (old self).has_reached(period + 1, was, earlier + before, limits)
+    proof one_more_is_redrawn(self, start, old self, period, limits)
+    if now.is_same(was) {
+      proof the_rest_is_as_it_was(self, old self, period + 1, limits)
+      break
+    }
 
-    later = [@period_after(period), news.get(count).map(it => period_of(it))]
-    period = later.filter_map(it => it).min() else break
+    next = @next_period(period, news[count..]) else {
+      proof nothing_is_skipped(self, old self, period + 1, dusk, limits)
+      proof all_is_redrawn(self, old self, limits)
+      break
+    }
+
+    proof nothing_is_skipped(self, old self, period + 1, next, limits)
+    period = next
   }
 
-  (count, difference(before, after))
+  spec later = now.strips(@during(period + 1, dusk), limits)
+  prove @strips(limits) == earlier + after + later
+  prove (old self).strips(limits) == earlier + before + later
+  changes = difference(before, after)
+  proof leads_among_others(changes, before, after, earlier, later)
+  (count, changes)
 }
 
 fn Track.sweeper_before(self, period: Int) -> Sweeper {
+  proved require dawn <= period and @lists_its_periods()
+  claim every limits: Limits {
+    if @is_current(limits) { identical(result, @sweeper_at(period, limits)) }
+  }
+
   var earlier = @by_period.iter().less_than(period).descending()
-  earlier.next()?.value else Sweeper.new()
+  spec keys = earlier.entries()
+  proof earlier.is_ascending_when_valid()
+  latest = earlier.next() else {
+    proof same_positions(self, dawn, period, self, dawn, dawn)
+    return Sweeper.new()
+  }
+
+  prove every entry in keys { entry.key <= latest.key }
+  proof same_positions(self, dawn, period, self, dawn, latest.key + 1)
+  latest.value
 }
 
-fn Track.period_after(self, period: Int) -> Int? {
+// The first period after this one that has a position, old or new.
+fn Track.next_period(self, period: Int, news: [Position]) -> Int? {
+  proved require @by_period.is_valid() and is_by_time(news)
+  proved require every position in news { period_of(position) > period }
+  claim if result is some(next) {
+    period < next and (@by_period.has(next) or news.any(it => period_of(it) == next))
+  }
+
+  claim every entry in @by_period.entries() {
+    entry.key <= period or (result is some(next) and next <= entry.key)
+  }
+
+  claim every position in news { result is some(next) and next <= period_of(position) }
+
   var later = @by_period.iter().greater_than(period)
-  later.next()?.key
+  proof later.is_ascending_when_valid()
+  [later.next()?.key, news.first().map(it => period_of(it))].filter_map(it => it).min()
 }
 
 fn Track.positions_in(self, period: Int) -> List<Position> {
+  claim result == @during(period, period + 1)
+
   in_period = @by_time.iter().at_least(period * period_ms).less_than((period + 1) * period_ms)
-  in_period.map((_, position) => copy position)
+  proof in_period.is_ascending_when_valid()
+  found = in_period.map((_, position) => copy position)
+  prove found.size == in_period.entries().size
+  prove every at in 0..found.size { found[at] == in_period.entries()[at].value }
+  prove every entry in in_period.entries() { entry.key == entry.value.time_ms }
+  prove has_rising_times(found)
+  proof @lists_what_it_has(period, period + 1)
+  proof one_order_by_time(found, @during(period, period + 1))
+  found
 }
