@@ -112,9 +112,14 @@ pub proof fn leads_among_others(
   changes: [Change],
   from: [Strip],
   to: [Strip],
-  earlier: [Strip],
-  later: [Strip],
+  all_from: [Strip],
+  all_to: [Strip],
 ) {
   require leads(changes, from, to)
-  claim leads(changes, earlier + from + later, earlier + to + later)
+  require every strip: Strip {
+    others = all_from.count_of(strip) - from.count_of(strip)
+    others >= 0 and all_to.count_of(strip) == to.count_of(strip) + others
+  }
+
+  claim leads(changes, all_from, all_to)
 }

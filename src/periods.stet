@@ -16,7 +16,10 @@ spec fn has_rising_times(positions: [Position]) -> Bool {
 spec fn Track.positions(self) -> [Position] { @by_time.entries().map(entry => entry.value) }
 
 // The strips of the whole track, swept in one go.
-spec fn Track.strips(self, limits: Limits) -> [Strip] { Sweeper.new().strips(@positions(), limits) }
+spec fn Track.strips(self, limits: Limits) -> [Strip] {
+  opaque
+  Sweeper.new().strips(@positions(), limits)
+}
 
 // The positions in the periods `from..to`.
 spec fn Track.during(self, from: Int, to: Int) -> [Position] {

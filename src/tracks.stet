@@ -2,15 +2,15 @@
 //
 // The strips that stand are always those of the whole track, whatever order it arrived in. So a
 // late position erases the strips that it changes, and draws the ones that take their place.
-part periods
+part periods, orders
 
 import sorted { SortedMap }
 import ./changes { Change, difference, leads, leads_among_others, one_leads_to_another }
 import ./positions { Position, Report }
-import ./strips { Limits, Strip, Sweeper }
+import ./strips { Limits, Strip, Sweeper, no_strip_crosses_a_gap }
 
 pub type Tracks {
-  limits: Limits,
+  pub readonly limits: Limits,
   by_machine: Map<Text, Track> = Map(),
   pub readonly received: ProofOnly<List<Report>> = proof_only([]),
 }
@@ -44,14 +44,49 @@ spec fn Track.is_within(self, limits: Limits) -> Bool {
 
 fn period_of(position: Position) -> Int { position.time_ms.floor_div(period_ms) }
 
-pub fn Tracks.new(limits: Limits) -> Tracks { Tracks { limits } }
+// The strips of every machine's whole track.
+pub spec fn Tracks.strips(self) -> [Strip] { strips_in(@by_machine, @limits) }
 
-// Returns the changes in the order to make them in. A strip is erased only after it was drawn.
+pub proof fn Tracks.never_cross_a_gap(self) {
+  claim every strip in @strips() {
+    any track in @by_machine.values() { strip.avoids_gaps(track.positions(), @limits) }
+  }
+
+  prove every track in @by_machine.values() {
+    every strip in track.strips(@limits) { strip.avoids_gaps(track.positions(), @limits) }
+  } by {
+    no_strip_crosses_a_gap(track.positions(), @limits)
+  }
+}
+
+spec fn strips_in(by_machine: Map<Text, Track>, limits: Limits) -> [Strip] {
+  opaque
+
+  claim every strip: Strip {
+    result.count_of(strip) == by_machine.values().sum(track => track.strips(limits).count_of(strip))
+  } by {
+    counts_add_up(by_machine.values(), limits, strip)
+  }
+
+  by_machine.values().flat_map(track => track.strips(limits))
+}
+
+pub fn Tracks.new(limits: Limits) -> Tracks {
+  claim identical(result.limits, limits)
+    and result.received.is_empty()
+    and result.strips().is_empty()
+
+  Tracks { limits }
+}
+
+// Returns the changes in the order to make them in.
 pub fn Tracks.add(edit self, reports: [Report]) -> List<Change> {
   claim every change in result {
     change.strip.to_ms - change.strip.from_ms <= @limits.max_gap_ms
   }
 
+  // They leave the strips of the whole tracks, and a strip is erased only after it was drawn.
+  claim leads(result, (old self).strips(), @strips())
   claim @received == old @received + reports and identical(@limits, old @limits)
 
   var arrived = Map<Text, List<Position>>()
@@ -69,6 +104,7 @@ pub fn Tracks.add(edit self, reports: [Report]) -> List<Change> {
 
   var changes = List<Change>()
   for machine, batch in arrived {
+    invariant leads(changes, (old self).strips(), strips_in(@by_machine, @limits))
     invariant every report in @received {
       @by_machine.get(report.machine) is some(track) and track.settles(report.position)
     }
@@ -86,8 +122,21 @@ pub fn Tracks.add(edit self, reports: [Report]) -> List<Change> {
       }
     }
 
+    spec standing = strips_in(@by_machine, @limits)
+    proof one_track_is_a_part(@by_machine, machine, @limits)
     edit track = @by_machine.get_or_insert(machine, Track {})
-    changes.append(track.add(batch, @limits))
+    spec was = track.strips(@limits)
+    redrawn = track.add(batch, @limits)
+    spec now = track.strips(@limits)
+    proof leads_among_others(redrawn, was, now, standing, strips_in(@by_machine, @limits))
+    proof one_leads_to_another(
+      changes,
+      redrawn,
+      (old self).strips(),
+      standing,
+      strips_in(@by_machine, @limits),
+    )
+    changes.append(redrawn)
   }
 
   @received = proof_only(@received + reports)
@@ -232,7 +281,7 @@ fn Track.redraw(edit self, news: [Position], limits: Limits) -> (Int, List<Chang
   prove @strips(limits) == earlier + after + later
   prove (old self).strips(limits) == earlier + before + later
   changes = difference(before, after)
-  proof leads_among_others(changes, before, after, earlier, later)
+  proof leads_among_others(changes, before, after, (old self).strips(limits), @strips(limits))
   (count, changes)
 }
 

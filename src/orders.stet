@@ -1,0 +1,106 @@
+// The proof that the strips depend only on which positions were received.
+part of tracks
+
+// Whether both were sent the same positions, in any order and however many times.
+pub spec fn Tracks.got_the_same_as(self, other: Tracks) -> Bool {
+  every report: Report { @received.has(report) == other.received.has(report) }
+}
+
+pub proof fn same_positions_give_the_same_strips(a: Tracks, b: Tracks) {
+  require identical(a.limits, b.limits), a.got_the_same_as(b)
+  claim is_permutation(a.strips(), b.strips())
+
+  prove every machine: Text { a.strips_of(machine) == b.strips_of(machine) } by {
+    same_track(a, b, machine)
+  }
+
+  prove every strip: Strip { a.strips().count_of(strip) == b.strips().count_of(strip) } by {
+    a.adds_up(strip)
+    b.adds_up(strip)
+    prove every machine in a.by_machine.keys() {
+      b.by_machine.has(machine) or a.strips_of(machine).is_empty()
+    }
+
+    same_total(
+      a.by_machine.keys(),
+      b.by_machine.keys(),
+      machine => a.strips_of(machine).count_of(strip),
+    )
+    sum_same(
+      b.by_machine.keys(),
+      machine => a.strips_of(machine).count_of(strip),
+      machine => b.strips_of(machine).count_of(strip),
+    )
+  }
+}
+
+spec fn Tracks.strips_of(self, machine: Text) -> [Strip] {
+  track = @by_machine.get(machine) else return []
+  track.strips(@limits)
+}
+
+proof fn same_track(a: Tracks, b: Tracks, machine: Text) {
+  require identical(a.limits, b.limits), a.got_the_same_as(b)
+  claim a.strips_of(machine) == b.strips_of(machine)
+
+  prove every position: Position { a.holds(machine, position) == b.holds(machine, position) }
+
+  if a.by_machine.get(machine) is some(x) {
+    x.lists_what_it_has(dawn, dusk)
+    prove x.during(dawn, dusk) == x.positions()
+  }
+
+  if b.by_machine.get(machine) is some(y) {
+    y.lists_what_it_has(dawn, dusk)
+    prove y.during(dawn, dusk) == y.positions()
+  }
+
+  if a.by_machine.get(machine) is some(x) and b.by_machine.get(machine) is some(y) {
+    same_positions(x, dawn, dusk, y, dawn, dusk)
+  }
+}
+
+spec fn Tracks.holds(self, machine: Text, position: Position) -> Bool {
+  @by_machine.get(machine) is some(track) and track.has(position)
+}
+
+proof fn Tracks.adds_up(self, strip: Strip) {
+  claim @strips().count_of(strip)
+    == @by_machine.keys().sum(machine => @strips_of(machine).count_of(strip))
+}
+
+proof fn same_total(a: [Text], b: [Text], f: fn(Text) -> Int) {
+  require every j in 0..a.size, i in 0..j { a[i] != a[j] }
+  require every j in 0..b.size, i in 0..j { b[i] != b[j] }
+  require every it in a { f(it) == 0 or b.has(it) }
+  require every it in b { f(it) == 0 or a.has(it) }
+  claim a.sum(f) == b.sum(f)
+  decreases a.size
+
+  if a.last() is some(last) {
+    if b.find(last) is some(at) {
+      same_total(a[..a.size - 1], b.without(at), f)
+      sum_without(b, at, f)
+    } else {
+      same_total(a[..a.size - 1], b, f)
+    }
+  }
+}
+
+proof fn counts_add_up(tracks: [Track], limits: Limits, strip: Strip) {
+  claim tracks.flat_map(track => track.strips(limits)).count_of(strip)
+    == tracks.sum(track => track.strips(limits).count_of(strip))
+
+  if tracks.size > 0 { counts_add_up(tracks[..tracks.size - 1], limits, strip) }
+}
+
+proof fn one_track_is_a_part(by_machine: Map<Text, Track>, machine: Text, limits: Limits) {
+  claim every strip: Strip {
+    strips_in(by_machine, limits).count_of(strip)
+      >= if by_machine.get(machine) is some(track) {
+        track.strips(limits).count_of(strip)
+      } else {
+        0
+      }
+  }
+}
