@@ -1,6 +1,6 @@
 // Each field's map of passes. Strips are routed to the tiles that they may touch, and the tiles are
 // then marked on all cores, each by one handler.
-import ./changes { Change }
+import ./changes { Change, leads, times_drawn }
 import ./farm { Farm, Field }
 import ./grids { Grid }
 import ./positions { Report }
@@ -10,6 +10,33 @@ import ./tiles { Mark, Tile, side }
 import ./tracks { Tracks }
 
 pub type Coverage { tracks: Tracks, pub readonly maps: List<FieldMap> }
+  claim every map in @maps { map.shows(@tracks.strips()) }
+
+// Whether each cell has one pass for each of these strips that covers it, and no others.
+spec fn FieldMap.shows(self, strips: [Strip]) -> Bool {
+  every column in 0..@field.grid.columns, row in 0..@field.grid.rows {
+    @passes_at(column, row) == strips.count(strip => covers(strip, @field.grid, column, row))
+  }
+}
+
+// The counts depend only on the settings, and on which positions were received. So the order of
+// uploads makes no difference, nor how they're cut up, nor how often a position is sent.
+pub proof fn same_positions_give_the_same_counts(a: Coverage, b: Coverage, settings: Farm) {
+  require a.is_for(settings), b.is_for(settings), a.tracks.got_the_same_as(b.tracks)
+  claim every at, field in settings.fields {
+    every column in 0..field.grid.columns, row in 0..field.grid.rows {
+      a.maps[at].passes_at(column, row) == b.maps[at].passes_at(column, row)
+    }
+  }
+
+  tracks.same_positions_give_the_same_strips(a.tracks, b.tracks)
+}
+
+spec fn Coverage.is_for(self, settings: Farm) -> Bool {
+  identical(@tracks.limits, settings.limits)
+    and @maps.size == settings.fields.size
+    and every at, map in @maps { identical(map.field, settings.fields[at]) }
+}
 
 // A copy shares its tiles until they're marked, so it's cheap to hand one over for saving.
 pub type FieldMap {
@@ -37,7 +64,9 @@ spec fn Handler.passes_at(self, column: Int, row: Int) -> Int {
 
 // Whether the cell's center is in the strip.
 pub spec fn covers(strip: Strip, grid: Grid, column: Int, row: Int) -> Bool {
-  grid.quad(strip.corners) is some(quad) and quad.covers(column, row)
+  grid.quad(strip.corners) returns _
+    and grid.quad(strip.corners) is some(quad)
+    and quad.covers(column, row)
 }
 
 // The passes that the changes add to a cell, less those that they take back.
@@ -59,15 +88,59 @@ spec fn Handler.pending(self, column: Int, row: Int) -> Int {
 }
 
 pub fn Coverage.new(settings: Farm) -> Coverage {
+  claim result.is_for(settings) and result.tracks.received.is_empty()
+
   Coverage { tracks: Tracks.new(settings.limits), maps: settings.fields.map(FieldMap.new) }
 }
 
 pub fn Coverage.add(edit self, reports: [Report]) {
+  claim @tracks.received == old @tracks.received + reports
+  claim every settings: Farm {
+    if (old self).is_for(settings) { @is_for(settings) }
+  }
+
   changes = @tracks.add(reports)
+  prove every grid: Grid, column: Int, row: Int {
+    passes_added(changes, grid, column, row)
+      == @tracks.strips().count(strip => covers(strip, grid, column, row))
+        - (old @tracks).strips().count(strip => covers(strip, grid, column, row))
+  } by {
+    passes_follow_strips(changes, (old @tracks).strips(), @tracks.strips(), grid, column, row)
+  }
+
   @maps.parallel_each((_, edit map) => map.apply(changes))
 }
 
-pub fn Coverage.snapshot(self) -> List<FieldMap> { @maps }
+pub fn Coverage.snapshot(self) -> List<FieldMap> {
+  claim identical(result, @maps)
+
+  @maps
+}
+
+proof fn passes_follow_strips(
+  changes: [Change],
+  from: [Strip],
+  to: [Strip],
+  grid: Grid,
+  column: Int,
+  row: Int,
+) {
+  require leads(changes, from, to)
+  claim from.count(strip => covers(strip, grid, column, row))
+      + passes_added(changes, grid, column, row)
+    == to.count(strip => covers(strip, grid, column, row))
+
+  drawn = changes.filter(it => it.action is :draw).map(it => it.strip)
+  erased = changes.filter(it => it.action is :erase).map(it => it.strip)
+  prove every strip: Strip {
+    times_drawn(changes, strip) == drawn.count_of(strip) - erased.count_of(strip)
+  }
+
+  prove is_permutation(from + drawn, to + erased)
+  prove passes_added(changes, grid, column, row)
+    == drawn.count(strip => covers(strip, grid, column, row))
+      - erased.count(strip => covers(strip, grid, column, row))
+}
 
 fn FieldMap.new(field: Field) -> FieldMap {
   claim identical(result.field, field)
