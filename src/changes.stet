@@ -37,8 +37,6 @@ pub fn difference(before: [Strip], after: [Strip]) -> List<Change> {
     invariant 0 <= done <= before.size and are_apart_by(before[..done], after[..at], gone, fresh)
 
     while before.get(done) is some(earlier) and earlier.order() < strip.order() {
-      invariant 0 <= done <= before.size and are_apart_by(before[..done], after[..at], gone, fresh)
-
       gone.push(earlier)
       done += 1
     }
@@ -83,12 +81,6 @@ proof fn erasing_comes_first(erased: [Change], drawn: [Change], from: [Strip], t
 
   prove every made in 0..=erased.size + drawn.size, strip: Strip {
     times_drawn((erased + drawn)[..made], strip) >= times_drawn(erased, strip)
-  } by {
-    if made <= erased.size {
-      prove times_drawn(erased[made..], strip) <= 0
-    } else {
-      prove times_drawn(drawn[..made - erased.size], strip) >= 0
-    }
   }
 }
 

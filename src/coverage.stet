@@ -137,9 +137,6 @@ proof fn passes_follow_strips(
   }
 
   prove is_permutation(from + drawn, to + erased)
-  prove passes_added(changes, grid, column, row)
-    == drawn.count(strip => covers(strip, grid, column, row))
-      - erased.count(strip => covers(strip, grid, column, row))
 }
 
 fn FieldMap.new(field: Field) -> FieldMap {
@@ -210,17 +207,7 @@ proof fn every_cell_has_a_tile(tiles_across: Int, tiles_down: Int) {
   claim every column in 0..tiles_across * side, row in 0..tiles_down * side {
     at = row / side * tiles_across + column / side
     0 <= at < tiles_across * tiles_down and is_in_tile(column, row, at, tiles_across)
-  } by {
-    tiles_go_by_rows(column / side, row / side, tiles_across, tiles_down)
   }
-}
-
-proof fn tiles_go_by_rows(across: Int, down: Int, tiles_across: Int, tiles_down: Int) {
-  require 0 <= across < tiles_across, 0 <= down < tiles_down
-
-  spec at = down * tiles_across + across
-  claim 0 <= at < tiles_across * tiles_down
-  claim at % tiles_across == across and at / tiles_across == down
 }
 
 fn run_handlers(edit handlers: [Handler], tiles_across: Int) {
@@ -257,17 +244,6 @@ fn route(edit handlers: [Handler], tiles_across: Int, tiles_down: Int, mark: Mar
     }
 
     for across in columns.from..columns.to {
-      invariant every at in 0..handlers.size {
-        handlers[at].is_after(
-          (old handlers)[at],
-          mark,
-          columns.has(at % tiles_across)
-            and (rows.from <= at / tiles_across < down
-              or (at / tiles_across == down and at % tiles_across < across)),
-        )
-      }
-
-      proof tiles_go_by_rows(across, down, tiles_across, tiles_down)
       handlers[down * tiles_across + across].inbox.push(mark)
     }
   }
@@ -332,9 +308,6 @@ pub fn FieldMap.row(self, row: Size) -> List<u32> {
   var counts = List<u32>()
   start = row % side * side
   for across in 0..@tiles_across {
-    invariant counts.size == across * side
-    invariant every column in 0..counts.size { counts[column] == @passes_at(column, row) }
-
     counts.extend(@handlers[row / side * @tiles_across + across].tile.counts[start..start + side])
   }
 

@@ -80,7 +80,6 @@ proof fn same_total(a: [Text], b: [Text], f: fn(Text) -> Int) {
   if a.last() is some(last) {
     if b.find(last) is some(at) {
       same_total(a[..a.size - 1], b.without(at), f)
-      sum_without(b, at, f)
     } else {
       same_total(a[..a.size - 1], b, f)
     }

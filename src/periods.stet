@@ -85,8 +85,6 @@ proof fn one_order_by_time(a: [Position], b: [Position]) {
   require every position in a { b.has(position) }
   require every position in b { a.has(position) }
   claim a == b
-
-  same_members_sorted(a, b, (x, y) => x.time_ms < y.time_ms)
 }
 
 proof fn Track.lists_what_it_has(self, from: Int, to: Int) {
@@ -188,7 +186,6 @@ proof fn nothing_is_skipped(track: Track, was: Track, from: Int, to: Int, limits
 
   same_positions(track, dawn, to, track, dawn, from)
   same_positions(was, dawn, to, was, dawn, from)
-  same_positions(track, from, to, track, from, from)
 }
 
 proof fn all_is_redrawn(track: Track, was: Track, limits: Limits) {

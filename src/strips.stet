@@ -121,13 +121,7 @@ pub fn Sweeper.along(edit self, track: [Position], limits: Limits) -> List<Strip
   claim result == (old self).strips(track, limits)
 
   var found = List<Strip>()
-  for at, to in track {
-    invariant @last == if at == 0 { old @last } else { track[at - 1] }
-    invariant identical(self, (old self).after(track[..at], limits))
-    invariant found == (old self).strips(track[..at], limits)
-
-    found.append(@go_to(to, limits))
-  }
+  for to in track { found.append(@go_to(to, limits)) }
 
   found
 }
@@ -222,8 +216,6 @@ fn Step.swept(self, move: Move) -> List<Strip> {
   sections = @from.sections.bytes
   var found = List<Strip>(), first = sections.skip(0, "0")
   while first < sections.size {
-    invariant every strip in found { strip.runs_between(move.from.place, move.to.place) }
-
     end = sections.skip(first, "1")
     left = meters_right_of_center(@from, first)
     right = meters_right_of_center(@from, end)

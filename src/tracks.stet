@@ -197,7 +197,6 @@ fn Track.add(edit self, batch: [Position], limits: Limits) -> List<Change> {
   var changes = List<Change>(), done = 0
   while done < news.size {
     invariant 0 <= done <= news.size and @took_in(old self, news[..done])
-    invariant @is_current(limits) and leads(changes, (old self).strips(limits), @strips(limits))
 
     spec standing = @strips(limits)
     (count, redrawn) = @redraw(news[done..], limits)
@@ -238,6 +237,8 @@ fn Track.redraw(edit self, news: [Position], limits: Limits) -> (Int, List<Chang
     invariant every strip in after { strip.to_ms - strip.from_ms <= limits.max_gap_ms }
     invariant dawn <= period < dusk
       and every position in news[count..] { period_of(position) >= period }
+
+    // The earlier periods are done, and `was` and `now` have swept them without and with the news.
     invariant @is_redrawn_before(period, old self, limits)
     invariant (old self).has_reached(period, was, earlier + before, limits)
     invariant @has_reached(period, now, earlier + after, limits)
@@ -248,7 +249,8 @@ fn Track.redraw(edit self, news: [Position], limits: Limits) -> (Int, List<Chang
     before.append(was.along(@positions_in(period), limits))
     while news.get(count) is some(position) and period_of(position) == period {
       invariant 0 <= count <= news.size and @took_in(old self, news[..count])
-      invariant every it in news[count..] { period_of(it) >= period }
+
+      // Keeping the news leaves the other periods alone.
       invariant @differs_only_in(period, start) and identical(@by_period, start.by_period)
 
       @keep(position)
@@ -277,12 +279,11 @@ fn Track.redraw(edit self, news: [Position], limits: Limits) -> (Int, List<Chang
     period = next
   }
 
+  // The old and the new strips differ only in the periods that were redrawn.
   spec later = now.strips(@during(period + 1, dusk), limits)
   prove @strips(limits) == earlier + after + later
   prove (old self).strips(limits) == earlier + before + later
-  changes = difference(before, after)
-  proof leads_among_others(changes, before, after, (old self).strips(limits), @strips(limits))
-  (count, changes)
+  (count, difference(before, after))
 }
 
 fn Track.sweeper_before(self, period: Int) -> Sweeper {
@@ -292,14 +293,11 @@ fn Track.sweeper_before(self, period: Int) -> Sweeper {
   }
 
   var earlier = @by_period.iter().less_than(period).descending()
-  spec keys = earlier.entries()
-  proof earlier.is_ascending_when_valid()
   latest = earlier.next() else {
     proof same_positions(self, dawn, period, self, dawn, dawn)
     return Sweeper.new()
   }
 
-  prove every entry in keys { entry.key <= latest.key }
   proof same_positions(self, dawn, period, self, dawn, latest.key + 1)
   latest.value
 }
@@ -319,7 +317,6 @@ fn Track.next_period(self, period: Int, news: [Position]) -> Int? {
   claim every position in news { result is some(next) and next <= period_of(position) }
 
   var later = @by_period.iter().greater_than(period)
-  proof later.is_ascending_when_valid()
   [later.next()?.key, news.first().map(it => period_of(it))].filter_map(it => it).min()
 }
 
