@@ -115,7 +115,8 @@ proof fn is_beside_its_place(bar: Bar, left: F64, right: F64) {
   claim are_abreast(bar.place, bar.beside(left), bar.beside(right))
 }
 
-// The run that the next position belongs to.
+// The rest describes the sweeper between two gaps. This is the run that the next position belongs
+// to.
 spec fn Run.then(self, next: Position, limits: Limits) -> Run {
   is_joined = @positions.last() is some(last) and next.time_ms - last.time_ms <= limits.max_gap_ms
   Run { positions: if is_joined { @positions + [next] } else { [next] } }

@@ -69,6 +69,7 @@ proof fn Tracks.adds_up(self, strip: Strip) {
     == @by_machine.keys().sum(machine => @strips_of(machine).count_of(strip))
 }
 
+// The machines may have been first heard from in different orders.
 proof fn same_total(a: [Text], b: [Text], f: fn(Text) -> Int) {
   require every j in 0..a.size, i in 0..j { a[i] != a[j] }
   require every j in 0..b.size, i in 0..j { b[i] != b[j] }

@@ -1,4 +1,7 @@
 // The proof that redrawing a few periods gives the strips of the whole track.
+//
+// A track's sweeper at a period depends only on its earlier positions. So a redraw can start from
+// the sweeper that was kept, and once it's as it was before, the later positions sweep as they did.
 part of tracks
 
 // Every period is in `dawn..dusk`.
@@ -176,6 +179,7 @@ proof fn the_rest_is_as_it_was(track: Track, was: Track, period: Int, limits: Li
   prove track.during(dawn, dusk) == track.positions() and was.during(dawn, dusk) == was.positions()
 }
 
+// Periods that have no sweeper have no positions, so the redraw can pass over them.
 proof fn nothing_is_skipped(track: Track, was: Track, from: Int, to: Int, limits: Limits) {
   require from <= to, track.is_redrawn_before(from, was, limits)
   require every entry in track.by_period.entries() { not from <= entry.key < to }

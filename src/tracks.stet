@@ -47,15 +47,16 @@ fn period_of(position: Position) -> Int { position.time_ms.floor_div(period_ms) 
 // The strips of every machine's whole track.
 pub spec fn Tracks.strips(self) -> [Strip] { strips_in(@by_machine, @limits) }
 
+// No strip that stands crosses a gap in its own machine's track.
 pub proof fn Tracks.never_cross_a_gap(self) {
-  claim every strip in @strips() {
-    any track in @by_machine.values() { strip.avoids_gaps(track.positions(), @limits) }
-  }
-
-  prove every track in @by_machine.values() {
+  claim every track in @by_machine.values() {
     every strip in track.strips(@limits) { strip.avoids_gaps(track.positions(), @limits) }
   } by {
     no_strip_crosses_a_gap(track.positions(), @limits)
+  }
+
+  claim every strip in @strips() {
+    any track in @by_machine.values() { track.strips(@limits).has(strip) }
   }
 }
 
