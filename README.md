@@ -62,6 +62,12 @@ holds for a drill up to 12 m wide, one to ten reports a second, and positions wi
 truth. Cells within 7 cm of the pass's sides or 40 cm of its ends may or may not count. Lifting the
 sections is an end, and so is a gap in the reports.
 
+**A run of under 2 m between two gaps isn't drawn at all,** since it's too short to give a heading.
+It shows as bare: 1.9 m with a 6 m drill is a missed strip of about 12 m². The same goes for a
+machine's first and last run, and a jump above `max_speed_kmh` ends a run as a gap does. A run is
+measured from its first position to the farthest, so with wobble one of 1.9 to 2.1 m may go either
+way.
+
 The rule is that **going back less than 30 cm is wobble.** The implement stays at the farthest point
 that it reached, until the machine passes it. So backing up by less than that isn't seen as a second
 pass, and a receiver that wobbles by more than that does make overlaps.

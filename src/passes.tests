@@ -62,8 +62,7 @@ fn Drive.stretches(self, does_pause_end: Bool) -> List<Stretch> {
   var found = List<Stretch>(), is_ended = false
   for at in 1..@truths.size {
     (from, to) = (@truths[at - 1].meters, @truths[at].meters)
-    is_silent = @truths[at].time_ms - @truths[at - 1].time_ms > limits.max_gap_ms
-    if is_silent or not @truths[at - 1].is_down {
+    if @is_silent_before(at) or not @truths[at - 1].is_down {
       is_ended = is_ended or does_pause_end or from != to
     } else if not is_ended
         and found.last() is some(last)
@@ -76,6 +75,26 @@ fn Drive.stretches(self, does_pause_end: Bool) -> List<Stretch> {
   }
 
   found
+}
+
+// The drive, with the drill lifted wherever it got less than this far between two silences.
+fn Drive.without_runs_under(self, meters: F64) -> Drive {
+  var drive = copy self, start = 0
+  for end in 1..=@truths.size {
+    if end < @truths.size and not @is_silent_before(end) { continue }
+
+    if @truths[start..end].all(it => (it.meters - @truths[start].meters).abs() < meters) {
+      for edit truth in drive.truths[start..end] { truth.is_down = false }
+    }
+
+    start = end
+  }
+
+  drive
+}
+
+fn Drive.is_silent_before(self, at: Int) -> Bool {
+  @truths[at].time_ms - @truths[at - 1].time_ms > limits.max_gap_ms
 }
 
 // How far inside the stretch a point is. Outside, it's negative.
@@ -120,7 +139,10 @@ fn Drive.expect_counts(self, edit rng: random.Rng, wobble: Wobble?, at_sides: F6
   var all = Coverage.new(farm.parse("\{\"cell_meters\":0.25,\"fields\":[{field}]}"))
   for upload in uploads { all.add(upload) }
 
-  (broken, joined) = (@stretches(does_pause_end: true), @stretches(does_pause_end: false))
+  // A run of under 2 m has no heading, and isn't drawn. Wobble at its two ends blurs that limit.
+  blur = if wobble is none { 0.002 } else { 0.102 }
+  broken = @without_runs_under(2.0 + blur).stretches(does_pause_end: true)
+  joined = @without_runs_under(2.0 - blur).stretches(does_pause_end: false)
   grid = all.maps[0].field.grid
   scale = origin.scale()
   for row in 0..grid.rows {
@@ -185,4 +207,19 @@ test "a silence adds no pass, and nothing is drawn across it" (seed: u64, wobble
 
   (at_sides, at_ends) = if wobble is none { (0.002, 0.002) } else { (0.07, 0.4) }
   drive.expect_counts(edit rng, wobble, at_sides, at_ends)
+}
+
+test "a run of under 2 m between silences isn't drawn, and a longer one is" (
+  seed: u64,
+  wobble: Wobble?,
+) {
+  var rng = random.new(seed), drive = Drive.new(edit rng)
+  for _ in 0..5 {
+    meters = [0.1, 0.25, 1.0, 1.85, 1.99, 2.01, 2.15, 2.5][rng.below(8)]
+    drive.leg(edit rng, meters / 2.0, any_speed, rng.chance(0.8))
+    drive.leg(edit rng, meters / 2.0, any_speed, rng.chance(0.8))
+    drive.fall_silent([0.0, 0.0, 0.1, 0.25, 1.0][rng.below(5)])
+  }
+
+  drive.expect_counts(edit rng, wobble, at_sides: 0.07, at_ends: 0.4)
 }
