@@ -11,13 +11,18 @@
 - **How far can a receiver wobble?** We're told 5 cm, and take going back 30 cm or more as real. A
   poorer receiver makes overlaps for as long as it stands with the sections down. A larger limit
   would hide those, but also a short second pass.
+- **Is it all right that a tight bend can show false overlaps?** Under 25 m of radius, the implement
+  may follow each change of heading at once, wobble included. Smoothing that too would make it lag
+  in real turns, and change the headlands of maps that have been made. We've left it.
 
 ## Rules that must always hold
 1. No strip is drawn across a reporting gap that's longer than the limit.
 2. A position that's sent again never counts as a second pass.
 3. The final cell counts are the same whatever order the uploads arrived in.
 4. One pass counts once in each cell, also where the machine stopped or crept: wobble, tile edges
-   and the joints between strips never show as gaps or overlaps.
+   and the joints between strips never show as gaps or overlaps. That holds on a straight line and
+   in a bend of 25 m radius or more, within the limits under Wobble in README.md. A tighter bend
+   can show false overlaps, and a run of under 2 m between two gaps isn't drawn.
 5. A live machine doesn't wait behind a backlog, and the backlog still gets drawn.
 6. No upload is lost, and no map is left half written, whenever the worker is stopped.
 

@@ -62,6 +62,12 @@ holds for a drill up to 12 m wide, one to ten reports a second, and positions wi
 truth. Cells within 7 cm of the pass's sides or 40 cm of its ends may or may not count. Lifting the
 sections is an end, and so is a gap in the reports.
 
+**A bend of 25 m radius or more counts once too,** with 20 cm at its sides that may go either way.
+Where the sections are lifted in a bend, the end is askew, since the heading lags. **A tighter bend
+can show overlaps that aren't there,** the more so the wider and slower the drill. A 6 m drill that
+creeps round a bend of 8 m radius at 0.3 m/s, with ten reports a second and 2 cm of noise, got 9 m²,
+with up to 5 passes in a cell. A 12 m drill with 5 cm of noise got over 50 m² in a quarter turn.
+
 **A run of under 2 m between two gaps isn't drawn at all,** since it's too short to give a heading.
 It shows as bare: 1.9 m with a 6 m drill is a missed strip of about 12 m². The same goes for a
 machine's first and last run, and a jump above `max_speed_kmh` ends a run as a gap does. A run is

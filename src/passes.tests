@@ -1,5 +1,5 @@
-// Compares the counts with what a drill really sowed, on generated drives along a straight line.
-// What's right comes from the true drive alone, and not from any strips.
+// Compares the counts with what a drill really sowed, on generated drives along a line that's
+// straight or bends. What's right comes from the true drive alone, and not from any strips.
 import math { tau }
 import random
 import ./coverage { Coverage }
@@ -14,7 +14,11 @@ data Truth { time_ms: Int, meters: F64, is_down: Bool }
 // Ground that was sown in one go, however the speed changed.
 data Stretch { from: F64, to: F64 }
 
-type Drive { width: F64, facing: Offset, every_ms: Int, truths: List<Truth> }
+// With a radius, the line bends right for this far from the origin, or left if the radius is
+// negative. It's straight before and after.
+const bend_meters = 8.0
+
+type Drive { width: F64, facing: Offset, radius: F64? = none, every_ms: Int, truths: List<Truth> }
 
 // How the positions err. None is more than 5 cm from the truth.
 type Wobble = scattered | at_the_limit | to_and_fro | drifting
@@ -30,6 +34,40 @@ fn Drive.new(edit rng: random.Rng) -> Drive {
     every_ms: [100, 100, 200, 500, 1000][rng.below(5)],
     truths: [Truth { time_ms: 0, meters: between(edit rng, -9.0, -8.0), is_down: true }],
   }
+}
+
+// The point that's this far along the line, and the line's direction there.
+fn Drive.course_at(self, meters: F64) -> (Offset, Offset) {
+  radius = @radius else return (@facing.times(meters), @facing)
+  bent = meters.clamp(0.0, bend_meters)
+  (sin, cos) = ((bent / radius).sin(), (bent / radius).cos())
+  right = @facing.turned_right()
+  point = @facing.times(radius * sin).plus(right.times(radius - radius * cos))
+  facing = @facing.times(cos).plus(right.times(sin))
+  (point.plus(facing.times(meters - bent)), facing)
+}
+
+// How far along the line a point is, and how far from it.
+fn Drive.locate(self, point: Offset) -> (F64, F64) {
+  (ahead, right) = (point.dot(@facing), point.dot(@facing.turned_right()))
+  radius = @radius else return (ahead, right.abs())
+  if ahead <= 0.0 { return (ahead, right.abs()) }
+
+  (exit, facing) = @course_at(bend_meters)
+  beyond = point.plus(exit.times(-1.0))
+  if beyond.dot(facing) >= 0.0 {
+    return (bend_meters + beyond.dot(facing), beyond.dot(facing.turned_right()).abs())
+  }
+
+  outward = (radius - right) * radius / radius.abs()
+  (ahead.atan2(outward) * radius.abs(), (ahead.hypot(outward) - radius.abs()).abs())
+}
+
+// A heading is that of the last 2 m, or up to 7 m with long steps. So in a bend it lags by half of
+// that, and lifting the sections there leaves an end that's askew by up to this much.
+fn Drive.skew(self, aside: F64) -> F64 {
+  radius = @radius else return 0.0
+  3.5 * aside / (radius.abs() - aside)
 }
 
 fn Drive.go(edit self, meters: F64, steps: Int, is_down: Bool) {
@@ -115,7 +153,7 @@ fn Drive.reports(self, edit rng: random.Rng, wobble: Wobble?) -> List<Report> {
     }
 
     truth = @truths[at]
-    real = @facing.times(truth.meters)
+    (real, _) = @course_at(truth.meters)
     position = Position {
       time_ms: truth.time_ms,
       place: place(real.east + error.east, real.north + error.north),
@@ -128,14 +166,23 @@ fn Drive.reports(self, edit rng: random.Rng, wobble: Wobble?) -> List<Report> {
 }
 
 // Sends the drive in shuffled uploads, some twice. Only a cell that's within these distances of a
-// stretch's sides or ends may go either way, and even there the stretch counts at most once.
-fn Drive.expect_counts(self, edit rng: random.Rng, wobble: Wobble?, at_sides: F64, at_ends: F64) {
+// stretch's sides or ends may go either way, and even there the stretch counts at most once,
+// unless it may overlap.
+fn Drive.expect_counts(
+  self,
+  edit rng: random.Rng,
+  wobble: Wobble?,
+  at_sides: F64,
+  at_ends: F64,
+  may_overlap: Bool = false,
+) {
   reports = @reports(edit rng, wobble)
   var uploads = reports.chunks(rng.between(1, 3) + reports.size / 8).map(upload => copy upload)
   uploads.append(rng.sample(uploads, 2))
   rng.shuffle(edit uploads)
 
-  field = "\{\"name\":\"home\",\"boundary\":{rectangle(-14.0, -14.0, 14.0, 14.0)}}"
+  // It's a hair under 28 m each way, so that the grid has no cells outside the field.
+  field = "\{\"name\":\"home\",\"boundary\":{rectangle(-14.0, -13.99, 13.99, 14.0)}}"
   var all = Coverage.new(farm.parse("\{\"cell_meters\":0.25,\"fields\":[{field}]}"))
   for upload in uploads { all.add(upload) }
 
@@ -148,11 +195,11 @@ fn Drive.expect_counts(self, edit rng: random.Rng, wobble: Wobble?, at_sides: F6
   for row in 0..grid.rows {
     for column, count in all.maps[0].row(row) {
       cell = scale.offset(origin, grid.place(F64(column) + 0.5, F64(row) + 0.5))
-      meters = cell.dot(@facing)
-      depth = @width / 2.0 - cell.dot(@facing.turned_right()).abs()
-      least = broken.count(it => depth > at_sides and it.depth(meters) > at_ends)
+      (meters, aside) = @locate(cell)
+      depth = @width / 2.0 - aside
+      least = broken.count(it => depth > at_sides and it.depth(meters) > at_ends + @skew(aside))
       most = joined.count(it => depth > -at_sides and it.depth(meters) > -at_ends)
-      expect least <= count <= most
+      expect least <= count and (count <= most or (may_overlap and most > 0))
     }
   }
 }
@@ -222,4 +269,41 @@ test "a run of under 2 m between silences isn't drawn, and a longer one is" (
   }
 
   drive.expect_counts(edit rng, wobble, at_sides: 0.07, at_ends: 0.4)
+}
+
+// Drives, creeps and stands on the way into a bend, round it and out.
+fn Drive.round_a_bend(edit rng: random.Rng, radii: [F64]) -> Drive {
+  var drive = Drive.new(edit rng)
+  drive.radius = radii[rng.below(radii.size)] * if rng.chance(0.5) { 1.0 } else { -1.0 }
+  drive.leg(edit rng, 7.0, any_speed[4..], true)
+  for _ in 0..5 {
+    drive.leg(edit rng, between(edit rng, 1.5, 3.0), any_speed, true)
+  }
+
+  drive.leg(edit rng, 10.0, any_speed[4..], true)
+  drive
+}
+
+test "a bend of 25 m radius or more counts once, however it wobbles" (seed: u64, wobble: Wobble?) {
+  var rng = random.new(seed)
+  drive = Drive.round_a_bend(edit rng, [25.0, 25.0, 40.0, 100.0])
+  drive.expect_counts(edit rng, wobble, at_sides: 0.2, at_ends: 0.4)
+}
+
+test "at a steady speed and without wobble, a bend of 15 m radius or more counts once" (seed: u64) {
+  var rng = random.new(seed), drive = Drive.new(edit rng)
+  drive.radius = [15.0, -15.0, 18.0, -22.0][rng.below(4)]
+  drive.leg(edit rng, 28.0, any_speed[1..], true)
+  drive.expect_counts(edit rng, none, at_sides: 0.4, at_ends: 0.4)
+}
+
+// Once the heading has changed by 11.5 degrees in 2 m, the bar follows it at once. Wobble, a change
+// of speed or catching up after a crawl can then swing an end of it back.
+test "a tighter bend may add passes, but leaves no crack and stays on the pass" (
+  seed: u64,
+  wobble: Wobble?,
+) {
+  var rng = random.new(seed)
+  drive = Drive.round_a_bend(edit rng, [10.0, 10.0, 12.0, 18.0])
+  drive.expect_counts(edit rng, wobble, at_sides: 0.4, at_ends: 0.4, may_overlap: true)
 }
