@@ -13,6 +13,8 @@ pub fn Folder.in_maps(self, name: Str) -> Path { "{@top}/maps/{name}" }
 
 // Makes the subfolders, and keeps other workers out until the result is dropped.
 pub fn Folder.open(self) -> io.Lock {
+  claim never uses files except [io.lock, io.make_folders, io.sync]
+
   lock = io.lock("{@top}/", 0s)
   for name in ["accepted", "inbox", "maps"] {
     io.make_folders("{@top}/{name}")
@@ -33,6 +35,13 @@ fn visible_names(folder: Path) -> List<Text> {
 // Moves an upload out of the inbox, and returns its new name. Returns none if it has been removed
 // or changed since it was listed.
 pub fn Folder.accept(self, upload: io.Entry) -> Text? {
+  claim never uses files except [files.read, io.rename_new]
+  claim if succeeds and result is some(name) {
+    any io.rename_new(from, to, _) returned _ {
+      from == @in_inbox(upload.name) and to == @in_accepted(name)
+    }
+  }
+
   if io.stat_no_follow(@in_inbox(upload.name)) != upload.stat { return none }
 
   // Machines may use a name again, and the earlier upload has to be kept.

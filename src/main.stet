@@ -7,6 +7,7 @@ import sockets
 import ./farm
 import ./folders { Folder }
 import ./intake
+import ./saving
 import ./worker
 
 // Turns farm machines' positions into a coverage map of each field.
@@ -24,6 +25,10 @@ Options is cli.Cli {
 }
 
 type Interval = Duration where it > 0s, "must be more than 0s"
+
+// An upload is only ever renamed to a free name, and a map is only ever replaced whole. Nothing is
+// removed, or written in place.
+claim never uses files except [files.read, Folder.open, Folder.accept, saving.Saver.save_changed]
 
 // How long the last save may take, after a signal.
 const grace = 2m

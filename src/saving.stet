@@ -29,6 +29,8 @@ pub fn Saver.new(folder: Folder, missed_strip_meters: F64) -> Saver {
 
 // If one field can't be saved, it still tries the others before it fails.
 pub fn Saver.save_changed(edit self, maps: [FieldMap]) {
+  claim never uses files except [io.save]
+
   var failure: io.Error? = none
   for map in maps {
     if @saved_revisions.get(map.field.name) == map.revision { continue }

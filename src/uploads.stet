@@ -16,6 +16,8 @@ type Batcher { reports: List<Report> = [], minutes: Set<(Text, Int)> = Set() }
 
 // Returns the batch if this fills it.
 fn Batcher.add(edit self, take report: Report) -> List<Report>? {
+  claim (result else []) + @reports == old @reports + [report]
+
   @minutes.add((report.machine, report.position.time_ms.floor_div(60_000)))
   @reports.push(report)
   if @reports.size < max_batch_size and @minutes.size < max_batch_minutes { return none }

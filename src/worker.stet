@@ -17,9 +17,10 @@ shared port Maps = Coverage { add, snapshot }
 
 // Works until it's canceled, or with `once`, until the inbox is done, and then saves the maps.
 pub fn run(folder: Folder, settings: Farm, options: Options) -> Ending {
+  // Or else a map would lose what it showed in the last run.
+  claim before Saver.save_changed(_, _) { redraw_accepted returned _ }
+
   with Maps = Coverage.new(settings), Batches = Lanes.new() {
-    // Nothing is saved before this has finished, or a map would lose what it showed in the last
-    // run.
     redraw_accepted(folder) catch e { return ending_after(e) }
 
     var saver = Saver.new(folder, settings.missed_strip_meters)
@@ -46,6 +47,8 @@ pub fn run(folder: Folder, settings: Farm, options: Options) -> Ending {
 }
 
 fn redraw_accepted(folder: Folder) {
+  claim if succeeds { uploads.read never failed }
+
   for name in folder.accepted() { _ = uploads.read(folder, name, batch => Maps.add(batch)) }
 }
 
