@@ -1,0 +1,34 @@
+import system { FakeDisk }
+
+with Fs, Disk, FileInfo, FileControl = FakeDisk.new()
+
+fn farm() -> Folder {
+  for name in ["accepted", "inbox"] { io.make_folders("farm/{name}") }
+  Folder.at("farm")
+}
+
+// Puts an upload in the inbox, and returns it as it's listed.
+fn send(folder: Folder, text: Str) -> io.Entry {
+  io.save(folder.in_inbox("a"), text)
+  io.Entry { name: "a", stat: io.stat(folder.in_inbox("a")) else panic("it was just saved") }
+}
+
+test "an upload never takes the place of an earlier one, even if the clock was set back" {
+  folder = farm()
+  upload = send(folder, "new")
+  now = Clock.now().ms()
+  for stamp in now..now + 500 { Fs.files["farm/accepted/{stamp}-a"] = copy "old".bytes }
+
+  name = folder.accept(upload) else panic("it's still there")
+  expect name == "{now + 500}-a" and io.read_text(folder.in_accepted(name)) == "new"
+  expect folder.accepted().size == 501 and folder.inbox().is_empty()
+}
+
+test "an upload that has changed since it was listed waits for the next look" {
+  folder = farm()
+  listed = send(folder, "half")
+  whole = send(folder, "half, and the rest")
+  expect folder.accept(listed) is none and folder.inbox() == ["a"]
+  expect folder.accept(whole) is not none and folder.accept(whole) is none
+  expect folder.accepted().size == 1
+}
