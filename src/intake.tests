@@ -1,4 +1,8 @@
+import system { FakeDisk }
+import ./lanes { Lanes }
 import ./samples { drive, upload_text }
+
+with Fs, Disk, FileInfo, FileControl = FakeDisk.new(), Batches = Lanes.new()
 
 fn lane_at(now_seconds: Int, size: Int = 500) -> Lane {
   tail = "cut off\"}\n" + upload_text(drive("ann", 1000, (0.0, 0.0), (0.0, 3.0), 1))
@@ -10,4 +14,32 @@ test "an upload is live if it's small and has a position from about now" {
   expect lane_at(each(879, 1122)) == :backlog
   expect lane_at(1000, max_live_bytes + 1) == :backlog
   expect lane_of(0, "", Moment.epoch(), 2m) == :backlog
+}
+
+// A position for each second of ten minutes, which end this long ago.
+fn ten_minutes(machine: Str, ago: Duration) -> Text {
+  start = (Clock.now() - ago - 10m).seconds()
+  upload_text(drive(machine, start, (0.0, 0.0), (0.0, 600.0), 600))
+}
+
+// Takes in these uploads while nothing is drawn, and returns whether they were whole.
+fn take_in_all(texts: [Text]) -> Bool {
+  for name in ["accepted", "inbox"] { io.make_folders("farm/{name}") }
+  for at, text in texts { io.save("farm/inbox/{at}", text) }
+  run(Folder.at("farm"), Options { once: true, live_within: 2m })
+}
+
+test "an upload that runs up to now goes in the live lane, and an older one doesn't" {
+  expect take_in_all([ten_minutes("bo", 1h), ten_minutes("cy", 3m), ten_minutes("ann", 0s)])
+  expect Batches.waiting(:live) == 1 and Batches.waiting(:backlog) == 2
+
+  var order = List<Text>()
+  lanes.take_each(batch => order.push(batch[0].machine))
+  expect order == ["ann", "bo", "cy"]
+}
+
+test "a skipped line is reported, in either lane" {
+  (ago, lane) = each((0s, Lane.live), (1h, Lane.backlog))
+  expect not take_in_all(["junk\n" + ten_minutes("ann", ago)])
+  expect Batches.waiting(lane) == 1
 }

@@ -111,7 +111,8 @@ test "a running worker saves regularly, but only what has changed" with scenario
 
 test "a live machine is on the map while a backlog is still being read" with scenarios {
   with_farm(() => {
-    _ = start_command("farm --save-every 1s")
+    (option, seconds_ago) = each(("", 0), (" --live-within 1h", 3000))
+    _ = start_command("farm --save-every 1s{option}")
     wait(2s)
 
     // With a slow disk, the backlog takes a minute or more. Its last upload is in the east.
@@ -121,7 +122,7 @@ test "a live machine is on the map while a backlog is still being read" with sce
     }
 
     wait(3s)
-    send("live", pass("ann", now_seconds(), 2.0))
+    send("live", pass("ann", now_seconds() - seconds_ago, 2.0))
     expect becomes_true(12s, () => saved_row() == "1 1 1 1 0 0 0 0")
     expect names_in("inbox").size > 60
 
