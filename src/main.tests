@@ -92,6 +92,55 @@ test "missing or wrong settings stop the worker before it touches an upload" wit
   })
 }
 
+fn set(setting: Str) {
+  settings = read_file("farm/farm.json") else panic("it's in every scene")
+  write_file("farm/farm.json", "\{{setting},{settings[1..]}")
+}
+
+test "the limits in farm.json decide what's drawn, also of uploads from earlier runs"
+    with scenarios {
+  with_farm(() => {
+    // The pass has a position each second, and goes at 10.8 km/h.
+    send("a", pass("ann", 0, 2.0))
+    expect run_command(once).exit_code == 0 and saved_row() == "1 1 1 1 0 0 0 0"
+
+    (setting, row) = each(
+      (`"max_gap_seconds":1`, "1 1 1 1 0 0 0 0"),
+      (`"max_gap_seconds":0.999`, "0 0 0 0 0 0 0 0"),
+      (`"max_speed_kmh":10.9`, "1 1 1 1 0 0 0 0"),
+      (`"max_speed_kmh":10.7`, "0 0 0 0 0 0 0 0"),
+    )
+
+    set(setting)
+    expect run_command(once).exit_code == 0 and saved_row() == row
+  })
+}
+
+test "farm.json says how wide a missed strip can be" with scenarios {
+  with_farm(() => {
+    send("a", pass("ann", 0, 2.0))
+    (meters, missed_m2) = each(("4", 8), ("3.9", 0))
+    set("\"missed_strip_meters\":{meters}")
+    expect run_command(once).stdout.ends_with(", {missed_m2} m² in missed strips\n")
+  })
+}
+
+test "ground in two fields counts in both, and one that can't be saved doesn't hold up the other"
+    with scenarios {
+  with_farm(() => {
+    boundary = rectangle(0.0, 0.0, 7.99, 1.99)
+    first = `"fields":[{"name":"away","boundary":` + boundary + "},"
+    write_file("farm/farm.json", farm_json(boundary).replace(`"fields":[`, first))
+    send("a", pass("ann", 0, 2.0))
+    write_file("farm/maps/away.asc/in the way", "")
+    expect run_command(once).exit_code == 1 and saved_row() == "1 1 1 1 0 0 0 0"
+
+    main_host().run_function(() => io.remove_tree("farm/maps/away.asc"))
+    expect run_command(once).exit_code == 0
+    expect read_file("farm/maps/away.asc") == read_file("farm/maps/home.asc")
+  })
+}
+
 fn now_seconds() -> Int { checkpoint().at / 1000 }
 
 test "a running worker saves regularly, but only what has changed" with scenarios {

@@ -23,6 +23,15 @@ test "only lowered sections sweep, counted from the driver's left" {
   expect outlines([position(0, 0.0, 0.0, "0000"), position(1, 3.0, 0.0, "1111")]).is_empty()
 }
 
+test "a position's width holds until the next one" {
+  track = [
+    position(0, 0.0, 0.0),
+    Position { ..position(1, 0.0, 3.0), width_mm: 8000 },
+    position(2, 0.0, 6.0),
+  ]
+  expect outlines(track) == ["-2,0 2,0 2,3 -2,3", "-4,3 4,3 4,6 -4,6"]
+}
+
 test "a gap of just the limit is drawn, and one that's a millisecond longer isn't" {
   first = position(0, 0.0, 0.0)
   second = position(10, 0.0, 30.0)
