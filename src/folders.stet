@@ -36,6 +36,10 @@ fn visible_names(folder: Path) -> List<Text> {
 // or changed since it was listed.
 pub fn Folder.accept(self, upload: io.Entry) -> Text? {
   claim never uses files except [files.read, io.rename_new]
+  claim before io.rename_new(from, to, _) {
+    from == @in_inbox(upload.name) and any name: Text { to == @in_accepted(name) }
+  }
+
   claim if succeeds and result is some(name) {
     any io.rename_new(from, to, _) returned _ {
       from == @in_inbox(upload.name) and to == @in_accepted(name)

@@ -30,6 +30,9 @@ pub fn Saver.new(folder: Folder, missed_strip_meters: F64) -> Saver {
 // If one field can't be saved, it still tries the others before it fails.
 pub fn Saver.save_changed(edit self, maps: [FieldMap]) {
   claim never uses files except [io.save]
+  claim before io.save(path, _, _) {
+    any name: Text { path == (old self).folder.in_maps(name) }
+  }
 
   var failure: io.Error? = none
   for map in maps {
