@@ -14,9 +14,12 @@
 - **Is it all right that a tight bend can show false overlaps?** Under 25 m of radius, the implement
   may follow each change of heading at once, wobble included. Smoothing that too would make it lag
   in real turns, and change the headlands of maps that have been made. We've left it.
+- **Should a run of under 2 m between two gaps be drawn?** It has no heading that we can trust, so
+  we leave it bare, and it may be listed as a missed strip though it was sown.
 
 ## Rules that must always hold
-1. No strip is drawn across a reporting gap that's longer than the limit.
+1. No strip is drawn across a reporting gap that's longer than the limit. A machine that
+   goes on from within 30 cm of where it was may have its next strip start from there.
 2. A position that's sent again never counts as a second pass.
 3. The final cell counts are the same whatever order the uploads arrived in.
 4. One pass counts once in each cell, also where the machine stopped or crept: wobble, tile edges

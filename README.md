@@ -79,23 +79,35 @@ that it reached, until the machine passes it. So backing up by less than that is
 pass, and a receiver that wobbles by more than that does make overlaps.
 
 ## What's proved and what's tested
-Proved, for all inputs:
-- Every strip that's drawn runs between two times that are no further apart than the gap limit.
-  Where its corners lie, and so that the ground that's passed in a gap stays bare, is only tested.
-- Positions that a machine's track already holds change nothing when they come again. That the track
-  keeps every position it's given is only tested.
-- A tile adds exactly one pass (or takes one back) in each cell whose center is in the strip, and
-  leaves the others alone, wherever the tile's edges fall. The tiles that are chosen for a strip
-  include every one in which it covers a cell. Handing it to them is only tested.
-- Of the batches that are waiting, a live one is always drawn first, and none is dropped from the
-  line. Telling live uploads from backlogs is only tested.
+Proved, for all positions and settings, in a run that doesn't panic:
+- **The counts depend only on the settings and on which positions were received.** The order of
+  uploads makes no difference, nor how they're cut into batches, nor how often a position is resent.
+  The proof runs from the batches that are handed over for drawing, to the rows of counts that are
+  read out for saving. Reading the uploads and writing the files are only tested.
+- **Each cell has one pass for each strip that covers its center,** wherever the tiles' edges fall.
+  The strips are those of each machine's whole track, swept in one go, however it was redrawn. An
+  erase only takes back a strip that stands. Putting a strip's corners on a field's grid, and
+  passing over a strip that's nowhere near, are only tested.
+- **A machine's track keeps every position that it sent, and has no others.** Of two for the same
+  time, it keeps the one that sorts first.
+- **No strip crosses a reporting gap.** Each belongs to two consecutive positions, in a part of the
+  track that has no gap over the limit. It ends abreast of the second, and starts abreast of a
+  position in that same part, or of a point within 30 cm of one. Those 30 cm let a machine that
+  stood through a gap go on where it stopped. Measuring in meters, and a strip's width and
+  direction, are only tested. So is that a strip is drawn at all.
+- **Of the batches that are waiting, a live one is always drawn first,** and none is dropped from
+  the line. Telling live uploads from backlogs, and that a backlog gets its turn, are only tested.
+- **The worker never removes or overwrites an upload.** It only makes its folders, moves an upload
+  from inbox/ to a free name in accepted/, and replaces files in maps/ whole. It saves nothing
+  until its reading of accepted/ has succeeded.
 
 Only tested:
-- The final counts are the same in any order of uploads. Shuffled, resent and conflicting uploads
-  are compared with a plain model, and a whole season is run in two orders.
-- Wobble adds no pass and leaves no crack, and a real second pass counts. Generated drives with
-  stops, crawls, backing up and silences are compared with what the drill really sowed.
-- The strips' shapes, their joints, the areas, and finding missed strips and overlaps.
+- Wobble adds no pass and leaves no crack, and a real second pass counts, within the limits under
+  Wobble. Generated drives are sent in shuffled uploads, and compared with what the drill really
+  sowed. They have stops, crawls and bends, and on a straight line also backing up, silences and
+  short runs. In bends of 10 to 18 m radius, the test allows false overlaps, but no cracks.
+- The top speed, the strips' shapes and joints, the areas, and finding missed strips and overlaps.
+- The built worker saves the same files for a whole season in two orders, and for a long stop.
 - No upload is lost and no file is half written after a kill, a power cut or a failing disk, which
   are simulated.
 
