@@ -22,10 +22,14 @@ fn ten_minutes(machine: Str, ago: Duration) -> Text {
   upload_text(drive(machine, start, (0.0, 0.0), (0.0, 600.0), 600))
 }
 
+fn send(name: Str, text: Str) {
+  for folder in ["accepted", "inbox"] { io.make_folders("farm/{folder}") }
+  io.save("farm/inbox/{name}", text)
+}
+
 // Takes in these uploads while nothing is drawn, and returns whether they were whole.
 fn take_in_all(texts: [Text]) -> Bool {
-  for name in ["accepted", "inbox"] { io.make_folders("farm/{name}") }
-  for at, text in texts { io.save("farm/inbox/{at}", text) }
+  for at, text in texts { send("{at}", text) }
   run(Folder.at("farm"), Options { once: true, live_within: 2m })
 }
 
@@ -42,4 +46,17 @@ test "a skipped line is reported, in either lane" {
   (ago, lane) = each((0s, Lane.live), (1h, Lane.backlog))
   expect not take_in_all(["junk\n" + ten_minutes("ann", ago)])
   expect Batches.waiting(lane) == 1
+}
+
+// For the next three seconds, this upload can be read, but its place in accepted/ is denied.
+fn pin(name: Str) {
+  now = Clock.now().ms()
+  for stamp in now..now + 3000 { Fs.denied.push("farm/accepted/{stamp}-{name}") }
+}
+
+test "an upload that can't be moved doesn't hold up the next one" {
+  (ago, lane) = each((0s, Lane.live), (1h, Lane.backlog))
+  pin("0")
+  expect not take_in_all([ten_minutes("ann", ago), ten_minutes("bo", ago)])
+  expect Batches.waiting(lane) == 1 and Folder.at("farm").inbox() == ["0"]
 }
