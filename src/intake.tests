@@ -60,3 +60,54 @@ test "an upload that can't be moved doesn't hold up the next one" {
   expect not take_in_all([ten_minutes("ann", ago), ten_minutes("bo", ago)])
   expect Batches.waiting(lane) == 1 and Folder.at("farm").inbox() == ["0"]
 }
+
+type Trouble = unreadable | unmovable
+data Sent { is_live: Bool, trouble: Trouble? }
+
+// Each upload is named for its place in the list, and so is its machine. Returns the names of those
+// that have trouble.
+fn send_all(sent: [Sent]) -> List<Text> {
+  var troubled = List<Text>()
+  for at, upload in sent {
+    name = "{at}"
+    start = if upload.is_live { Clock.now().seconds() } else { 0 }
+    send(name, upload_text(drive(name, start, (0.0, 0.0), (0.0, 3.0), 1)))
+    match (upload.trouble else continue) {
+      :unreadable => Fs.denied.push("farm/inbox/{name}")
+      :unmovable => pin(name)
+    }
+
+    troubled.push(name)
+  }
+
+  troubled
+}
+
+fn machines_drawn() -> List<Text> {
+  var machines = List<Text>()
+  lanes.take_each(batch => machines.push(batch[0].machine))
+  machines.sorted()
+}
+
+fn times_logged(name: Str) -> Int {
+  Log.line.calls.count(call => "{call.args.s}".contains("farm/inbox/{name}"))
+}
+
+test "an upload's trouble holds up no other, is logged once, and ends when it's mended" (
+  sent: [Sent; 4],
+) {
+  folder = Folder.at("farm")
+  troubled = send_all(sent)
+  (_, drawn, _) = tasks.all(
+    () => tasks.limit_waits(1m, () => run(folder, Options { once: false, live_within: 2m })),
+    () => machines_drawn(),
+    () => {
+      _ = tasks.sleep(2.5s)
+      expect folder.inbox() == troubled
+      Fs.denied = []
+    },
+  )
+
+  expect drawn == ["0", "1", "2", "3"]
+  for name in drawn { expect times_logged(name) == Int(troubled.has(name)) }
+}
