@@ -32,6 +32,11 @@ fn visible_names(folder: Path) -> List<Text> {
   io.list_names(folder).filter(name => not name.starts_with("."))
 }
 
+// Whether the upload is in the inbox, as it was when it was listed.
+pub fn Folder.still_has(self, upload: io.Entry) -> Bool {
+  io.stat_no_follow(@in_inbox(upload.name)) == upload.stat
+}
+
 // Moves an upload out of the inbox, and returns its new name. Returns none if it has been removed
 // or changed since it was listed.
 pub fn Folder.accept(self, upload: io.Entry) -> Text? {
@@ -46,7 +51,7 @@ pub fn Folder.accept(self, upload: io.Entry) -> Text? {
     }
   }
 
-  if io.stat_no_follow(@in_inbox(upload.name)) != upload.stat { return none }
+  if not @still_has(upload) { return none }
 
   // Machines may use a name again, and the earlier upload has to be kept.
   var stamp = Clock.now().ms()

@@ -19,79 +19,103 @@ const tail_bytes = 4096
 
 pub data Options { once: Bool, live_within: Duration }
 
-type Watcher {
-  folder: Folder,
-  live_within: Duration,
-  seen: Map<Text, io.Stat> = Map(),  // The uploads that have been given a lane.
-  unreadable: Set<Text> = Set(),
-  is_whole: Bool = true,
+// What both tasks know of the uploads that are in the inbox.
+shared port Ledger = Notes { forget_all_but, is_in_line, line_up, leave, skip_lines, is_whole }
+
+type Notes {
+  in_line: Map<Text, io.Stat> = Map(),  // The uploads that have been given a lane.
+  logged: Set<Text> = Set(),            // Those that had to be left.
+  has_skipped: Bool = false,
 }
+
+fn Notes.forget_all_but(edit self, names: Set<Text>) {
+  @in_line.retain((name, _) => names.has(name))
+}
+
+fn Notes.is_in_line(self, upload: io.Entry) -> Bool { @in_line.get(upload.name) == upload.stat }
+fn Notes.line_up(edit self, upload: io.Entry) { @in_line[upload.name] = upload.stat }
+
+// The next look tries the upload again. Returns false if it has been logged already.
+fn Notes.leave(edit self, name: Str) -> Bool {
+  _ = @in_line.swap_remove(name)
+  @has_skipped = true
+  @logged.add(name)
+}
+
+fn Notes.skip_lines(edit self) { @has_skipped = true }
+fn Notes.is_whole(self) -> Bool { not @has_skipped }
 
 // Feeds the lanes until it's canceled, or with `once`, until it has read what's in the inbox now.
 // Returns false if an upload, or a part of one, had to be skipped.
 pub fn run(folder: Folder, options: Options) -> Bool {
-  var watcher = Watcher { folder, live_within: options.live_within }
-  (_, is_backlog_whole) = queue.Queue<io.Entry>.new(system.no_limit).with_handle(backlog => {
-    tasks.all(
-      () => {
-        loop {
-          watcher.look(upload => { _ = queue.put(backlog, upload) })
-          if options.once or tasks.sleep(look_every) is not :woke { break }
-        }
+  with Ledger = Notes {} {
+    _ = queue.Queue<io.Entry>.new(system.no_limit).with_handle(backlog => {
+      tasks.all(
+        () => {
+          loop {
+            look(folder, options.live_within, upload => { _ = queue.put(backlog, upload) })
+            if options.once or tasks.sleep(look_every) is not :woke { break }
+          }
 
-        queue.close(backlog)
-      },
-      () => {
-        var is_whole = true
-        while queue.pop(backlog) is :ok(upload) {
-          if not take_in(folder, upload, :backlog) { is_whole = false }
-        }
+          queue.close(backlog)
+        },
+        () => {
+          while queue.pop(backlog) is :ok(upload) { take_in(folder, upload, :backlog) }
+        },
+      )
+    })
 
-        is_whole
-      },
-    )
-  })
-
-  Batches.close()
-  watcher.is_whole and is_backlog_whole
+    Batches.close()
+    Ledger.is_whole()
+  }
 }
 
-fn take_in(folder: Folder, upload: io.Entry, lane: Lane) -> Bool {
-  name = folder.accept(upload) else return true
-  uploads.read(folder, name, batch => lanes.put(lane, batch))
+fn leave(name: Str, why: io.Error) {
+  if Ledger.leave(name) { Log.line("left in the inbox: {why}") }
 }
 
-fn Watcher.look(edit self, defer: fn(io.Entry)) {
-  names = Set.of(@folder.inbox())
-  @seen.retain((name, _) => names.has(name))
+fn take_in(folder: Folder, upload: io.Entry, lane: Lane) {
+  accepted = folder.accept(upload) catch e {
+    // Other failures are the disk's. And if the upload has moved after all, it takes a new start to
+    // draw it.
+    if e.reason is not :denied | :busy or not folder.still_has(upload) { fail e }
+    return leave(upload.name, e)
+  }
+
+  name = accepted else return
+  if not uploads.read(folder, name, batch => lanes.put(lane, batch)) { Ledger.skip_lines() }
+}
+
+fn look(folder: Folder, live_within: Duration, defer: fn(io.Entry)) {
+  names = Set.of(folder.inbox())
+  Ledger.forget_all_but(names)
   for name in names {
     if not tasks.yield_now() { return }
-    arrival = @arrival(name) catch e {
-      if e.reason is :missing | :canceled { continue }
-      if @unreadable.add(name) { Log.line("left in the inbox: {e}") }
-      @is_whole = false
+    found = arrival(folder, name, live_within) catch e {
+      if e.reason is not :missing | :canceled { leave(name, e) }
       continue
     }
 
-    (upload, lane) = arrival else continue
-    @seen[name] = upload.stat
+    (upload, lane) = found else continue
+    Ledger.line_up(upload)
     match lane {
-      :live => if not take_in(@folder, upload, :live) { @is_whole = false }
+      :live => take_in(folder, upload, :live)
       :backlog => defer(upload)
     }
   }
 }
 
 // Returns none unless this is a new upload that's ready to be read.
-fn Watcher.arrival(self, name: Str) -> (io.Entry, Lane)? {
-  path = @folder.in_inbox(name)
+fn arrival(folder: Folder, name: Str, live_within: Duration) -> (io.Entry, Lane)? {
+  path = folder.in_inbox(name)
   stat = try io.stat_no_follow(path)
-  if stat.kind is not :file or @seen.get(name) == stat { return none }
+  upload = io.Entry { name, stat }
+  if stat.kind is not :file or Ledger.is_in_line(upload) { return none }
   if io.is_open_for_writing(path) == true { return none }
 
   size = min(stat.size, tail_bytes)
   tail = try io.open(path).read_exact(stat.size - size, size)
-  (io.Entry { name, stat }, lane_of(stat.size, tail, Clock.now(), @live_within))
+  (upload, lane_of(stat.size, tail, Clock.now(), live_within))
 }
 
 // A time far in the future comes from a wrong clock, and is no more live than an old one.
