@@ -283,6 +283,21 @@ test "an upload that can't be read is reported once, and taken when it can be" w
   })
 }
 
+test "an upload that can't be read is reported, even if an earlier one of its name was"
+    with scenarios {
+  with_farm(() => {
+    running = start_command("farm")
+    for turn in 1..=2 {
+      send("a", pass("ann", turn * 100, 2.0))
+      main_host().edit_disk(disk => { disk.denied = ["farm/inbox/a"] })
+      expect becomes_true(5s, () => running.stderr().count("left in the inbox") == turn)
+
+      main_host().edit_disk(disk => { disk.denied = [] })
+      expect becomes_true(5s, () => names_in("inbox").is_empty())
+    }
+  })
+}
+
 test "a worker that's stopped at any moment after a restart never takes anything off a map" (
   moment: u8,
 ) with scenarios {
