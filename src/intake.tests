@@ -65,13 +65,14 @@ type Trouble = unreadable | unmovable
 data Sent { is_live: Bool, trouble: Trouble? }
 
 // Each upload is named for its place in the list, and so is its machine. Returns the names of those
-// that have trouble.
+// that have trouble. It doesn't wait, so no look comes between an upload and its trouble.
 fn send_all(sent: [Sent]) -> List<Text> {
   var troubled = List<Text>()
   for at, upload in sent {
     name = "{at}"
     start = if upload.is_live { Clock.now().seconds() } else { 0 }
-    send(name, upload_text(drive(name, start, (0.0, 0.0), (0.0, 3.0), 1)))
+    Fs.files["farm/inbox/{name}"] =
+      upload_text(drive(name, start, (0.0, 0.0), (0.0, 3.0), 1)).into_bytes()
     match (upload.trouble else continue) {
       :unreadable => Fs.denied.push("farm/inbox/{name}")
       :unmovable => pin(name)
@@ -93,21 +94,33 @@ fn times_logged(name: Str) -> Int {
   Log.line.calls.count(call => "{call.args.s}".contains("farm/inbox/{name}"))
 }
 
+// Each round uses the same names, either as soon as they're free or after the next look.
 test "an upload's trouble holds up no other, is logged once, and ends when it's mended" (
-  sent: [Sent; 4],
+  rounds: [([Sent; 4], Bool); 3],
 ) {
   folder = Folder.at("farm")
-  troubled = send_all(sent)
-  (_, drawn, _) = tasks.all(
-    () => tasks.limit_waits(1m, () => run(folder, Options { once: false, live_within: 2m })),
-    () => machines_drawn(),
+  for name in ["accepted", "inbox"] { io.make_folders("farm/{name}") }
+  end = Clock.now() + 30s
+  var all_troubled = List<Text>()
+  (_, _, drawn) = tasks.all(
     () => {
-      _ = tasks.sleep(2.5s)
-      expect folder.inbox() == troubled
-      Fs.denied = []
+      for (sent, does_pause) in rounds {
+        troubled = send_all(sent)
+        _ = tasks.sleep(2.5s)
+        expect folder.inbox() == troubled
+        all_troubled.append(troubled)
+
+        Fs.denied = []
+        while not folder.inbox().is_empty() and Clock.now() < end { _ = tasks.sleep(100ms) }
+        if does_pause { _ = tasks.sleep(2s) }
+      }
     },
+    () => tasks.limit_waits(30s, () => run(folder, Options { once: false, live_within: 2m })),
+    () => machines_drawn(),
   )
 
-  expect drawn == ["0", "1", "2", "3"]
-  for name in drawn { expect times_logged(name) == Int(troubled.has(name)) }
+  for name in ["0", "1", "2", "3"] {
+    expect drawn.count(it => it == name) == rounds.size
+    expect times_logged(name) == all_troubled.count(it => it == name)
+  }
 }
