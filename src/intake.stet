@@ -20,7 +20,15 @@ const tail_bytes = 4096
 pub data Options { once: Bool, live_within: Duration }
 
 // What both tasks know of the uploads that are in the inbox.
-shared port Ledger = Notes { forget_all_but, is_in_line, line_up, leave, skip_lines, is_whole }
+shared port Ledger = Notes {
+  forget_all_but,
+  is_in_line,
+  line_up,
+  leave,
+  note_taken,
+  skip_lines,
+  is_whole,
+}
 
 type Notes {
   in_line: Map<Text, io.Stat> = Map(),  // The uploads that have been given a lane.
@@ -30,6 +38,7 @@ type Notes {
 
 fn Notes.forget_all_but(edit self, names: Set<Text>) {
   @in_line.retain((name, _) => names.has(name))
+  @logged.retain(name => names.has(name))
 }
 
 fn Notes.is_in_line(self, upload: io.Entry) -> Bool { @in_line.get(upload.name) == upload.stat }
@@ -41,6 +50,9 @@ fn Notes.leave(edit self, name: Str) -> Bool {
   @has_skipped = true
   @logged.add(name)
 }
+
+// The name may be used again before the next look.
+fn Notes.note_taken(edit self, name: Str) { _ = @logged.swap_remove(name) }
 
 fn Notes.skip_lines(edit self) { @has_skipped = true }
 fn Notes.is_whole(self) -> Bool { not @has_skipped }
@@ -83,6 +95,7 @@ fn take_in(folder: Folder, upload: io.Entry, lane: Lane) {
   }
 
   name = accepted else return
+  Ledger.note_taken(upload.name)
   if not uploads.read(folder, name, batch => lanes.put(lane, batch)) { Ledger.skip_lines() }
 }
 
