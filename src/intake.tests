@@ -48,10 +48,14 @@ test "a skipped line is reported, in either lane" {
   expect Batches.waiting(lane) == 1
 }
 
-// For the next three seconds, this upload can be read, but its place in accepted/ is denied.
+// For the next 100 ms, this upload can be read, but its place in accepted/ is denied. That goes
+// for a move that's under way too.
 fn pin(name: Str) {
   now = Clock.now().ms()
-  for stamp in now..now + 3000 { Fs.denied.push("farm/accepted/{stamp}-{name}") }
+  for stamp in now - 50..now + 100 {
+    path = "farm/accepted/{stamp}-{name}"
+    if not Fs.files.has(path) { Fs.denied.push(path) }
+  }
 }
 
 test "an upload that can't be moved doesn't hold up the next one" {
@@ -65,23 +69,32 @@ type Trouble = unreadable | unmovable
 data Sent { is_live: Bool, trouble: Trouble? }
 
 // Each upload is named for its place in the list, and so is its machine. Returns the names of those
-// that have trouble. It doesn't wait, so no look comes between an upload and its trouble.
+// that have trouble.
 fn send_all(sent: [Sent]) -> List<Text> {
   var troubled = List<Text>()
   for at, upload in sent {
-    name = "{at}"
     start = if upload.is_live { Clock.now().seconds() } else { 0 }
-    Fs.files["farm/inbox/{name}"] =
-      upload_text(drive(name, start, (0.0, 0.0), (0.0, 3.0), 1)).into_bytes()
-    match (upload.trouble else continue) {
-      :unreadable => Fs.denied.push("farm/inbox/{name}")
-      :unmovable => pin(name)
-    }
-
-    troubled.push(name)
+    text = upload_text(drive("{at}", start, (0.0, 0.0), (0.0, 3.0), 1))
+    Fs.write_file("farm/inbox/{at}", text)
+    if upload.trouble is not none { troubled.push("{at}") }
   }
 
   troubled
+}
+
+// Keeps up the trouble for 2.5 s. It's renewed often, since a long list of denied paths is slow.
+fn make_trouble(sent: [Sent]) {
+  for _ in 0..50 {
+    Fs.denied = []
+    for at, upload in sent {
+      match (upload.trouble else continue) {
+        :unreadable => Fs.denied.push("farm/inbox/{at}")
+        :unmovable => pin("{at}")
+      }
+    }
+
+    _ = tasks.sleep(50ms)
+  }
 }
 
 fn machines_drawn() -> List<Text> {
@@ -106,7 +119,7 @@ test "an upload's trouble holds up no other, is logged once, and ends when it's 
     () => {
       for (sent, does_pause) in rounds {
         troubled = send_all(sent)
-        _ = tasks.sleep(2.5s)
+        make_trouble(sent)
         expect folder.inbox() == troubled
         all_troubled.append(troubled)
 
