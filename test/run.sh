@@ -62,3 +62,11 @@ pass ann 0.0002 > farm/inbox/quick
 "$PROGRAM" farm --once > out
 has_covered 2000
 grep -q '"double_covered_m2": 0,' farm/maps/home.json
+
+# A run that has to leave an upload says so.
+exec 3> farm/inbox/slow
+pass cy 0.0006 >&3
+status=0
+"$PROGRAM" farm --once > out 2> err || status=$?
+test $status = 3
+grep -q 'left in the inbox: "farm/inbox/slow"' err
