@@ -137,3 +137,47 @@ test "an upload's trouble holds up no other, is logged once, and ends when it's 
     expect times_logged(name) == all_troubled.count(it => it == name)
   }
 }
+
+// What a sender may do with an upload during a run.
+type Meddling = keeps_it_open | adds_to_it | cuts_it_short | takes_it_back
+
+fn meddle(name: Str, meddling: Meddling, after: Duration) {
+  _ = tasks.sleep(after)
+  path = "farm/inbox/{name}"
+  bytes = copy (Fs.files.get(path) else return)
+  match meddling {
+    :keeps_it_open => {}
+    :adds_to_it => Fs.write_file(path, concat([bytes, "\n"]))
+    :cuts_it_short => Fs.write_file(path, "")
+    :takes_it_back => _ = Fs.files.swap_remove(path)
+  }
+}
+
+test "a single run logs each upload that it leaves, and is whole only if it leaves none" (
+  sent: [Sent; 3],
+  meddlings: [Meddling?; 3],
+  moment: u8,
+) {
+  folder = Folder.at("farm")
+  for name in ["accepted", "inbox"] { io.make_folders("farm/{name}") }
+  troubled = send_all(sent)
+  var open_files = List<io.File>()
+  for at, meddling in meddlings {
+    if meddling is some(:keeps_it_open) { open_files.push(io.open_to_write("farm/inbox/{at}")) }
+  }
+
+  (is_whole, _, _) = tasks.all(
+    () => run(folder, Options { once: true, live_within: 2m }),
+    () => make_trouble(sent),
+    () => tasks.each_index(
+      3,
+      at => meddle("{at}", meddlings[at] else return, 1ms * Int(moment % 64)),
+    ),
+  )
+
+  expect folder.inbox().size >= open_files.size
+  for name in folder.inbox() { expect times_logged(name) == 1 and not is_whole }
+  if troubled.is_empty() and meddlings.all(it => it is none | some(:takes_it_back)) {
+    expect is_whole
+  }
+}
