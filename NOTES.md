@@ -51,7 +51,8 @@
 - A line that isn't a position is skipped and logged, up to five for each upload and then a total.
   It's logged again at each start, but doesn't affect that run's exit code.
 - An upload stays in the inbox while it can't be read or moved, or while it's open for writing,
-  where the system can tell. It holds up no other. Folders and links stay there too.
+  where the system can tell. So does one that changes while it waits its turn. It's logged once,
+  holds up no other, and is tried again at each look. Folders and links stay there too, unlogged.
 - After a start, nothing is taken in or saved until accepted/ has been drawn again, so a map never
   loses what it showed.
 - A regular save that fails is logged and tried again. Each file is replaced whole, but a field's

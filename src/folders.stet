@@ -32,13 +32,8 @@ fn visible_names(folder: Path) -> List<Text> {
   io.list_names(folder).filter(name => not name.starts_with("."))
 }
 
-// Whether the upload is in the inbox, as it was when it was listed.
-pub fn Folder.still_has(self, upload: io.Entry) -> Bool {
-  io.stat_no_follow(@in_inbox(upload.name)) == upload.stat
-}
-
 // Moves an upload out of the inbox, and returns its new name. Returns none if it has been removed
-// or changed since it was listed.
+// since it was listed, and fails if it has changed.
 pub fn Folder.accept(self, upload: io.Entry) -> Text? {
   claim never uses files except [files.read, io.rename_new]
   claim before io.rename_new(from, to, _) {
@@ -51,7 +46,8 @@ pub fn Folder.accept(self, upload: io.Entry) -> Text? {
     }
   }
 
-  if not @still_has(upload) { return none }
+  stat = try io.stat_no_follow(@in_inbox(upload.name))
+  if stat != upload.stat { fail io.error(@in_inbox(upload.name), :changed) }
 
   // Machines may use a name again, and the earlier upload has to be kept.
   var stamp = Clock.now().ms()

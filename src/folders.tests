@@ -28,7 +28,8 @@ test "an upload that has changed since it was listed waits for the next look" {
   folder = farm()
   listed = send(folder, "half")
   whole = send(folder, "half, and the rest")
-  expect folder.accept(listed) is none and folder.inbox() == ["a"]
+  expect folder.accept(listed) fails io.Error { reason: :changed, .. }
+  expect folder.inbox() == ["a"]
   expect folder.accept(whole) is not none and folder.accept(whole) is none
   expect folder.accepted().size == 1
 }

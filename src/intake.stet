@@ -88,9 +88,8 @@ fn leave(name: Str, why: io.Error) {
 
 fn take_in(folder: Folder, upload: io.Entry, lane: Lane) {
   accepted = folder.accept(upload) catch e {
-    // Other failures are the disk's. And if the upload has moved after all, it takes a new start to
-    // draw it.
-    if e.reason is not :denied | :busy or not folder.still_has(upload) { fail e }
+    // After a failure of the disk, the upload may have moved, and it takes a new start to draw it.
+    if e.reason is not :denied | :busy | :changed { fail e }
     return leave(upload.name, e)
   }
 
@@ -118,16 +117,16 @@ fn look(folder: Folder, live_within: Duration, defer: fn(io.Entry)) {
   }
 }
 
-// Returns none unless this is a new upload that's ready to be read.
+// Returns none unless this is a new upload, and fails if that can't be read yet.
 fn arrival(folder: Folder, name: Str, live_within: Duration) -> (io.Entry, Lane)? {
   path = folder.in_inbox(name)
   stat = try io.stat_no_follow(path)
   upload = io.Entry { name, stat }
   if stat.kind is not :file or Ledger.is_in_line(upload) { return none }
-  if io.is_open_for_writing(path) == true { return none }
+  if io.is_open_for_writing(path) == true { fail io.error(path, :busy) }
 
   size = min(stat.size, tail_bytes)
-  tail = try io.open(path).read_exact(stat.size - size, size)
+  tail = io.open(path).read_exact(stat.size - size, size) else fail io.error(path, :changed)
   (upload, lane_of(stat.size, tail, Clock.now(), live_within))
 }
 
