@@ -42,6 +42,11 @@ test "an upload that runs up to now goes in the live lane, and an older one does
   expect order == ["ann", "bo", "cy"]
 }
 
+test "an upload that's written newest first is live too" {
+  expect take_in_all([ten_minutes("ann", 0s).lines().reversed().join("\n")])
+  expect Batches.waiting(:live) == 1
+}
+
 test "a skipped line is reported, in either lane" {
   (ago, lane) = each((0s, Lane.live), (1h, Lane.backlog))
   expect not take_in_all(["junk\n" + ten_minutes("ann", ago)])
