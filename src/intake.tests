@@ -47,6 +47,25 @@ test "an upload that's written newest first is live too" {
   expect Batches.waiting(:live) == 1
 }
 
+test "one recent position makes an upload live, wherever it is and however long the lines are" (
+  before: u8,
+  after: u8,
+  is_recent: Bool,
+  has_long_lines: Bool,
+) {
+  start = (Clock.now() - if is_recent { 1m } else { 3m }).seconds()
+  text = upload_text(
+    drive("bo", 0, (0.0, 0.0), (0.0, 9.0), 256)[..before]
+      + drive("ann", start, (0.0, 0.0), (0.0, 3.0), 1)[..1]
+      + drive("cy", 0, (0.0, 0.0), (0.0, 9.0), 256)[..after]
+  )
+
+  padding = " ".repeat(if has_long_lines { 900_000 / text.count("\n") } else { 0 })
+  expect take_in_all([text.replace("}", padding + "}")])
+  expect (Batches.waiting(:live), Batches.waiting(:backlog))
+    == if is_recent { (1, 0) } else { (0, 1) }
+}
+
 test "a skipped line is reported, in either lane" {
   (ago, lane) = each((0s, Lane.live), (1h, Lane.backlog))
   expect not take_in_all(["junk\n" + ten_minutes("ann", ago)])
