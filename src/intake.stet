@@ -14,9 +14,6 @@ const look_every = 1s
 // A larger upload is a burst, even if it runs up to the present.
 const max_live_bytes = 1 << 20
 
-// How much of an upload's end is searched for a recent position.
-const tail_bytes = 4096
-
 pub data Options { once: Bool, live_within: Duration }
 
 // What both tasks know of the uploads that are in the inbox.
@@ -125,14 +122,14 @@ fn arrival(folder: Folder, name: Str, live_within: Duration) -> (io.Entry, Lane)
   if stat.kind is not :file or Ledger.is_in_line(upload) { return none }
   if io.is_open_for_writing(path) == true { fail io.error(path, :busy) }
 
-  size = min(stat.size, tail_bytes)
-  tail = io.open(path).read_exact(stat.size - size, size) else fail io.error(path, :changed)
-  (upload, lane_of(stat.size, tail, Clock.now(), live_within))
+  head =
+    io.open(path).read_exact(0, min(stat.size, max_live_bytes)) else fail io.error(path, :changed)
+  (upload, lane_of(stat.size, head, Clock.now(), live_within))
 }
 
 // A time far in the future comes from a wrong clock, and is no more live than an old one.
-fn lane_of(size: Int, tail: [u8], now: Moment, live_within: Duration) -> Lane {
-  is_live = size <= max_live_bytes and tail.split('\n').any(line => {
+fn lane_of(size: Int, head: [u8], now: Moment, live_within: Duration) -> Lane {
+  is_live = size <= max_live_bytes and head.split('\n').any(line => {
     report = positions.parse(line) catch _ { return false }  // It's logged when the upload is read.
     (report.position.time_ms - now.ms()).abs() <= live_within.ms()
   })

@@ -5,8 +5,8 @@ import ./samples { drive, upload_text }
 with Fs, Disk, FileInfo, FileControl = FakeDisk.new(), Batches = Lanes.new()
 
 fn lane_at(now_seconds: Int, size: Int = 500) -> Lane {
-  tail = "cut off\"}\n" + upload_text(drive("ann", 1000, (0.0, 0.0), (0.0, 3.0), 1))
-  lane_of(size, tail, Moment.from_seconds(now_seconds), 2m)
+  head = "cut off\"}\n" + upload_text(drive("ann", 1000, (0.0, 0.0), (0.0, 3.0), 1))
+  lane_of(size, head, Moment.from_seconds(now_seconds), 2m)
 }
 
 test "an upload is live if it's small and has a position from about now" {
