@@ -34,3 +34,17 @@ grep -q '"double_covered_m2": 0,' ordered/maps/home.json
 
 "$PROGRAM" mixed --once > out
 diff -r -q ordered/maps mixed/maps
+
+# Two more get an upload for each ten seconds, named newest first. One finds them in its inbox, and
+# the other has them from an earlier run. Each needs a second or two of the processor's time.
+for folder in inbox accepted; do
+  mkdir -p backward-$folder/$folder
+  cp ordered/farm.json backward-$folder/
+  awk -v folder=backward-$folder/$folder '
+    NR % 100 == 1 { close(name); name = folder "/" (999999 - NR) }
+    { print > name }
+  ' pass
+
+  (ulimit -t 30 && "$PROGRAM" backward-$folder --once > out)
+  diff -r -q ordered/maps backward-$folder/maps
+done
