@@ -1,0 +1,39 @@
+import random
+import system { FakeDisk }
+import ./samples { drive, plot, upload_text }
+
+with Fs, Disk, FileInfo, FileControl = FakeDisk.new(),
+  Maps = Coverage.new(plot(4.0, 4.0)),
+  Batches = Lanes.new()
+
+test "uploads that wait together are drawn in each machine's order, whatever their names" (
+  seed: u64,
+  is_restart: Bool,
+) {
+  var rng = random.new(seed), texts = List<Text>()
+  for machine in ["ann", "bo"] {
+    track = drive(machine, rng.below(100), (0.0, 0.0), (0.0, 60.0), 29)
+    for upload in track.chunks(rng.between(1, 10)) {
+      lines = upload_text(if rng.chance(0.5) { upload.reversed() } else { copy upload })
+      texts.push(["", "\n", "junk\n"][rng.below(3)] + lines)
+    }
+  }
+
+  rng.shuffle(edit texts)
+  for name in ["accepted", "inbox"] { io.make_folders("farm/{name}") }
+  for at, text in texts {
+    Fs.write_file("farm/{if is_restart { "accepted" } else { "inbox" }}/{at}", text)
+  }
+
+  folder = Folder.at("farm")
+  redraw_accepted(folder)
+  _ = draw_uploads(folder, intake.Options { once: true, live_within: 2m })
+
+  for machine in ["ann", "bo"] {
+    times = Maps.add.calls.flat_map(call => {
+      call.args.reports.filter(it => it.machine == machine).map(it => it.position.time_ms).sorted()
+    })
+
+    expect times.size == 30 and times.is_sorted()
+  }
+}
