@@ -62,7 +62,7 @@ pub fn run(folder: Folder, options: Options) -> Bool {
       tasks.all(
         () => {
           loop {
-            look(folder, options.live_within, upload => { _ = queue.put(backlog, upload) })
+            for upload in look(folder, options.live_within) { _ = queue.put(backlog, upload) }
             if options.once or tasks.sleep(look_every) is not :woke { break }
           }
 
@@ -95,27 +95,33 @@ fn take_in(folder: Folder, upload: io.Entry, lane: Lane) {
   if not uploads.read(folder, name, batch => lanes.put(lane, batch)) { Ledger.skip_lines() }
 }
 
-fn look(folder: Folder, live_within: Duration, defer: fn(io.Entry)) {
+// Takes in the new uploads that are live, and returns the other new ones, oldest first.
+fn look(folder: Folder, live_within: Duration) -> List<io.Entry> {
   names = Set.of(folder.inbox())
   Ledger.forget_all_but(names)
+  var backlog = List<Arrival>()
   for name in names {
-    if not tasks.yield_now() { return }
+    if not tasks.yield_now() { return [] }
     found = arrival(folder, name, live_within) catch e {
       if e.reason is not :missing | :canceled { leave(name, e) }
       continue
     }
 
-    (upload, lane) = found else continue
-    Ledger.line_up(upload)
-    match lane {
-      :live => take_in(folder, upload, :live)
-      :backlog => defer(upload)
+    new = found else continue
+    Ledger.line_up(new.upload)
+    match new.lane {
+      :live => take_in(folder, new.upload, :live)
+      :backlog => backlog.push(new)
     }
   }
+
+  backlog.sorted_by(it => it.start_ms).map(it => it.upload)
 }
 
+data Arrival { upload: io.Entry, lane: Lane, start_ms: Int }
+
 // Returns none unless this is a new upload, and fails if that can't be read yet.
-fn arrival(folder: Folder, name: Str, live_within: Duration) -> (io.Entry, Lane)? {
+fn arrival(folder: Folder, name: Str, live_within: Duration) -> Arrival? {
   path = folder.in_inbox(name)
   stat = try io.stat_no_follow(path)
   upload = io.Entry { name, stat }
@@ -124,7 +130,8 @@ fn arrival(folder: Folder, name: Str, live_within: Duration) -> (io.Entry, Lane)
 
   head =
     io.open(path).read_exact(0, min(stat.size, max_live_bytes)) else fail io.error(path, :changed)
-  (upload, lane_of(stat.size, head, Clock.now(), live_within))
+  lane = lane_of(stat.size, head, Clock.now(), live_within)
+  Arrival { upload, lane, start_ms: uploads.start_ms(head) }
 }
 
 // A time far in the future comes from a wrong clock, and is no more live than an old one.

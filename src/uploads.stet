@@ -12,6 +12,9 @@ const max_batch_minutes = 64
 // A file of the wrong kind shouldn't flood the log.
 const max_logged_lines = 5
 
+// How much of an accepted upload is searched for its first position.
+const head_bytes = 64 << 10
+
 type Batcher { reports: List<Report> = [], minutes: Set<(Text, Int)> = Set() }
 
 // Returns the batch if this fills it.
@@ -23,6 +26,29 @@ fn Batcher.add(edit self, take report: Report) -> List<Report>? {
   if @reports.size < max_batch_size and @minutes.size < max_batch_minutes { return none }
   @minutes.clear()
   replace(edit @reports, [])
+}
+
+// The time of an upload's first position. Uploads that wait together are drawn in this order,
+// since a position from before a stop redraws all of that stop.
+pub fn start_ms(head: [u8]) -> Int {
+  for line in head.split('\n') {
+    report = positions.parse(line) catch _ { continue }  // It's logged when the upload is read.
+    return report.position.time_ms
+  }
+
+  Int.min_value()
+}
+
+pub fn accepted_oldest_first(folder: Folder) -> List<Text> {
+  starts = folder.accepted().map(name => {
+    path = folder.in_accepted(name)
+    if not tasks.yield_now() { fail io.error(path, :canceled) }
+    file = io.open(path)
+    head = file.read_exact(0, min(file.size(), head_bytes)) else fail file.error(:changed)
+    (start_ms(head), name)
+  })
+
+  starts.sorted().map(it => it.1)
 }
 
 // Passes on an accepted upload's positions in batches. Logs the lines that aren't positions, and

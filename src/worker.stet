@@ -49,7 +49,9 @@ pub fn run(folder: Folder, settings: Farm, options: Options) -> Ending {
 fn redraw_accepted(folder: Folder) {
   claim if succeeds { uploads.read never failed }
 
-  for name in folder.accepted() { _ = uploads.read(folder, name, batch => Maps.add(batch)) }
+  for name in uploads.accepted_oldest_first(folder) {
+    _ = uploads.read(folder, name, batch => Maps.add(batch))
+  }
 }
 
 fn draw_uploads(folder: Folder, options: intake.Options) -> Ending {
