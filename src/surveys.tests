@@ -37,6 +37,12 @@ test "bare ground is missed if it's narrow, and unsown if it's wide" {
   expect Ground.all.map(ground => survey.cells(ground)) == [0, 12, 18, 28, 2]
 }
 
+test "a strip of just the limit is missed, also where the cells are 0.2 m" {
+  settings = farm_json(rectangle(0.0, 0.0, 6.39, 7.99))
+    .replace(`"cell_meters":1`, `"cell_meters":0.2,"missed_strip_meters":2.4`)
+  expect picture(survey_after(farm.parse(settings), [2.0]))[0] == "1".repeat(20) + "m".repeat(12)
+}
+
 test "a narrow field that nobody has been in has no missed strips" {
   expect picture(survey_after(plot(3.0, 2.0), [])) == ["...", "..."]
 }
