@@ -1,3 +1,4 @@
+import random
 import ./coverage { Coverage }
 import ./farm { Farm }
 import ./samples { drive, farm_json, plot, rectangle, ring }
@@ -41,6 +42,21 @@ test "a strip of just the limit is missed, also where the cells are 0.2 m" {
   settings = farm_json(rectangle(0.0, 0.0, 6.39, 7.99))
     .replace(`"cell_meters":1`, `"cell_meters":0.2,"missed_strip_meters":2.4`)
   expect picture(survey_after(farm.parse(settings), [2.0]))[0] == "1".repeat(20) + "m".repeat(12)
+}
+
+// The sizes are drawn in whole centimeters, so what's right takes no rounding.
+test "bare ground is missed just if it's within the limit, whatever the cells' size" (seed: u64) {
+  var rng = random.new(seed)
+  (cell_cm, bare_cells) = (rng.between(10, 60), rng.between(1, 30))
+  limit_cm = bare_cells * cell_cm + rng.between(-1, 1)
+  (cell, limit) = (F64(cell_cm) / 100.0, F64(limit_cm) / 100.0)
+
+  // The pass covers the field's first two columns.
+  settings = farm_json(rectangle(0.0, 0.0, F64(2 + bare_cells) * cell - 0.01, 2.0 * cell - 0.01))
+    .replace(`"cell_meters":1`, "\"cell_meters\":{cell},\"missed_strip_meters\":{limit}")
+  bare = if bare_cells * cell_cm <= limit_cm { "m" } else { "." }
+  expect picture(survey_after(farm.parse(settings), [2.0 * cell - 2.0]))
+    == List.filled(2, "11" + bare.repeat(bare_cells))
 }
 
 test "a narrow field that nobody has been in has no missed strips" {
