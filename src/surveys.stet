@@ -20,7 +20,8 @@ pub fn Survey.of(map: FieldMap, missed_strip_meters: F64) -> Survey {
   var cells = List<Ground>()
   for row in 0..grid.rows { cells.append(ground_in_row(map, row)) }
 
-  narrow = missed_strip_meters / grid.cell_meters
+  // As floats, 2.4 / 0.2 is a hair under 12, and a strip of just the limit has to count.
+  narrow = missed_strip_meters / grid.cell_meters + 1e-9
   for row in 0..grid.rows {
     find_missed(edit cells, row * grid.columns, 1, grid.columns, narrow)
   }
