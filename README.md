@@ -31,7 +31,8 @@ defaults. A field may also have `obstacles`, a list of rings like its boundary, 
 
 Two positions aren't joined if they're more than `max_gap_seconds` apart, or if getting from one to
 the other would take more than `max_speed_kmh`. Bare ground beside sown ground is a missed strip if
-it's at most `missed_strip_meters` across, and is otherwise just unsown.
+it's at most `missed_strip_meters` across, and is otherwise just unsown. That's measured east to
+west or north to south, so a strip that runs diagonally counts as up to 41% wider than it is.
 
 **inbox/** takes uploads. Write each under a name that starts with a dot, and rename it when it's
 complete, to a name that isn't in the inbox already. It has a position on each line:
@@ -53,7 +54,7 @@ settings apply to the whole job, and removing a file while the worker is stopped
 
 A season of 1.2 million positions over 720 ha takes about 2 s and 270 MB, or about 25 s if every
 line is shuffled. The largest field, 20,000 cells each way, takes 10 s and 1.8 GB. Uploads that wait
-together are drawn oldest first, so a long stop is quick however they're named. It's slow only in one
+together are drawn oldest first, so a long stop is quick however they're named. It's slow in one
 large upload whose lines run newest first: eight hours at ten reports a second then take about 8 s,
 and twice the hours take four times as long.
 
@@ -61,7 +62,8 @@ and twice the hours take four times as long.
 A straight pass counts once whether the machine drives, creeps or stands, for however long. That
 holds for a drill up to 12 m wide, one to ten reports a second, and positions within 5 cm of the
 truth. Cells within 7 cm of the pass's sides or 40 cm of its ends may or may not count. Lifting the
-sections is an end, and so is a gap in the reports.
+sections is an end, and so is a gap in the reports. Keep `max_speed_kmh` at least 4 km/h above the
+real speed, or wobble can look like a jump, and leave sown ground bare.
 
 **A bend of 25 m radius or more counts once too,** with 20 cm at its sides that may go either way.
 Where the sections are lifted in a bend, the end is askew, since the heading lags. **A tighter bend
@@ -100,7 +102,7 @@ Proved, for all positions and settings, in a run that doesn't panic:
   the line. Telling live uploads from backlogs, and that a backlog gets its turn, are only tested.
 - **The worker never removes or overwrites an upload.** It only makes its folders, moves an upload
   from inbox/ to a free name in accepted/, and replaces files in maps/ whole. It saves nothing
-  until its reading of accepted/ has succeeded.
+  until its reading of accepted/ has succeeded. That it reads every file there is only tested.
 
 Only tested:
 - Wobble adds no pass and leaves no crack, and a real second pass counts, within the limits under
@@ -109,6 +111,8 @@ Only tested:
   short runs. In bends of 10 to 18 m radius, the test allows false overlaps, but no cracks.
 - The top speed, the strips' shapes and joints, the areas, and finding missed strips and overlaps.
 - The built worker saves the same files for a whole season in two orders, and for a long stop.
+- Uploads that wait together are drawn oldest first. One that has to be left in the inbox is logged
+  and holds up no other.
 - No upload is lost and no file is half written after a kill, a power cut or a failing disk, which
   are simulated.
 
