@@ -1,33 +1,7 @@
 # Notes
 
 ## Open questions about the spec
-- **How do positions arrive?** The spec says "streams" and "uploads". We take them as files in an
-  inbox folder, so a live machine sends a small file every few seconds.
-- **What is "the limit" on a reporting gap?** It's a setting, 10 seconds by default.
-- **What if a resent position differs from the first copy?** Nothing says which is right, and "the
-  first" or "the last" would depend on the order of uploads. We keep the one that sorts first. So a
-  pass that's sent again with its sections lifted comes off the map, and nothing is logged.
-- **What if a position jumps, as when a receiver loses its fix?** A strip to it would show unsown
-  ground as sown, so we draw none for a step above a top speed. That's a setting too. A smaller
-  jump is drawn: one position 19 m off, at a report a second with a 6 m drill, adds 115 m² of cover
-  and 83 m² of overlap. A low top speed does harm too: at 13 km/h, a pass at 12 km/h with ten
-  reports a second and 5 cm of wobble loses 80% of its ground. Should dropped steps be reported?
-- **How far can a receiver wobble?** We're told 5 cm, and take going back 30 cm or more as real. A
-  poorer receiver makes overlaps for as long as it stands with the sections down. A larger limit
-  would hide those, but also a short second pass. A parked machine whose receiver wobbles by 50 cm
-  also takes 330 MB for each day that it reports every second, where a good one takes under 15 MB.
-- **Is it all right that a tight bend can show false overlaps?** Under 25 m of radius, the implement
-  may follow each change of heading at once, wobble included. Smoothing that too would make it lag
-  in real turns, and change the headlands of maps that have been made. We've left it.
-- **Should a run of under 2 m between two gaps be drawn?** It has no heading that we can trust, so
-  we leave it bare, and it may be listed as a missed strip though it was sown.
-- **Should a missed strip be measured straight across?** It's measured along the grid, so with the
-  default of 5 m, a whole missed pass of a 4 m drill is a missed strip if it runs north, and nearly
-  all just unsown if it runs northeast. Measuring along the diagonals too would narrow that.
-- **Do machines back up with only some sections down?** Then we draw the wrong side, since positions
-  don't say which way a machine faces. A heading in each position would settle it.
-- **Should a folder or a link in the inbox be reported?** We pass over it, with no message and exit
-  code 0, so a day's uploads that are copied in as a folder never reach the maps.
+None.
 
 ## Rules that must always hold
 1. No strip is drawn across a reporting gap that's longer than the limit. A machine that
@@ -42,8 +16,13 @@
 6. No upload is lost, and no map is left half written, whenever the worker is stopped.
 
 ## Other rules
+- Uploads are files in the inbox, so a live machine sends a small file every few seconds.
+- The limit on a reporting gap is a setting, and so is the top speed. A jump that's under the top
+  speed is drawn like any other step.
+- Going back less than 30 cm is wobble, whatever the receiver.
 - A position is known by its machine's exact name and its time, to the millisecond. Of two that
-  differ, the southernmost is kept, then the westernmost, the narrowest and the lowest `sections`.
+  differ, the one that sorts first is kept: the southernmost, then the westernmost, the narrowest
+  and the lowest `sections`.
 - A position's width and sections hold until the machine's next position.
 - A cell counts as covered if its center is. Ground in two fields counts in both.
 - The heading comes from the last 2 m of travel, however long that took. At the start, and after a

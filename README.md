@@ -79,7 +79,21 @@ way.
 
 The rule is that **going back less than 30 cm is wobble.** The implement stays at the farthest point
 that it reached, until the machine passes it. So backing up by less than that isn't seen as a second
-pass, and a receiver that wobbles by more than that does make overlaps.
+pass, and a receiver that wobbles by more than that makes overlaps for as long as it stands with the
+sections down. One that wobbles by 50 cm also takes 330 MB for each day that it's parked and reports
+every second, where a good one takes under 15 MB.
+
+## Where else a map can mislead
+- **A pass that's resent with its sections lifted comes off the map,** and nothing is logged. Of two
+  positions for one machine and time, the one that sorts first is kept, whichever came first: the
+  southernmost, then the westernmost, the narrowest and the lowest `sections`. So a correction may
+  not take, and two machines that share a name spoil each other's tracks.
+- **A jump under the top speed is drawn as sown.** One position that's 19 m off, at a report a second
+  with a 6 m drill, adds 115 m² of cover and 83 m² of overlap.
+- **A low top speed leaves sown ground bare.** At 13 km/h, a pass at 12 km/h with ten reports a
+  second and 5 cm of wobble loses 80% of its ground.
+- **Left and right go by the direction of travel.** A machine that backs up with only some sections
+  down is drawn on the wrong side.
 
 ## What's proved and what's tested
 Proved, for all positions and settings, in a run that doesn't panic:
