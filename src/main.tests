@@ -1,10 +1,13 @@
 // These tests run the real main on a simulated machine. The field is 8 m by 2 m, with cells of 1 m.
+import json
 import tasks
 import server/scenarios {
   CommandResult, becomes_true, checkpoint, consistently, main_host, read_file, run_command,
   set_disk_fault, start_command, wait, write_file,
 }
-import ./samples { drive, farm_json, rectangle, upload_text }
+import ./positions { Report }
+import ./reports { Summary }
+import ./samples { drive, farm_json, pass_in_degrees, rectangle, upload_text }
 
 const once = "farm --once"
 
@@ -319,5 +322,58 @@ test "a run that can't save its maps fails" with scenarios {
     set_disk_fault(:full)
     result = run_command(once)
     expect result.exit_code == 1 and result.stderr.contains("farm/maps/home.asc")
+  })
+}
+
+// The rest are the owner's cases, with the default settings. Most are in this field of 40 by 140 m.
+const home = [
+  (52.499820268, 5.599705494),
+  (52.499820268, 5.600294506),
+  (52.501078392, 5.600294506),
+  (52.501078392, 5.599705494),
+]
+
+fn with_home(corners: [(F64, F64)], scene: fn()) {
+  boundary = corners.map(((lat, lon)) => "\{\"lat\":{lat},\"lon\":{lon}}").join(",")
+  settings = `{"fields":[{"name":"Home","boundary":[` + boundary + "]}]}"
+  scenarios.run(main, autostart: false, files: [("farm/farm.json", settings.bytes)], scene)
+}
+
+fn headline(covered: Str, missed_m2: Int) -> Text {
+  "Home: {covered} covered, 0 m² of it twice or more, {missed_m2} m² in missed strips\n"
+}
+
+// A pass of 100 m to the north, 6 m wide.
+fn up_home(machine: Str, lon: F64) -> List<Report> {
+  pass_in_degrees(machine, 6, (52.5, lon), (52.50089866, lon), 10)
+}
+
+test "a missed strip counts even if it opens onto unsown ground" with scenarios {
+  with_home(home, () => {
+    for (machine, lon) in [("ann", 5.59974967), ("bo", 5.599882197)] {
+      send(
+        machine,
+        upload_text(pass_in_degrees(machine, 6, (52.499730402, lon), (52.500269598, lon), 6)),
+      )
+    }
+
+    expect run_command(once) == CommandResult { stdout: headline("0.06 ha of 0.56 ha", 150) }
+  })
+}
+
+test "a patch of 1 m² is listed" with scenarios {
+  with_home(home, () => {
+    // One section of six is lifted for a meter.
+    var track = up_home("ann", 5.6)
+    for edit report in track { report.position.sections = "111111" }
+    var lowered = copy track[5]
+    lowered.position.time_ms += 400
+    lowered.position.place.north += 8986
+    track[5].position.sections = "110111"
+    send("1.jsonl", upload_text(track + [lowered]))
+    expect run_command(once) == CommandResult { stdout: headline("0.06 ha of 0.56 ha", 1) }
+
+    summary = json.decode<Summary>(read_file("farm/maps/Home.json") else "no map")
+    expect summary.missed_strips.map(spot => spot.area_m2) == [1.0]
   })
 }

@@ -64,6 +64,28 @@ pub fn drive(
   })
 }
 
+// A straight pass in equal steps, between two places that are given as (latitude, longitude).
+pub fn pass_in_degrees(
+  machine: Str,
+  width_meters: Int,
+  from: (F64, F64),
+  to: (F64, F64),
+  steps: Size,
+  step_seconds: Int = 4,
+) -> List<Report> {
+  List.filled_by(steps + 1, step => {
+    part = F64(step) / F64(steps)
+    position = Position {
+      time_ms: step * step_seconds * 1000,
+      place: Place.at(from.0 + (to.0 - from.0) * part, from.1 + (to.1 - from.1) * part),
+      width_mm: width_meters * 1000,
+      sections: "1",
+    }
+
+    Report { machine, position }
+  })
+}
+
 // The reports as a machine would upload them.
 pub fn upload_text(reports: [Report]) -> Text {
   reports
