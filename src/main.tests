@@ -377,3 +377,14 @@ test "a patch of 1 m² is listed" with scenarios {
     expect summary.missed_strips.map(spot => spot.area_m2) == [1.0]
   })
 }
+
+test "a field's name that SVG can't hold is refused" with scenarios {
+  with_home(home, () => {
+    settings = read_file("farm/farm.json") else panic("it's in every scene")
+    write_file("farm/farm.json", settings.replace("Home", each(`Home\ufffe`, `Home\uffff`)))
+    send("1.jsonl", upload_text(up_home("ann", 5.6)))
+    result = run_command(once)
+    expect result.exit_code == 2 and result.stdout == "" and names_in("inbox") == ["1.jsonl"]
+    expect result.stderr.ends_with("must be usable as a file's name\n")
+  })
+}
