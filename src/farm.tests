@@ -33,6 +33,22 @@ test "mistakes in the settings are named" {
     == `"Top field" must be 1 to 20,000 cells across, each way`
 }
 
+// The characters of XML 1.0, from section 2.2 of its standard.
+fn is_xml(code: Int) -> Bool {
+  code is 0x9 | 0xA | 0xD | 0x20..=0xD7FF | 0xE000..=0xFFFD | 0x10000..=0x10FFFF
+}
+
+test "a name may have any character that a picture, a path and a terminal can all hold" {
+  var misjudged = List<Text>()
+  for code in 0..=0x10FFFF {
+    c = Char.of(u32(code)) else continue
+    is_usable = is_xml(code) and c is not '/' | '\\' and not c.is_unsafe_to_print()
+    if (Name.of("a{c}") is not none) != is_usable { misjudged.push(code.hex(4)) }
+  }
+
+  expect misjudged == []
+}
+
 test "a strip is put on a grid only if it comes near" {
   grid = parse(farm_json("", triangle)).fields[0].grid
   (east, north, is_near) = each(
