@@ -52,4 +52,6 @@ None.
   three files are replaced one after another.
 - Latitudes run from -85 to 85, and widths from 0.01 to 200 m. Cells are 0.1 to 100 m, the gap limit
   is at most 600 s, and the top speed at most 300 km/h. A field can't cross longitude 180.
+- A field's name has 1 to 200 bytes, and doesn't start with a dot. It has no slash or backslash, no
+  character that's unsafe to print, and neither U+FFFE nor U+FFFF, which SVG can't hold.
 - Only one worker can use a folder at a time.

@@ -33,10 +33,12 @@ type FieldList = List<FieldSettings> where not it.is_empty(), "needs at least on
 type Ring = List<Corner> where it.size >= 3, "needs at least three corners"
 type Name = Text where is_file_name(it), "must be usable as a file's name"
 
+// The name also heads the field's picture, and SVG can't hold U+FFFE or U+FFFF.
 fn is_file_name(name: Str) -> Bool {
   1 <= name.size <= 200
     and not name.starts_with(".")
-    and not name.char_list().any(c => c is '/' | '\\' or c.is_unsafe_to_print())
+    and not name.char_list()
+      .any(c => c is '/' | '\\' | '\u{fffe}' | '\u{ffff}' or c.is_unsafe_to_print())
 }
 
 pub fn parse(text: [u8]) -> Farm {
