@@ -60,12 +60,13 @@ test "a later run adds to the map, and knows what's resent, whatever the file's 
   })
 }
 
-test "hidden files and folders are left in the inbox" with scenarios {
+test "hidden files and folders are left in the inbox, in silence" with scenarios {
   with_farm(() => {
     send(".partial", pass("ann", 0, 2.0))
-    send("folder/a", pass("ann", 0, 2.0))
-    expect run_command(once).exit_code == 0
-    expect saved_row() == "0 0 0 0 0 0 0 0" and names_in("inbox") == [".partial", "folder"]
+    send(".folder/a", pass("ann", 0, 2.0))
+    result = run_command(once)
+    expect result.exit_code == 0 and result.stderr == ""
+    expect saved_row() == "0 0 0 0 0 0 0 0" and names_in("inbox") == [".folder", ".partial"]
   })
 }
 
@@ -386,5 +387,17 @@ test "a field's name that SVG can't hold is refused" with scenarios {
     result = run_command(once)
     expect result.exit_code == 2 and result.stdout == "" and names_in("inbox") == ["1.jsonl"]
     expect result.stderr.ends_with("must be usable as a file's name\n")
+  })
+}
+
+test "a folder in the inbox is left and logged, and the run exits with 3" with scenarios {
+  with_home(home, () => {
+    send("1.jsonl", upload_text(up_home("ann", 5.6)))
+    send("monday/1.jsonl", upload_text(up_home("bo", 5.600088352)))
+    result = run_command(once)
+    expect result.exit_code == 3 and result.stdout == headline("0.06 ha of 0.56 ha", 0)
+    expect result.stderr.lines().size == 1
+    expect result.stderr.starts_with(`left in the inbox: "farm/inbox/monday"`)
+    expect names_in("inbox/monday") == ["1.jsonl"]
   })
 }
