@@ -1,3 +1,4 @@
+import file_details
 import system { FakeDisk }
 import ./lanes { Lanes }
 import ./samples { drive, upload_text }
@@ -204,4 +205,45 @@ test "a single run logs each upload that it leaves, and is whole only if it leav
   if troubled.is_empty() and meddlings.all(it => it is none | some(:takes_it_back)) {
     expect is_whole
   }
+}
+
+type Thing = upload | folder | full_folder | link_to_upload | link_to_folder | broken_link | pipe
+
+fn put_in_inbox(name: Str, thing: Thing) {
+  text = upload_text(drive(name, 0, (0.0, 0.0), (0.0, 3.0), 1))
+  path: Path = "farm/inbox/{name}"
+  Fs.write_file("farm/inbox/.elsewhere/upload", text)
+  match thing {
+    :upload => io.save(path, text)
+    :folder => io.make_folders(path)
+    :full_folder => Fs.write_file("farm/inbox/{name}/upload", text)
+    :link_to_upload => file_details.make_symlink(".elsewhere/upload", path)
+    :link_to_folder => file_details.make_symlink(".elsewhere", path)
+    :broken_link => file_details.make_symlink("nowhere", path)
+    :pipe => file_details.make_pipe(path, 0x180)
+  }
+}
+
+test "whatever is in the inbox is drawn, or else left and logged once, unless it's hidden" (
+  things: [(Thing, Bool); 4],
+  once: Bool,
+) {
+  for name in ["accepted", "inbox"] { io.make_folders("farm/{name}") }
+  var uploads = List<Text>(), others = List<Text>()
+  for at, (thing, is_hidden) in things {
+    name = if is_hidden { ".{at}" } else { "{at}" }
+    put_in_inbox(name, thing)
+    if is_hidden { continue }
+    if thing is :upload { uploads.push(name) } else { others.push(name) }
+  }
+
+  folder = Folder.at("farm")
+  (is_whole, drawn) = tasks.all(
+    () => tasks.limit_waits(5s, () => run(folder, Options { once, live_within: 2m })),
+    () => machines_drawn(),
+  )
+
+  expect drawn == uploads and folder.inbox() == others
+  expect others.all(name => times_logged(name) == 1) and Log.line.calls.size == others.size
+  expect is_whole == others.is_empty()
 }
