@@ -14,6 +14,7 @@ None.
    can show false overlaps, and a run of under 2 m between two gaps isn't drawn.
 5. A live machine doesn't wait behind a backlog, and the backlog still gets drawn.
 6. No upload is lost, and no map is left half written, whenever the worker is stopped.
+7. `--once` never exits with 0 after passing over something unhidden in the inbox.
 
 ## Other rules
 - Uploads are files in the inbox, so a live machine sends a small file every few seconds.
@@ -45,7 +46,8 @@ None.
   It's logged again at each start, but doesn't affect that run's exit code.
 - An upload stays in the inbox while it can't be read or moved, or while it's open for writing,
   where the system can tell. So does one that changes while it waits its turn. It's logged once,
-  holds up no other, and is tried again at each look. Folders and links stay there too, unlogged.
+  holds up no other, and is tried again at each look. The same goes for a folder, a link or anything
+  else that isn't a plain file. A name that starts with a dot is never logged.
 - After a start, nothing is taken in or saved until accepted/ has been drawn again, so a map never
   loses what it showed.
 - A regular save that fails is logged and tried again. Each file is replaced whole, but a field's

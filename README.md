@@ -12,7 +12,7 @@ changed every 30 s (`--save-every`), and saves once more at Ctrl-C or SIGTERM. A
 position from within 2 minutes of now (`--live-within`) goes ahead of backlogs.
 
 It exits with 1 if the work failed, 2 for a wrong option or setting, and 3 if `--once` finished but
-had to skip a new upload or some of its lines.
+had to leave something in the inbox, or skip some lines of a new upload.
 
 ## The folder
 Use one folder for each job, such as this autumn's sowing. Every pass in it counts as the same work.
@@ -35,7 +35,8 @@ it's at most `missed_strip_meters` across, and is otherwise just unsown. That's 
 west or north to south, so a strip that runs diagonally counts as up to 41% wider than it is.
 
 **inbox/** takes uploads. Write each under a name that starts with a dot, and rename it when it's
-complete, to a name that isn't in the inbox already. It has a position on each line:
+complete, to a name that isn't in the inbox already. Only plain files are read: a folder or a link
+is left there and logged, unless its name starts with a dot. An upload has a position on each line:
 
     {"machine":"ann","time":"2026-10-05T07:00:00Z","lat":52.5005,"lon":5.6002,"width":6,"sections":"1101"}
     {"machine":"ann","time":"2026-10-05T07:00:05Z","lat":52.5006,"lon":5.6002,"width":6,"sections":"1101"}
@@ -125,8 +126,8 @@ Only tested:
   short runs. In bends of 10 to 18 m radius, the test allows false overlaps, but no cracks.
 - The top speed, the strips' shapes and joints, the areas, and finding missed strips and overlaps.
 - The built worker saves the same files for a whole season in two orders, and for a long stop.
-- Uploads that wait together are drawn oldest first. One that has to be left in the inbox is logged
-  and holds up no other.
+- Uploads that wait together are drawn oldest first. Anything unhidden that has to be left in the
+  inbox is logged once, holds up no other, and makes `--once` exit with 3.
 - No upload is lost and no file is half written after a kill, a power cut or a failing disk, which
   are simulated.
 

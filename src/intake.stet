@@ -120,18 +120,26 @@ fn look(folder: Folder, live_within: Duration) -> List<io.Entry> {
 
 data Arrival { upload: io.Entry, lane: Lane, start_ms: Int }
 
-// Returns none unless this is a new upload, and fails if that can't be read yet.
+// Returns none if it's gone or already in line, and fails unless it's a plain file that can be
+// read.
 fn arrival(folder: Folder, name: Str, live_within: Duration) -> Arrival? {
   path = folder.in_inbox(name)
   stat = try io.stat_no_follow(path)
   upload = io.Entry { name, stat }
-  if stat.kind is not :file or Ledger.is_in_line(upload) { return none }
+  if Ledger.is_in_line(upload) { return none }
+  if stat.kind is not :file { fail io.error(path, why_not_read(stat.kind)) }
   if io.is_open_for_writing(path) == true { fail io.error(path, :busy) }
 
   head =
     io.open(path).read_exact(0, min(stat.size, max_live_bytes)) else fail io.error(path, :changed)
   lane = lane_of(stat.size, head, Clock.now(), live_within)
   Arrival { upload, lane, start_ms: uploads.start_ms(head) }
+}
+
+table why_not_read(kind: system.FileKind) -> system.FsError {
+  :folder => :is_folder
+  :link   => :link
+  else    => :not_file
 }
 
 // A time far in the future comes from a wrong clock, and is no more live than an old one.

@@ -398,6 +398,6 @@ test "a folder in the inbox is left and logged, and the run exits with 3" with s
     expect result.exit_code == 3 and result.stdout == headline("0.06 ha of 0.56 ha", 0)
     expect result.stderr.lines().size == 1
     expect result.stderr.starts_with(`left in the inbox: "farm/inbox/monday"`)
-    expect names_in("inbox/monday") == ["1.jsonl"]
+    expect read_file("farm/inbox/monday/1.jsonl") is not none
   })
 }

@@ -70,3 +70,15 @@ status=0
 "$PROGRAM" farm --once > out 2> err || status=$?
 test $status = 3
 grep -q 'left in the inbox: "farm/inbox/slow"' err
+
+# So does one that finds anything but a plain file, even a link that leads out of the folder.
+exec 3>&-
+mkdir farm/inbox/monday
+mkfifo farm/inbox/pipe
+ln -s ../../out farm/inbox/link
+status=0
+"$PROGRAM" farm --once > out 2> err || status=$?
+test $status = 3
+for name in monday pipe link; do
+  test "$(grep -c "left in the inbox: \"farm/inbox/$name\"" err)" = 1
+done
