@@ -5,6 +5,7 @@ import server/scenarios {
   CommandResult, becomes_true, checkpoint, consistently, main_host, read_file, run_command,
   set_disk_fault, start_command, wait, write_file,
 }
+import ./earth { Place }
 import ./positions { Report }
 import ./reports { Summary }
 import ./samples { drive, farm_json, pass_in_degrees, rectangle, upload_text }
@@ -399,5 +400,19 @@ test "a folder in the inbox is left and logged, and the run exits with 3" with s
     expect result.stderr.lines().size == 1
     expect result.stderr.starts_with(`left in the inbox: "farm/inbox/monday"`)
     expect read_file("farm/inbox/monday/1.jsonl") is not none
+  })
+}
+
+test "steps that are over the gap limit or the top speed are counted and logged" with scenarios {
+  with_home(home, () => {
+    send("1.jsonl", upload_text(pass_in_degrees("ann", 6, (52.5, 5.6), (52.500808794, 5.6), 3, 15)))
+    var jumping = up_home("bo", 5.600147253)
+    jumping[5].position.place = Place.at(0.0, 0.0)
+    send("2.jsonl", upload_text(jumping))
+    expect run_command(once) == CommandResult {
+      stdout: headline("0.05 ha of 0.56 ha", 0),
+      stderr: "ann: steps not drawn: 3 over max_gap_seconds, 0 over max_speed_kmh\n"
+        + "bo: steps not drawn: 0 over max_gap_seconds, 2 over max_speed_kmh\n",
+    }
   })
 }
