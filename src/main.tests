@@ -1,5 +1,6 @@
 // These tests run the real main on a simulated machine. The field is 8 m by 2 m, with cells of 1 m.
 import json
+import random
 import tasks
 import server/scenarios {
   CommandResult, becomes_true, checkpoint, consistently, main_host, read_file, run_command,
@@ -324,6 +325,96 @@ test "a run that can't save its maps fails" with scenarios {
     set_disk_fault(:full)
     result = run_command(once)
     expect result.exit_code == 1 and result.stderr.contains("farm/maps/home.asc")
+  })
+}
+
+// A position on a track that runs north, well clear of the field.
+data Sent { machine: Text, time_ms: Int, north_cm: Int, sections: Text }
+
+// These are in order of name.
+const machines: List<Text> = ["Old Deere 2", "ann", "bo"]
+
+// The steps fall on both sides of the gap limit, the top speed and 30 cm. Some positions are sent
+// twice, and some again with their sections lifted.
+fn shuffled_tracks(edit rng: random.Rng) -> List<Sent> {
+  var all = List<Sent>()
+  for machine in machines {
+    var time_ms = 0, north_cm = 10_000
+    for _ in 0..rng.below(16) {
+      time_ms += [10, 1000, 1000, 10_000, 10_001, 40_000][rng.below(6)]
+      north_cm += [0, 29, 31, 300, 2770, 2790, 50_000][rng.below(7)]
+      sent = Sent { machine, time_ms, north_cm, sections: ["11", "01", "10", "00"][rng.below(4)] }
+      all.grow_by(1 + rng.below(2), sent)
+      if rng.below(8) == 0 { all.push(Sent { ..sent, sections: "00" }) }
+    }
+  }
+
+  rng.shuffle(edit all)
+  all
+}
+
+fn Sent.report(self) -> Report {
+  var at = samples.position(0, 0.0, F64(@north_cm) / 100.0, @sections)
+  at.time_ms = @time_ms
+  Report { machine: @machine, position: at }
+}
+
+// A plain model of a machine's undrawn steps, as (gaps, jumps), under the default limits.
+fn undrawn_steps(machine: Str, received: [Sent]) -> (Int, Int) {
+  var track = received.filter(it => it.machine == machine), gaps = 0, jumps = 0
+  track.sort_by(it => (it.time_ms, it.sections[..]))
+  track.dedup_by(it => it.time_ms)
+  for at in 1..track.size {
+    (from, to) = (track[at - 1], track[at])
+    (ms, cm) = (to.time_ms - from.time_ms, to.north_cm - from.north_cm)
+    if from.sections == "00" { continue }
+    if ms > 10_000 and cm >= 30 { gaps += 1 }
+    if ms <= 10_000 and cm * 36 > ms * 100 { jumps += 1 }
+  }
+
+  (gaps, jumps)
+}
+
+// What a save should log, if the one before it came after the positions `earlier`.
+fn undrawn_lines(earlier: [Sent], received: [Sent]) -> Text {
+  var lines = ""
+  for machine in machines {
+    (gaps, jumps) = undrawn_steps(machine, received)
+    if (gaps, jumps) == undrawn_steps(machine, earlier) { continue }
+    lines.add(
+      "{machine}: steps not drawn: {gaps} over max_gap_seconds, {jumps} over max_speed_kmh\n"
+    )
+  }
+
+  lines
+}
+
+test "each time for saving logs the undrawn steps that have changed, in any order of uploads" (
+  seed: u64,
+) with scenarios {
+  with_farm(() => {
+    var rng = random.new(seed), log = "", done = 0
+    sent = shuffled_tracks(edit rng)
+    running = start_command("farm --save-every 10s")
+    wait(2s)
+    for round in 0..4 {
+      end = if round < 3 { rng.between(done, sent.size) } else { sent.size }
+      for at, upload in sent[done..end].chunks(rng.between(5, 20)).list() {
+        send("{round}-{at}", upload_text(upload.map(it => it.report())))
+      }
+
+      // The last round is saved as the worker stops.
+      wait(5s)
+      expect running.stderr() == log
+      if round == 3 { running.signal(:term) }
+      wait(5s)
+      log.add(undrawn_lines(sent[..done], sent[..end]))
+      expect running.stderr() == log
+      done = end
+    }
+
+    result = run_command(once)
+    expect result.exit_code == 0 and result.stderr == undrawn_lines([], sent)
   })
 }
 
