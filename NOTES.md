@@ -15,6 +15,8 @@ None.
 5. A live machine doesn't wait behind a backlog, and the backlog still gets drawn.
 6. No upload is lost, and no map is left half written, whenever the worker is stopped.
 7. `--once` never exits with 0 after passing over something unhidden in the inbox.
+8. The final counts of undrawn steps are the same whatever order the uploads came in, and however
+   often they were resent.
 
 ## Other rules
 - Uploads are files in the inbox, so a live machine sends a small file every few seconds.
@@ -50,6 +52,8 @@ None.
   else that isn't a plain file. A name that starts with a dot is never logged.
 - After a start, nothing is taken in or saved until accepted/ has been drawn again, so a map never
   loses what it showed.
+- The undrawn steps are logged just before each save, so also when that fails or has nothing to
+  write. Machines go in the byte order of their names, which have only control characters escaped.
 - A regular save that fails is logged and tried again. Each file is replaced whole, but a field's
   three files are replaced one after another.
 - Latitudes run from -85 to 85, and widths from 0.01 to 200 m. Cells are 0.1 to 100 m, the gap limit

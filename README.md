@@ -14,6 +14,16 @@ position from within 2 minutes of now (`--live-within`) goes ahead of backlogs.
 It exits with 1 if the work failed, 2 for a wrong option or setting, and 3 if `--once` finished but
 had to leave something in the inbox, or skip some lines of a new upload.
 
+At each time for saving, it logs on standard error the machines whose counts of undrawn steps have
+changed since their last line in this run, or from zero:
+
+    ann: steps not drawn: 3 over max_gap_seconds, 0 over max_speed_kmh
+
+A step is two consecutive positions of a machine's whole track, in a field or not. It counts if the
+first has a section down and it's over either limit below, and as a gap if it's over both. A gap
+between positions under 30 cm apart doesn't count. A late upload that fills a gap takes the count
+down. These lines don't affect the exit code.
+
 ## The folder
 Use one folder for each job, such as this autumn's sowing. Every pass in it counts as the same work.
 
@@ -73,10 +83,10 @@ creeps round a bend of 8 m radius at 0.3 m/s, with ten reports a second and 2 cm
 with up to 5 passes in a cell. A 12 m drill with 5 cm of noise got over 50 m² in a quarter turn.
 
 **A run of under 2 m between two gaps isn't drawn at all,** since it's too short to give a heading.
-It shows as bare: 1.9 m with a 6 m drill is a missed strip of about 12 m². The same goes for a
-machine's first and last run, and a jump above `max_speed_kmh` ends a run as a gap does. A run is
-measured from its first position to the farthest, so with wobble one of 1.9 to 2.1 m may go either
-way.
+It isn't counted among the undrawn steps, and shows as bare: 1.9 m with a 6 m drill is a missed
+strip of about 12 m². The same goes for a machine's first and last run, and a jump above
+`max_speed_kmh` ends a run as a gap does. A run is measured from its first position to the farthest,
+so with wobble one of 1.9 to 2.1 m may go either way.
 
 The rule is that **going back less than 30 cm is wobble.** The implement stays at the farthest point
 that it reached, until the machine passes it. So backing up by less than that isn't seen as a second
@@ -92,7 +102,7 @@ every second, where a good one takes under 15 MB.
 - **A jump under the top speed is drawn as sown.** One position that's 19 m off, at a report a second
   with a 6 m drill, adds 115 m² of cover and 83 m² of overlap.
 - **A low top speed leaves sown ground bare.** At 13 km/h, a pass at 12 km/h with ten reports a
-  second and 5 cm of wobble loses 80% of its ground.
+  second and 5 cm of wobble loses 80% of its ground. Only the log of undrawn steps says why.
 - **Left and right go by the direction of travel.** A machine that backs up with only some sections
   down is drawn on the wrong side.
 
@@ -125,6 +135,7 @@ Only tested:
   sowed. They have stops, crawls and bends, and on a straight line also backing up, silences and
   short runs. In bends of 10 to 18 m radius, the test allows false overlaps, but no cracks.
 - The top speed, the strips' shapes and joints, the areas, and finding missed strips and overlaps.
+- Which steps count as undrawn, and the lines that are logged for them.
 - The built worker saves the same files for a whole season in two orders, and for a long stop.
 - Uploads that wait together are drawn oldest first. Anything unhidden that has to be left in the
   inbox is logged once, holds up no other, and makes `--once` exit with 3.

@@ -43,7 +43,7 @@ pub spec fn is_within_30_cm(a: Place, b: Place) -> Bool {
   distance(a, b) returns _ and distance(a, b) < 0.3
 }
 
-fn distance(a: Place, b: Place) -> F64 { b.scale().offset(a, b).length() }
+pub fn distance(a: Place, b: Place) -> F64 { b.scale().offset(a, b).length() }
 
 // Unlike `==`, this tells 0.0 from -0.0, so that two bars that pass are sure to go on alike.
 pub fn Bar.is_same(self, other: Bar) -> Bool {

@@ -8,6 +8,7 @@ import ./shapes { Quad, Span }
 import ./strips { Strip }
 import ./tiles { Mark, Tile, side }
 import ./tracks { Tracks }
+import ./undrawn { Undrawn }
 
 pub type Coverage { tracks: Tracks, pub readonly maps: List<FieldMap> }
   claim every map in @maps { map.shows(@tracks.strips()) }
@@ -116,6 +117,8 @@ pub fn Coverage.snapshot(self) -> List<FieldMap> {
 
   @maps
 }
+
+pub fn Coverage.undrawn(self) -> Map<Text, Undrawn> { @tracks.undrawn() }
 
 proof fn passes_follow_strips(
   changes: [Change],

@@ -308,7 +308,7 @@ test "a worker that's stopped at any moment after a restart never takes anything
   moment: u8,
 ) with scenarios {
   with_farm(() => {
-    for n in 0..3 { send("{n}", pass("ann", n * 100, F64(n) * 2.0)) }
+    for n in 0..3 { send("{n}", pass("machine {n}", n * 100, F64(n) * 2.0)) }
     expect run_command(once).exit_code == 0
 
     running = start_command("farm --save-every 1ms")

@@ -34,7 +34,7 @@ fn pass_with_stop() -> List<Report> {
   reports(northward(0.0, 2.5125, 20) + stop + northward(50.25, 2.4875, 21))
 }
 
-fn expect_map(uploads: [List<Report>], hectares: Str, twice_m2: Int) {
+fn expect_map(uploads: [List<Report>], hectares: Str, twice_m2: Int, log: Str = "") {
   settings =
     "\{\"fields\":[\{\"name\":\"Home\",\"boundary\":{rectangle(-20.0, -20.0, 19.99, 119.99)}}]}"
   scenarios.run(main.main, autostart: false, files: [("farm/farm.json", settings.bytes)], () => {
@@ -42,6 +42,7 @@ fn expect_map(uploads: [List<Report>], hectares: Str, twice_m2: Int) {
     covered = "{hectares} ha of 0.56 ha covered"
     expect run_command("farm --once") == CommandResult {
       stdout: "Home: {covered}, {twice_m2} m² of it twice or more, 0 m² in missed strips\n",
+      stderr: log,
     }
 
     saved = read_file("farm/maps/Home.asc") else panic("the run saved it")
@@ -83,7 +84,8 @@ test "a neighbor who crosses a stop makes a second pass, and no more" with scena
 
 test "a pass with a stop still isn't drawn across a long gap" with scenarios {
   pass = pass_with_stop()
-  expect_map([pass[..4] + pass[14..]], "0.04", 0)
+  log = "ann: steps not drawn: 1 over max_gap_seconds, 0 over max_speed_kmh\n"
+  expect_map([pass[..4] + pass[14..]], "0.04", 0, log)
 }
 
 test "a stop in which the machine falls silent is sown once" with scenarios {

@@ -50,7 +50,7 @@ pub fn Sweeper.is_same(self, other: Sweeper) -> Bool {
   has_same_trail and has_same_bar and @last == other.last and @waiting == other.waiting
 }
 
-fn Limits.joins(self, from: Position, to: Position) -> Bool {
+pub fn Limits.joins(self, from: Position, to: Position) -> Bool {
   gap_ms = to.time_ms - from.time_ms
   if gap_ms > @max_gap_ms { return false }
   from.place.scale().offset(from.place, to.place).length() <= @max_speed * F64(gap_ms) / 1000.0

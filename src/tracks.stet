@@ -8,6 +8,7 @@ import sorted { SortedMap }
 import ./changes { Change, difference, leads, leads_among_others, one_leads_to_another }
 import ./positions { Position, Report }
 import ./strips { Limits, Strip, Sweeper, no_strip_crosses_a_gap }
+import ./undrawn { Undrawn }
 
 pub type Tracks {
   pub readonly limits: Limits,
@@ -34,6 +35,7 @@ const period_ms = 15_000
 type Track {
   by_time: SortedMap<Int, Position> = SortedMap.new(),
   by_period: SortedMap<Int, Sweeper> = SortedMap.new(),
+  undrawn: Undrawn = Undrawn {},
 }
   claim @by_time.is_valid()
   claim every entry in @by_time.entries() { entry.key == entry.value.time_ms }
@@ -144,6 +146,12 @@ pub fn Tracks.add(edit self, reports: [Report]) -> List<Change> {
   changes
 }
 
+pub fn Tracks.undrawn(self) -> Map<Text, Undrawn> {
+  var found = Map<Text, Undrawn>()
+  for machine, track in @by_machine { found[machine] = track.undrawn }
+  found
+}
+
 spec fn Track.has(self, position: Position) -> Bool { @by_time.get(position.time_ms) == position }
 
 // Whether the track has this position, or one for the same time that sorts ahead of it.
@@ -170,13 +178,35 @@ fn Track.is_news(self, position: Position) -> Bool {
   position < known
 }
 
-fn Track.keep(edit self, position: Position) {
+fn Track.keep(edit self, position: Position, limits: Limits) {
   claim @took_in(old self, [position])
   claim every it: Position {
     it.time_ms == position.time_ms or @has(it) == (old self).has(it)
   }
 
-  if @is_news(position) { _ = @by_time.put(position.time_ms, position) }
+  if not @is_news(position) { return }
+  @undrawn = @undrawn_with(position, limits)
+  _ = @by_time.put(position.time_ms, position)
+}
+
+// A new position changes only the steps between its two neighbors.
+fn Track.undrawn_with(self, position: Position, limits: Limits) -> Undrawn {
+  var earlier = @by_time.iter().less_than(position.time_ms).descending()
+  var later = @by_time.iter().greater_than(position.time_ms)
+  before = earlier.next()?.value
+  after = later.next()?.value
+
+  var counts = @undrawn
+  if @by_time.get(position.time_ms) is some(replaced) {
+    counts.count(before, replaced, limits, -1)
+    counts.count(replaced, after, limits, -1)
+  } else {
+    counts.count(before, after, limits, -1)
+  }
+
+  counts.count(before, position, limits, 1)
+  counts.count(position, after, limits, 1)
+  counts
 }
 
 fn Track.add(edit self, batch: [Position], limits: Limits) -> List<Change> {
@@ -254,7 +284,7 @@ fn Track.redraw(edit self, news: [Position], limits: Limits) -> (Int, List<Chang
       // Keeping the news leaves the other periods alone.
       invariant @differs_only_in(period, start) and identical(@by_period, start.by_period)
 
-      @keep(position)
+      @keep(position, limits)
       count += 1
     }
 

@@ -7,13 +7,14 @@ import ./folders { Folder }
 import ./intake
 import ./lanes { Batches, Lanes }
 import ./saving { Saver }
+import ./undrawn
 import ./uploads
 
 pub data Options { intake: intake.Options, save_every: Duration }
 
 pub type Ending = done | skipped_some | stopped | failed(io.Error)
 
-shared port Maps = Coverage { add, snapshot }
+shared port Maps = Coverage { add, snapshot, undrawn }
 
 // Works until it's canceled, or with `once`, until the inbox is done, and then saves the maps.
 pub fn run(folder: Folder, settings: Farm, options: Options) -> Ending {
@@ -23,10 +24,12 @@ pub fn run(folder: Folder, settings: Farm, options: Options) -> Ending {
   with Maps = Coverage.new(settings), Batches = Lanes.new() {
     redraw_accepted(folder) catch e { return ending_after(e) }
 
-    var saver = Saver.new(folder, settings.missed_strip_meters)
+    var saver = Saver.new(folder, settings.missed_strip_meters), logger = undrawn.Logger.new()
     (_, ending) = tasks.race(
       () => {
         while tasks.sleep(options.save_every) is :woke {
+          logger.log_changed(Maps.undrawn())
+
           // The disk may have room by the next time, and meanwhile the work goes on.
           saver.save_changed(Maps.snapshot()) catch e {
             if not tasks.is_canceled() {
@@ -38,6 +41,7 @@ pub fn run(folder: Folder, settings: Farm, options: Options) -> Ending {
       () => draw_uploads(folder, options.intake),
     )
 
+    logger.log_changed(Maps.undrawn())
     tasks.uncanceled(forever, () => saver.save_changed(Maps.snapshot())) catch e {
       return :failed(e)
     }

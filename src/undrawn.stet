@@ -1,0 +1,48 @@
+// The steps of a track that leave sown ground bare, because they're over one of the limits.
+import system { unquoted_line }
+import ./bars
+import ./positions { Position }
+import ./strips { Limits }
+
+// A gap is over the limit on time, and a jump is over the top speed.
+pub type Reason = gap | jump
+
+pub data Undrawn { gaps: Int = 0, jumps: Int = 0 }
+
+// Returns none if the step is drawn, or if there was nothing to draw.
+pub fn reason(from: Position, to: Position, limits: Limits) -> Reason? {
+  if not from.sections.has('1') or limits.joins(from, to) { return none }
+  if to.time_ms - from.time_ms <= limits.max_gap_ms { return :jump }
+  if bars.distance(to.place, from.place) < bars.wobble_meters { none } else { :gap }
+}
+
+// Counts a step, or with a `change` of -1, takes it back. There's none beyond a track's ends.
+pub fn Undrawn.count(
+  edit self,
+  from: read Position?,
+  to: read Position?,
+  limits: Limits,
+  change: Int,
+) {
+  (some(first), some(second)) = (from, to) else return
+  match (reason(first, second, limits) else return) {
+    :gap => @gaps += change
+    :jump => @jumps += change
+  }
+}
+
+// What each machine's last line in this run said.
+pub type Logger { logged: Map<Text, Undrawn> = Map() }
+
+pub fn Logger.new() -> Logger { Logger {} }
+
+pub fn Logger.log_changed(edit self, by_machine: Map<Text, Undrawn>) {
+  for machine in by_machine.keys().sorted() {
+    now = by_machine[machine]
+    if now == (@logged.get(machine) else Undrawn {}) { continue }
+    Log.line(
+      "{unquoted_line(machine)}: steps not drawn: {now.gaps} over max_gap_seconds, {now.jumps} over max_speed_kmh"
+    )
+    @logged[machine] = now
+  }
+}
