@@ -116,6 +116,9 @@ Proved, for all positions and settings, in a run that doesn't panic:
   The strips are those of each machine's whole track, swept in one go, however it was redrawn. An
   erase only takes back a strip that stands. Putting a strip's corners on a field's grid, and
   passing over a strip that's nowhere near, are only tested.
+- **The counts of undrawn steps are those of each machine's whole track,** gone over in one go. So
+  they too are the same in any order of uploads, and after any resends. Which steps count, and
+  logging them, are only tested.
 - **A machine's track keeps every position that it sent, and has no others.** Of two for the same
   time, it keeps the one that sorts first.
 - **No strip crosses a reporting gap.** Each belongs to two consecutive positions, in a part of the
@@ -135,7 +138,6 @@ Only tested:
   sowed. They have stops, crawls and bends, and on a straight line also backing up, silences and
   short runs. In bends of 10 to 18 m radius, the test allows false overlaps, but no cracks.
 - The top speed, the strips' shapes and joints, the areas, and finding missed strips and overlaps.
-- Which steps count as undrawn, and the lines that are logged for them.
 - The built worker saves the same files for a whole season in two orders, and for a long stop.
 - Uploads that wait together are drawn oldest first. Anything unhidden that has to be left in the
   inbox is logged once, holds up no other, and makes `--once` exit with 3.

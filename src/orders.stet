@@ -1,4 +1,4 @@
-// The proof that the strips depend only on which positions were received.
+// The proof that the strips and the undrawn steps depend only on which positions were received.
 part of tracks
 
 // Whether both were sent the same positions, in any order and however many times.
@@ -34,14 +34,28 @@ pub proof fn same_positions_give_the_same_strips(a: Tracks, b: Tracks) {
   }
 }
 
+// The same goes for each machine's counts of undrawn steps, as they're read out for the log.
+pub proof fn same_positions_give_the_same_undrawn_steps(a: Tracks, b: Tracks, machine: Text) {
+  require identical(a.limits, b.limits), a.got_the_same_as(b)
+  claim (a.undrawn().get(machine) else Undrawn {}) == (b.undrawn().get(machine) else Undrawn {})
+
+  same_track(a, b, machine)
+}
+
 spec fn Tracks.strips_of(self, machine: Text) -> [Strip] {
   track = @by_machine.get(machine) else return []
   track.strips(@limits)
 }
 
+spec fn Tracks.positions_of(self, machine: Text) -> [Position] {
+  track = @by_machine.get(machine) else return []
+  track.positions()
+}
+
 proof fn same_track(a: Tracks, b: Tracks, machine: Text) {
   require identical(a.limits, b.limits), a.got_the_same_as(b)
   claim a.strips_of(machine) == b.strips_of(machine)
+  claim a.positions_of(machine) == b.positions_of(machine)
 
   prove every position: Position { a.holds(machine, position) == b.holds(machine, position) }
 

@@ -2,13 +2,13 @@
 //
 // The strips that stand are always those of the whole track, whatever order it arrived in. So a
 // late position erases the strips that it changes, and draws the ones that take their place.
-part periods, orders
+part periods, orders, steps
 
 import sorted { SortedMap }
 import ./changes { Change, difference, leads, leads_among_others, one_leads_to_another }
 import ./positions { Position, Report }
 import ./strips { Limits, Strip, Sweeper, no_strip_crosses_a_gap }
-import ./undrawn { Undrawn }
+import ./undrawn { Reason, Undrawn, one_if_undrawn }
 
 pub type Tracks {
   pub readonly limits: Limits,
@@ -16,6 +16,7 @@ pub type Tracks {
   pub readonly received: ProofOnly<List<Report>> = proof_only([]),
 }
   claim every _, track in @by_machine { track.is_within(@limits) and track.is_current(@limits) }
+  claim every _, track in @by_machine { track.counts_undrawn(@limits) }
   // No position is lost, unless one that sorts first came for the same machine and time.
   claim every report in @received {
     @by_machine.get(report.machine) is some(track) and track.settles(report.position)
@@ -147,6 +148,8 @@ pub fn Tracks.add(edit self, reports: [Report]) -> List<Change> {
 }
 
 pub fn Tracks.undrawn(self) -> Map<Text, Undrawn> {
+  claim every machine: Text { result.get(machine) == @by_machine.get(machine)?.undrawn }
+
   var found = Map<Text, Undrawn>()
   for machine, track in @by_machine { found[machine] = track.undrawn }
   found
@@ -180,6 +183,7 @@ fn Track.is_news(self, position: Position) -> Bool {
 
 fn Track.keep(edit self, position: Position, limits: Limits) {
   claim @took_in(old self, [position])
+  claim if (old self).counts_undrawn(limits) { @counts_undrawn(limits) }
   claim every it: Position {
     it.time_ms == position.time_ms or @has(it) == (old self).has(it)
   }
@@ -187,14 +191,33 @@ fn Track.keep(edit self, position: Position, limits: Limits) {
   if not @is_news(position) { return }
   @undrawn = @undrawn_with(position, limits)
   _ = @by_time.put(position.time_ms, position)
+  proof same_on_both_sides(self, old self, position.time_ms)
+  prove every why: Reason {
+    @undrawn.of(why) - undrawn_in(@positions(), limits, why)
+      == (old self).undrawn.of(why) - undrawn_in((old self).positions(), limits, why)
+  } by {
+    @splits_at(position.time_ms, limits, why)
+    (old self).splits_at(position.time_ms, limits, why)
+  }
 }
 
 // A new position changes only the steps between its two neighbors.
 fn Track.undrawn_with(self, position: Position, limits: Limits) -> Undrawn {
+  spec last = @before(position.time_ms).last()
+  spec next = @after(position.time_ms).first()
+  claim every why: Reason {
+    result.of(why)
+      == @undrawn.of(why)
+        - undrawn_between(last, @by_time.get(position.time_ms), next, limits, why)
+        + undrawn_between(last, position, next, limits, why)
+  }
+
   var earlier = @by_time.iter().less_than(position.time_ms).descending()
   var later = @by_time.iter().greater_than(position.time_ms)
   before = earlier.next()?.value
   after = later.next()?.value
+  proof @lists_both_sides(position.time_ms)
+  prove before == last and after == next
 
   var counts = @undrawn
   if @by_time.get(position.time_ms) is some(replaced) {
@@ -218,6 +241,7 @@ fn Track.add(edit self, batch: [Position], limits: Limits) -> List<Change> {
   }
 
   claim @took_in(old self, batch)
+  claim if (old self).counts_undrawn(limits) { @counts_undrawn(limits) }
 
   // Positions that the track already has change nothing.
   claim if every position in batch { (old self).settles(position) } {
@@ -252,6 +276,7 @@ fn Track.redraw(edit self, news: [Position], limits: Limits) -> (Int, List<Chang
   proved require is_by_time(news) and @is_within(limits) and @is_current(limits)
   claim @is_within(limits) and @is_current(limits)
   claim leads(result.1, (old self).strips(limits), @strips(limits))
+  claim if (old self).counts_undrawn(limits) { @counts_undrawn(limits) }
   claim 0 <= result.0 <= news.size and @took_in(old self, news[..result.0])
   claim every change in result.1 {
     change.strip.to_ms - change.strip.from_ms <= limits.max_gap_ms

@@ -16,6 +16,19 @@ pub fn reason(from: Position, to: Position, limits: Limits) -> Reason? {
   if bars.distance(to.place, from.place) < bars.wobble_meters { none } else { :gap }
 }
 
+pub spec fn Undrawn.of(self, why: Reason) -> Int {
+  if why is :gap { @gaps } else { @jumps }
+}
+
+pub spec fn one_if_undrawn(from: Position?, to: Position?, limits: Limits, why: Reason) -> Int {
+  (some(first), some(second)) = (from, to) else return 0
+  if reason(first, second, limits) returns _ and reason(first, second, limits) == why {
+    1
+  } else {
+    0
+  }
+}
+
 // Counts a step, or with a `change` of -1, takes it back. There's none beyond a track's ends.
 pub fn Undrawn.count(
   edit self,
@@ -24,6 +37,10 @@ pub fn Undrawn.count(
   limits: Limits,
   change: Int,
 ) {
+  claim every why: Reason {
+    @of(why) == (old self).of(why) + change * one_if_undrawn(from, to, limits, why)
+  }
+
   (some(first), some(second)) = (from, to) else return
   match (reason(first, second, limits) else return) {
     :gap => @gaps += change
