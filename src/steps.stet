@@ -69,7 +69,6 @@ proof fn Track.lists_both_sides(self, time_ms: Int) {
   }
 
   @by_time.is_ascending_when_valid()
-  prove has_rising_times(@positions())
 }
 
 proof fn same_on_both_sides(a: Track, b: Track, time_ms: Int) {
