@@ -418,7 +418,8 @@ test "each time for saving logs the undrawn steps that have changed, in any orde
   })
 }
 
-// The rest are the owner's cases, with the default settings. Most are in this field of 40 by 140 m.
+// The rest are the owner's cases, with the default settings. All but two are in this field of 40 by
+// 140 m.
 const home = [
   (52.499820268, 5.599705494),
   (52.499820268, 5.600294506),
@@ -505,5 +506,40 @@ test "steps that are over the gap limit or the top speed are counted and logged"
       stderr: "ann: steps not drawn: 3 over max_gap_seconds, 0 over max_speed_kmh\n"
         + "bo: steps not drawn: 0 over max_gap_seconds, 2 over max_speed_kmh\n",
     }
+  })
+}
+
+test "a missed pass that runs northeast is reported" with scenarios {
+  corners = [
+    (52.499996251, 5.600006143),
+    (52.499925653, 5.600121825),
+    (52.500562372, 5.601165145),
+    (52.50063297, 5.601049463),
+  ]
+
+  with_home(corners, () => {
+    ann = pass_in_degrees("ann", 4, (52.499923746, 5.599916701), (52.500686284, 5.601166186), 12)
+    bo = pass_in_degrees("bo", 4, (52.49987291, 5.6), (52.500635448, 5.601249485), 12)
+    send("1.jsonl", upload_text(ann))
+    send("2.jsonl", upload_text(bo))
+    expect run_command(once) == CommandResult { stdout: headline("0.07 ha of 0.11 ha", 389) }
+  })
+}
+
+test "a strip that runs northeast and is over the limit isn't missed, even at its ends"
+    with scenarios {
+  corners = [
+    (52.499996251, 5.600006143),
+    (52.499887526, 5.600184299),
+    (52.500524245, 5.601227619),
+    (52.50063297, 5.601049463),
+  ]
+
+  with_home(corners, () => {
+    ann = pass_in_degrees("ann", 6, (52.499917392, 5.599927113), (52.50067993, 5.601176598), 12)
+    bo = pass_in_degrees("bo", 6, (52.499841138, 5.600052062), (52.500603676, 5.601301547), 12)
+    send("1.jsonl", upload_text(ann))
+    send("2.jsonl", upload_text(bo))
+    expect run_command(once) == CommandResult { stdout: headline("0.12 ha of 0.17 ha", 0) }
   })
 }
