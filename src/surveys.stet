@@ -112,27 +112,37 @@ pub fn Survey.cells(self, ground: Ground) -> Int {
   @rows.sum(runs => runs.sum(run => if run.ground == ground { run.to - run.from } else { 0 }))
 }
 
-// The patches of one kind of ground, largest first.
+// The patches of one kind of ground, largest first. It goes down the rows once, since following
+// each patch from row to row is slow in a large field.
 pub fn Survey.patches(self, ground: Ground) -> List<Patch> {
-  var found = List<Patch>(), seen = Set<Run>()
-  for runs in @rows {
-    for first in runs {
-      if first.ground != ground or not seen.add(first) { continue }
-
-      var members: List<Run> = [first], next = 0
-      while next < members.size {
-        for run in @touching(members[next], ground) {
-          if seen.add(run) { members.push(run) }
-        }
-
-        next += 1
-      }
-
-      found.push(Patch { runs: members })
+  runs = @rows.flat_map(row => row.filter(run => run.ground == ground))
+  var links = List.filled_by(runs.size, at => at), above = 0
+  for at, run in runs {
+    while (runs[above].row, runs[above].to) < (run.row - 1, run.from) { above += 1 }
+    for other in above..at {
+      if runs[other].row == run.row or runs[other].from > run.to { break }
+      (a, b) = (first_linked(edit links, other), first_linked(edit links, at))
+      links[max(a, b)] = min(a, b)
     }
   }
 
-  found.sorted_by(patch => -patch.cells())
+  var by_first = Map<Int, Patch>()
+  for at, run in runs {
+    by_first.get_or_insert(first_linked(edit links, at), Patch { runs: [] }).runs.push(run)
+  }
+
+  by_first.values().sorted_by(patch => -patch.cells())
+}
+
+// Each run is linked to an earlier one of its patch, and the first to itself.
+fn first_linked(edit links: [Int], start: Int) -> Int {
+  var at = start
+  while links[at] != at {
+    links[at] = links[links[at]]  // This shortens the way for next time.
+    at = links[at]
+  }
+
+  at
 }
 
 fn Survey.touching(self, run: Run, ground: Ground) -> List<Run> {
