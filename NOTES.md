@@ -1,7 +1,10 @@
 # Notes
 
 ## Open questions about the spec
-None.
+- **How sharp can a tip of wide unsown ground be, and still be a corner?** Corners are no strips, but
+  a gap that opens slowly, as where a driver drifts, is one for as long as it's narrow. We draw the
+  line between 7° and 25°, depending on how the cells fall. So a tip of 25° to 45°, which used to be
+  listed as missed, no longer is, even at the slanted end of a wide strip that runs north or east.
 
 ## Rules that must always hold
 1. No strip is drawn across a reporting gap that's longer than the limit. A machine that
@@ -17,6 +20,8 @@ None.
 7. `--once` never exits with 0 after passing over something unhidden in the inbox.
 8. The final counts of undrawn steps are the same whatever order the uploads came in, and however
    often they were resent.
+9. A bare strip well within the limit is reported whichever way it runs, and one well over it never
+   is. "Well" is by a cell and a tenth of the limit. README.md says where coarse cells limit this.
 
 ## Other rules
 - Uploads are files in the inbox, so a live machine sends a small file every few seconds.
@@ -38,8 +43,12 @@ None.
   also while it backs up.
 - A machine that goes on the same way after a gap, from within 30 cm of where it was, doesn't sweep
   again what it had reached. Ground that it gained in the gap stays bare.
-- A missed strip's width is measured east to west or north to south, whichever is less. A scrap in
-  the corner of wide unsown ground isn't one.
+- Bare ground is measured along the grid's rows and columns, and where both its sides run aslant,
+  along the diagonals too. The measure needs sown ground at one end, so a scrap stays unsown where a
+  strip along the boundary runs into the field's corner. So does the square where two strips that
+  run north and east cross or meet.
+- Narrow ground that touches wide unsown ground is a missed strip only if it's longer than the limit
+  and keeps its width, for six cells or all the way. A corner that adjoins such a strip counts too.
 - Patches under 1 m² count in the totals, but aren't listed.
 - An upload over 1 MiB is a backlog, however recent. So is one that's dated too far in the future.
 - A live upload may wait while new arrivals are sorted into live and backlog, which takes about 3 s

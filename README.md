@@ -41,8 +41,8 @@ defaults. A field may also have `obstacles`, a list of rings like its boundary, 
 
 Two positions aren't joined if they're more than `max_gap_seconds` apart, or if getting from one to
 the other would take more than `max_speed_kmh`. Bare ground beside sown ground is a missed strip if
-it's at most `missed_strip_meters` across, and is otherwise just unsown. That's measured east to
-west or north to south, so a strip that runs diagonally counts as up to 41% wider than it is.
+it's at most `missed_strip_meters` across, and is otherwise just unsown. That's measured straight
+across, whichever way it runs. The corners and ends of wide unsown ground aren't strips.
 
 **inbox/** takes uploads. Write each under a name that starts with a dot, and rename it when it's
 complete, to a name that isn't in the inbox already. Only plain files are read: a folder or a link
@@ -103,6 +103,14 @@ every second, where a good one takes under 15 MB.
   with a 6 m drill, adds 115 m² of cover and 83 m² of overlap.
 - **A low top speed leaves sown ground bare.** At 13 km/h, a pass at 12 km/h with ten reports a
   second and 5 cm of wobble loses 80% of its ground. Only the log of undrawn steps says why.
+- **A strip near the limit may go either way,** wholly or in part, unless it runs north or east.
+  Near is within a cell plus a tenth of `missed_strip_meters`, so 4 to 6 m with the defaults.
+- **A tip of wide unsown ground is a corner if it opens at 25° or more,** and a missed strip at 7° or
+  less, as far as it's narrow. In between, it may be either. A cell or two at its very point can be
+  cut off from the rest, and count as missed.
+- **Coarse cells blur shapes.** Keep `missed_strip_meters` at ten cells or more, as it is by default.
+  Below that, a slanted bare spot that's about as long as it's wide may be only partly reported.
+  Below four cells, a sharp corner can pass for a strip, and below two, a slanted strip can be lost.
 - **Left and right go by the direction of travel.** A machine that backs up with only some sections
   down is drawn on the wrong side.
 
@@ -137,7 +145,10 @@ Only tested:
   Wobble. Generated drives are sent in shuffled uploads, and compared with what the drill really
   sowed. They have stops, crawls and bends, and on a straight line also backing up, silences and
   short runs. In bends of 10 to 18 m radius, the test allows false overlaps, but no cracks.
-- The top speed, the strips' shapes and joints, the areas, and finding missed strips and overlaps.
+- The top speed, the strips' shapes and joints, the areas, and finding overlaps.
+- Finding missed strips. Generated ones lie at any angle, with limits of 2 to 16 cells, and end at
+  the boundary, at sown ground or in wide unsown ground. Ground that lies square to the grid is
+  compared with a plain model.
 - The built worker saves the same files for a whole season in two orders, and for a long stop.
 - Uploads that wait together are drawn oldest first. Anything unhidden that has to be left in the
   inbox is logged once, holds up no other, and makes `--once` exit with 3.

@@ -1,4 +1,6 @@
 // What a field's counts mean: the ground that's sown, sown twice, missed or still to do.
+part bands
+
 import ./coverage { FieldMap }
 import ./grids { Extent }
 import ./shapes
@@ -22,18 +24,21 @@ pub fn Survey.of(map: FieldMap, missed_strip_meters: F64) -> Survey {
 
   // As floats, 2.4 / 0.2 is a hair under 12, and a strip of just the limit has to count.
   narrow = missed_strip_meters / grid.cell_meters + 1e-9
-  for row in 0..grid.rows {
-    find_missed(edit cells, row * grid.columns, 1, grid.columns, narrow)
+  plain = Survey.of_cells(cells, grid.columns)
+  var tapers = List<Band>()
+  for direction in Direction.all {
+    for band in plain.bands(Lines { direction, columns: grid.columns, rows: grid.rows }, narrow) {
+      if band.has_parallel_sides() { band.mark(edit cells) } else { tapers.push(band) }
+    }
   }
 
-  for column in 0..grid.columns {
-    find_missed(edit cells, column, grid.columns, grid.rows, narrow)
-  }
+  parallel = Survey.of_cells(cells, grid.columns)
+  for band in tapers { band.mark(edit cells) }
 
-  // Wide ground is narrow in its corners, unless it lies square to the grid. Those aren't strips.
+  // Wide ground is narrow in its corners, and those aren't strips.
   draft = Survey.of_cells(cells, grid.columns)
   for patch in draft.patches(:missed) {
-    if not draft.is_corner(patch, narrow) { continue }
+    if not draft.is_corner(patch, parallel, narrow) { continue }
     for run in patch.runs {
       for column in run.from..run.to { cells[run.row * grid.columns + column] = :unsown }
     }
@@ -51,10 +56,14 @@ fn Survey.of_cells(cells: [Ground], columns: Extent) -> Survey {
   }
 }
 
-fn Survey.is_corner(self, patch: Patch, narrow: F64) -> Bool {
-  (columns, rows) = patch.extent()
+// Only the part that has parallel sides counts toward a patch's size. Or else a long corner would
+// pass for a strip, and so would two that run together across the end of wide ground.
+fn Survey.is_corner(self, patch: Patch, parallel: Survey, narrow: F64) -> Bool {
+  if patch.runs.all(run => @touching(run, :unsown).is_empty()) { return false }
+
+  runs = patch.runs.flat_map(run => parallel.touching(run, :missed)).sorted_by(run => run.row)
+  (columns, rows) = if runs.is_empty() { (0, 0) } else { Patch { runs }.extent() }
   F64(max(columns, rows)) <= narrow
-    and patch.runs.any(run => not @touching(run, :unsown).is_empty())
 }
 
 table ground_after(passes: u32) -> Ground {
@@ -77,24 +86,6 @@ fn ground_in_row(map: FieldMap, row: shapes.Index) -> List<Ground> {
   }
 
   cells
-}
-
-// Goes along a row or a column, and marks each stretch of bare cells as missed if it's narrow and
-// has sown ground at one end or both.
-fn find_missed(edit cells: [Ground], first: Int, stride: Int, size: Int, narrow: F64) {
-  var start = 0, follows_sown = false
-  for end in 0..=size {
-    ground: Ground = if end < size { cells[first + end * stride] } else { :outside }
-    if ground is :unsown | :missed { continue }
-
-    is_sown = ground is not :outside
-    if (follows_sown or is_sown) and F64(end - start) <= narrow {
-      for at in start..end { cells[first + at * stride] = :missed }
-    }
-
-    start = end + 1
-    follows_sown = is_sown
-  }
 }
 
 fn runs_in(cells: [Ground], row: Int) -> List<Run> {
