@@ -64,10 +64,12 @@ settings apply to the whole job, and removing a file while the worker is stopped
 - NAME.asc has the number of passes over each cell, as an ASCII grid in degrees.
 
 A season of 1.2 million positions over 720 ha takes about 2 s and 270 MB, or about 25 s if every
-line is shuffled. The largest field, 20,000 cells each way, takes 10 s and 1.8 GB. Uploads that wait
-together are drawn oldest first, so a long stop is quick however they're named. It's slow in one
-large upload whose lines run newest first: eight hours at ten reports a second then take about 8 s,
-and twice the hours take four times as long.
+line is shuffled. The largest field, 20,000 cells each way, takes 5 s and 1.6 GB while it's bare, 7 s
+and 3.4 GB once it's sown, and 30 s and 4.3 GB with a missed strip beside each of 400 passes.
+
+Uploads that wait together are drawn oldest first, so a long stop is quick however they're named.
+It's slow in one large upload whose lines run newest first: eight hours at ten reports a second then
+take about 8 s, and twice the hours take four times as long.
 
 ## Wobble
 A straight pass counts once whether the machine drives, creeps or stands, for however long. That
