@@ -1,10 +1,11 @@
 # Notes
 
 ## Open questions about the spec
-- **How sharp can a tip of wide unsown ground be, and still be a corner?** Corners are no strips, but
-  a gap that opens slowly, as where a driver drifts, is one for as long as it's narrow. We draw the
-  line between 7° and 25°, depending on how the cells fall. So a tip of 25° to 45°, which used to be
-  listed as missed, no longer is, even at the slanted end of a wide strip that runs north or east.
+- **How sharp can a tip of wide unsown ground be, and still be a corner?** Corners are no strips,
+  but a gap that opens slowly, as where a driver drifts, is one for as long as it's narrow. We draw
+  the line between 7° and 25°, depending on how the cells fall. So a tip of 25° to 45°, which used
+  to be listed as missed, no longer is, even at the slanted end of a wide strip that runs north or
+  east.
 
 ## Rules that must always hold
 1. No strip is drawn across a reporting gap that's longer than the limit. A machine that

@@ -55,7 +55,8 @@ The position is the implement's center, and `width` is in meters. `sections` has
 its equal sections, from the driver's left to right, and 1 means down.
 
 **accepted/** keeps every upload. The maps are drawn again from these at each start, so changed
-settings apply to the whole job, and removing a file while the worker is stopped takes it off the maps.
+settings apply to the whole job, and removing a file while the worker is stopped takes it off the
+maps.
 
 **maps/** has three files for each field:
 - NAME.svg is the picture.
@@ -64,8 +65,8 @@ settings apply to the whole job, and removing a file while the worker is stopped
 - NAME.asc has the number of passes over each cell, as an ASCII grid in degrees.
 
 A season of 1.2 million positions over 720 ha takes about 2 s and 270 MB, or about 25 s if every
-line is shuffled. The largest field, 20,000 cells each way, takes 5 s and 1.6 GB while it's bare, 7 s
-and 3.4 GB once it's sown, and 30 s and 4.3 GB with a missed strip beside each of 400 passes.
+line is shuffled. The largest field, 20,000 cells each way, takes 5 s and 1.6 GB while it's bare, 7
+s and 3.4 GB once it's sown, and 30 s and 4.3 GB with a missed strip beside each of 400 passes.
 
 Uploads that wait together are drawn oldest first, so a long stop is quick however they're named.
 It's slow in one large upload whose lines run newest first: eight hours at ten reports a second then
@@ -101,18 +102,19 @@ every second, where a good one takes under 15 MB.
   positions for one machine and time, the one that sorts first is kept, whichever came first: the
   southernmost, then the westernmost, the narrowest and the lowest `sections`. So a correction may
   not take, and two machines that share a name spoil each other's tracks.
-- **A jump under the top speed is drawn as sown.** One position that's 19 m off, at a report a second
-  with a 6 m drill, adds 115 m² of cover and 83 m² of overlap.
+- **A jump under the top speed is drawn as sown.** One position that's 19 m off, at a report a
+  second with a 6 m drill, adds 115 m² of cover and 83 m² of overlap.
 - **A low top speed leaves sown ground bare.** At 13 km/h, a pass at 12 km/h with ten reports a
   second and 5 cm of wobble loses 80% of its ground. Only the log of undrawn steps says why.
 - **A strip near the limit may go either way,** wholly or in part, unless it runs north or east.
   Near is within a cell plus a tenth of `missed_strip_meters`, so 4 to 6 m with the defaults.
-- **A tip of wide unsown ground is a corner if it opens at 25° or more,** and a missed strip at 7° or
-  less, as far as it's narrow. In between, it may be either. A cell or two at its very point can be
-  cut off from the rest, and count as missed.
-- **Coarse cells blur shapes.** Keep `missed_strip_meters` at ten cells or more, as it is by default.
-  Below that, a slanted bare spot that's about as long as it's wide may be only partly reported.
-  Below four cells, a sharp corner can pass for a strip, and below two, a slanted strip can be lost.
+- **A tip of wide unsown ground is a corner if it opens at 25° or more,** and a missed strip at 7°
+  or less, as far as it's narrow. In between, it may be either. A cell or two at its very point can
+  be cut off from the rest, and count as missed.
+- **Coarse cells blur shapes.** Keep `missed_strip_meters` at ten cells or more, as it is by
+  default. Below that, a slanted bare spot that's about as long as it's wide may be only partly
+  reported. Below four cells, a sharp corner can pass for a strip, and below two, a slanted strip
+  can be lost.
 - **Left and right go by the direction of travel.** A machine that backs up with only some sections
   down is drawn on the wrong side.
 
