@@ -1,11 +1,7 @@
 # Notes
 
 ## Open questions about the spec
-- **How sharp can a tip of wide unsown ground be, and still be a corner?** Corners are no strips,
-  but a gap that opens slowly, as where a driver drifts, is one for as long as it's narrow. We draw
-  the line between 7° and 25°, depending on how the cells fall. So a tip of 25° to 45°, which used
-  to be listed as missed, no longer is, even at the slanted end of a wide strip that runs north or
-  east.
+None.
 
 ## Rules that must always hold
 1. No strip is drawn across a reporting gap that's longer than the limit. A machine that
@@ -23,6 +19,12 @@
    often they were resent.
 9. A bare strip well within the limit is reported whichever way it runs, and one well over it never
    is. "Well" is by a cell and a tenth of the limit. README.md says where coarse cells limit this.
+10. A statement credits every covered cell as sown exactly once. Over the whole job, rounding apart,
+    a field's `sown_m2` add up to its covered area, and the three columns to all its passes.
+11. A day's row is the same for any period that includes it, whatever order the uploads came in, and
+    however often they were resent.
+12. A statement changes nothing in the folder, and never silently misses an upload that was there
+    when it began, even one that a worker is moving.
 
 ## Other rules
 - Uploads are files in the inbox, so a live machine sends a small file every few seconds.
@@ -50,6 +52,8 @@
   run north and east cross or meet.
 - Narrow ground that touches wide unsown ground is a missed strip only if it's longer than the limit
   and keeps its width, for six cells or all the way. A corner that adjoins such a strip counts too.
+- A tip of wide unsown ground that opens at between 7° and 25° may be a corner or a missed strip.
+  The owner has settled that either will do.
 - Patches under 1 m² count in the totals, but aren't listed.
 - An upload over 1 MiB is a backlog, however recent. So is one that's dated too far in the future.
 - A live upload may wait while new arrivals are sorted into live and backlog, which takes about 3 s
@@ -70,4 +74,16 @@
   is at most 600 s, and the top speed at most 300 km/h. A field can't cross longitude 180.
 - A field's name has 1 to 200 bytes, and doesn't start with a dot. It has no slash or backslash, no
   character that's unsafe to print, and neither U+FFFE nor U+FFFF, which SVG can't hold.
-- Only one worker can use a folder at a time.
+- Only one worker can use a folder at a time. Any number of statements can run beside it.
+- `utc_offset` may be -00:00. A wrong one stops the worker too, although only a statement uses it.
+- A step that covers no cell of a field is no pass there, so it makes no row and moves neither
+  `first` nor `last`. A step that runs over midnight belongs wholly to the date on which it began.
+- A statement orders machines by their names as they were sent, before any escaping.
+- A date outside the years 0 to 9999, from a wrong clock, is written with a sign and six digits.
+- A statement counts nothing of an upload in the inbox that it can't read to the end, or that
+  changes meanwhile. It passes over that, as it does one that leaves the inbox for anywhere but
+  accepted/ before it's read.
+- An upload that a worker accepts during a statement may be read in both places, so its skipped
+  lines may be logged twice. If it's only read in accepted/, they don't affect the exit code.
+- A statement exits with 1 if inbox/ or accepted/ is there but can't be listed, or if its output
+  can't be written. It ignores `--save-every` and `--live-within`.
