@@ -7,7 +7,12 @@ import ./grids { Grid }
 import ./shapes { Point }
 import ./strips { Limits }
 
-pub data Farm { limits: Limits, missed_strip_meters: F64, fields: List<Field> }
+pub data Farm {
+  limits: Limits,
+  missed_strip_meters: F64,
+  utc_offset: Duration,  // How far local time is ahead of UTC.
+  fields: List<Field>,
+}
 
 // The obstacles are ponds, woods and the like, which lie inside the boundary and aren't sown.
 pub data Field { name: Text, grid: Grid, boundary: List<Point>, obstacles: List<List<Point>> }
@@ -17,6 +22,7 @@ data Settings is Json {
   max_gap_seconds: GapSeconds = 10.0,
   max_speed_kmh: SpeedKmh = 100.0,
   missed_strip_meters: StripMeters = 5.0,
+  utc_offset: UtcOffset = "+00:00",
   fields: FieldList,
 }
 
@@ -32,6 +38,17 @@ type StripMeters = F64 where it >= 0.0, "can't be negative"
 type FieldList = List<FieldSettings> where not it.is_empty(), "needs at least one field"
 type Ring = List<Corner> where it.size >= 3, "needs at least three corners"
 type Name = Text where is_file_name(it), "must be usable as a file's name"
+
+type UtcOffset = Text
+  where offset_minutes(it) is not none, "must be written as +02:00, from -14:00 to +14:00"
+
+fn offset_minutes(text: Str) -> Int? {
+  [sign, _, _, ':', _, _] = text.bytes else return none
+  hours = try text.bytes[1..3].parse_digits(10)
+  minutes = try text.bytes[4..].parse_digits(10)
+  if sign is not '+' | '-' or minutes >= 60 or (hours, minutes) > (14, 0) { return none }
+  (Int(hours) * 60 + Int(minutes)) * if sign == '-' { -1 } else { 1 }
+}
 
 // The name also heads the field's picture, and SVG can't hold U+FFFE or U+FFFF.
 fn is_file_name(name: Str) -> Bool {
@@ -58,7 +75,8 @@ pub fn parse(text: [u8]) -> Farm {
   }
 
   fields = settings.fields.map(field => lay_out(field, settings.cell_meters))
-  Farm { limits, missed_strip_meters: settings.missed_strip_meters, fields }
+  utc_offset = 1m * (offset_minutes(settings.utc_offset) else panic("its type has checked it"))
+  Farm { limits, missed_strip_meters: settings.missed_strip_meters, utc_offset, fields }
 }
 
 fn places(ring: [Corner]) -> List<Place> { ring.map(corner => Place.at(corner.lat, corner.lon)) }

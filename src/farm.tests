@@ -33,6 +33,30 @@ test "mistakes in the settings are named" {
     == `"Top field" must be 1 to 20,000 cells across, each way`
 }
 
+fn offset_of(value: Str) -> Duration? {
+  settings = parse(farm_json("\"utc_offset\":{value},", triangle)) catch _ { return none }
+  settings.utc_offset
+}
+
+test "local time is UTC, unless it's set in just one form and within 14 hours" {
+  expect parse(farm_json("", triangle)).utc_offset == 0s
+  for (text, minutes) in [("+02:00", 120), ("-05:30", -330), ("-00:01", -1), ("-00:00", 0)] {
+    expect offset_of("\"{text}\"") == 1m * minutes
+  }
+
+  expect offset_of(`"+14:00"`) == 14h and offset_of(`"-14:00"`) == 14h * -1
+  for text in ["+14:01", "-14:01", "+15:00", "+02:60", "02:00", " 02:00", "+2:00", "+0200", "Z"] {
+    expect offset_of("\"{text}\"") is none
+  }
+
+  for value in [`""`, `"+02:00 "`, `"+02:00:00"`, `"+-2:00"`, `"+02:+1"`, `"+é:00"`, "2", "null"] {
+    expect offset_of(value) is none
+  }
+
+  expect problem(`"utc_offset":"+02",`, triangle)
+    == `"utc_offset": must be written as +02:00, from -14:00 to +14:00`
+}
+
 // The characters of XML 1.0, from section 2.2 of its standard.
 fn is_xml(code: Int) -> Bool {
   code is 0x9 | 0xA | 0xD | 0x20..=0xD7FF | 0xE000..=0xFFFD | 0x10000..=0x10FFFF
