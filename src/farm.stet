@@ -17,6 +17,27 @@ pub data Farm {
 // The obstacles are ponds, woods and the like, which lie inside the boundary and aren't sown.
 pub data Field { name: Text, grid: Grid, boundary: List<Point>, obstacles: List<List<Point>> }
 
+// A value for each cell of a row: `inside(column)` if it's within the boundary and in no obstacle.
+pub fn Field.cells_in_row<T: Plain>(
+  self,
+  row: shapes.Index,
+  outside: T,
+  inside: fn(Int) -> T,
+) -> List<T> {
+  var cells = List.filled(@grid.columns, outside)
+  for span in shapes.polygon_spans(@boundary, row) {
+    for column in span.from..span.to { cells[column] = inside(column) }
+  }
+
+  for obstacle in @obstacles {
+    for span in shapes.polygon_spans(obstacle, row) {
+      for column in span.from..span.to { cells[column] = outside }
+    }
+  }
+
+  cells
+}
+
 data Settings is Json {
   cell_meters: CellMeters = 0.5,
   max_gap_seconds: GapSeconds = 10.0,

@@ -74,18 +74,7 @@ table ground_after(passes: u32) -> Ground {
 
 fn ground_in_row(map: FieldMap, row: shapes.Index) -> List<Ground> {
   counts = map.row(row)
-  var cells = List.filled(counts.size, Ground.outside)
-  for span in shapes.polygon_spans(map.field.boundary, row) {
-    for column in span.from..span.to { cells[column] = ground_after(counts[column]) }
-  }
-
-  for obstacle in map.field.obstacles {
-    for span in shapes.polygon_spans(obstacle, row) {
-      for column in span.from..span.to { cells[column] = :outside }
-    }
-  }
-
-  cells
+  map.field.cells_in_row(row, Ground.outside, column => ground_after(counts[column]))
 }
 
 fn runs_in(cells: [Ground], row: Int) -> List<Run> {
