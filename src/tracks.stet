@@ -155,6 +155,15 @@ pub fn Tracks.undrawn(self) -> Map<Text, Undrawn> {
   found
 }
 
+pub fn Tracks.machines(self) -> List<Text> { @by_machine.keys().sorted() }
+
+// The strips that stand for one machine, which are those that the maps count.
+pub fn Tracks.sweep(self, machine: Text) -> List<Strip> {
+  track = @by_machine.get(machine) else return []
+  var sweeper = Sweeper.new()
+  sweeper.along(track.by_time.values(), @limits)
+}
+
 spec fn Track.has(self, position: Position) -> Bool { @by_time.get(position.time_ms) == position }
 
 // Whether the track has this position, or one for the same time that sorts ahead of it.
