@@ -52,7 +52,7 @@ pub fn Folder.accept(self, upload: io.Entry) -> Text? {
   // Machines may use a name again, and the earlier upload has to be kept.
   var stamp = Clock.now().ms()
   loop {
-    name = "{stamp}-{upload.name.last_bytes(200)}"
+    name = "{stamp}-{kept_part(upload.name)}"
     io.rename_new(@in_inbox(upload.name), @in_accepted(name)) catch e {
       if e.reason is :missing and not io.exists(@in_inbox(upload.name)) { return none }
       if e.reason is not :exists { fail e }
@@ -62,4 +62,13 @@ pub fn Folder.accept(self, upload: io.Entry) -> Text? {
 
     return name
   }
+}
+
+// A name has to leave room for its stamp.
+fn kept_part(name: Str) -> Str { name.last_bytes(200) }
+
+// The names in the inbox that none of these accepted uploads can have come from.
+pub fn not_among(in_inbox: [Text], accepted: [Text]) -> List<Text> {
+  sources = Set.of(accepted.filter_map(name => name.cut('-').1.map(it => copy it)))
+  in_inbox.filter(name => not sources.has(kept_part(name)))
 }

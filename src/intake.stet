@@ -80,8 +80,10 @@ pub fn run(folder: Folder, options: Options) -> Bool {
 }
 
 fn leave(name: Str, why: io.Error) {
-  if Ledger.leave(name) { Log.line("left in the inbox: {why}") }
+  if Ledger.leave(name) { log_left(why) }
 }
+
+pub fn log_left(why: io.Error) { Log.line("left in the inbox: {why}") }
 
 fn take_in(folder: Folder, upload: io.Entry, lane: Lane) {
   accepted = folder.accept(upload) catch e {
@@ -127,13 +129,18 @@ fn arrival(folder: Folder, name: Str, live_within: Duration) -> Arrival? {
   stat = try io.stat_no_follow(path)
   upload = io.Entry { name, stat }
   if Ledger.is_in_line(upload) { return none }
-  if stat.kind is not :file { fail io.error(path, why_not_read(stat.kind)) }
-  if io.is_open_for_writing(path) == true { fail io.error(path, :busy) }
+  check_ready(path, stat)
 
   head =
     io.open(path).read_exact(0, min(stat.size, max_live_bytes)) else fail io.error(path, :changed)
   lane = lane_of(stat.size, head, Clock.now(), live_within)
   Arrival { upload, lane, start_ms: uploads.start_ms(head) }
+}
+
+// Fails unless it's a plain file that nobody is writing.
+pub fn check_ready(path: Path, stat: io.Stat) {
+  if stat.kind is not :file { fail io.error(path, why_not_read(stat.kind)) }
+  if io.is_open_for_writing(path) == true { fail io.error(path, :busy) }
 }
 
 table why_not_read(kind: system.FileKind) -> system.FsError {

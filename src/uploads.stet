@@ -54,18 +54,35 @@ pub fn accepted_oldest_first(folder: Folder) -> List<Text> {
 // Passes on an accepted upload's positions in batches. Logs the lines that aren't positions, and
 // returns false if there were any.
 pub fn read<E>(folder: Folder, name: Str, deliver: fn(take List<Report>) fails E) -> Bool {
+  path = folder.in_accepted(name)
+  read_lines(io.reader(path), path, "accepted/{name}", deliver)
+}
+
+// The same for an upload that's left in the inbox. It may be moved meanwhile, but not changed.
+pub fn read_in_inbox(folder: Folder, name: Str, deliver: fn(take List<Report>)) -> Bool {
+  path = folder.in_inbox(name)
+  file = io.open(path)
+  stat = file.stat()
+  is_whole = read_lines(file.reader(), path, "inbox/{name}", deliver)
+  if file.stat() != stat { fail file.error(:changed) }
+  is_whole
+}
+
+fn read_lines<E>(
+  take reader: io.Reader,
+  path: Path,
+  label: LogLine,
+  deliver: fn(take List<Report>) fails E,
+) -> Bool {
   var batcher = Batcher {}, line_number = 0, skipped = 0
-  io.reader(folder.in_accepted(name)).each_line(line => {
+  reader.each_line(line => {
     line_number += 1
-    if not tasks.yield_now() { fail io.error(folder.in_accepted(name), :canceled) }
+    if not tasks.yield_now() { fail io.error(path, :canceled) }
     if line.trim().is_empty() { return }
 
     report = positions.parse(line) catch e {
       skipped += 1
-      if skipped <= max_logged_lines {
-        Log.line("accepted/{name}: skipped line {line_number}: {e}")
-      }
-
+      if skipped <= max_logged_lines { Log.line("{label}: skipped line {line_number}: {e}") }
       return
     }
 
@@ -73,6 +90,6 @@ pub fn read<E>(folder: Folder, name: Str, deliver: fn(take List<Report>) fails E
   })
 
   if not batcher.reports.is_empty() { deliver(batcher.reports) }
-  if skipped > max_logged_lines { Log.line("accepted/{name}: skipped {skipped} lines in all") }
+  if skipped > max_logged_lines { Log.line("{label}: skipped {skipped} lines in all") }
   skipped == 0
 }
