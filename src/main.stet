@@ -1,13 +1,20 @@
 // coverage FOLDER [--once] [--save-every DURATION] [--live-within DURATION]
+// coverage FOLDER --statement [--from DATE] [--to DATE] [--totals]
 //
-// Turns the positions that are uploaded to FOLDER/inbox into a map of each field, in FOLDER/maps.
+// Turns the positions that are uploaded to FOLDER/inbox into a map of each field, in FOLDER/maps,
+// or prints a statement of who sowed what.
 import cli
 import io
 import sockets
-import ./farm
+import time { Date }
+import ./days
+import ./farm { Farm }
 import ./folders { Folder }
 import ./intake
+import ./jobs
 import ./saving
+import ./statements { Period }
+import ./undrawn
 import ./worker
 
 // Turns farm machines' positions into a coverage map of each field.
@@ -16,12 +23,22 @@ data Options {
   once: Bool,                  // draw what's in the inbox now, save the maps and exit
   save_every: Interval = 30s,  // how often to save the maps that have changed
   live_within: Interval = 2m,  // how recent an upload has to be to go ahead of backlogs
+  statement: Bool,             // print who sowed what and when as CSV, change nothing and exit
+  from: Date?,                 // the statement's first local date, as 2026-10-05
+  to: Date?,                   // the statement's last local date
+  totals: Bool,                // add up the statement's days for each field and machine
 }
+  where not (statement and once), "--statement can't be used with --once",
+    statement or (from is none and to is none and not totals),
+    "--from, --to and --totals need --statement",
+    not (from is some(first) and to is some(last) and first > last), "--from is after --to"
 
 Options is cli.Cli {
   folder as "FOLDER"
   save_every as "--save-every DURATION"
   live_within as "--live-within DURATION"
+  from as "--from DATE"
+  to as "--to DATE"
 }
 
 type Interval = Duration where it > 0s, "must be more than 0s"
@@ -38,6 +55,8 @@ fn main() -> u8 {
   folder = Folder.at(options.folder.path())
   text = io.read(folder.settings()) catch e { return io.report(2, "coverage: {e}") }
   settings = farm.parse(text) catch e { return io.report(2, "coverage: farm.json: {e}") }
+  if options.statement { return print_statement(folder, settings, options) }
+
   _lock = folder.open() catch e {
     if e.reason is :busy {
       return io.report(1, "coverage: another worker is using this folder")
@@ -57,6 +76,23 @@ fn main() -> u8 {
 
   if received is some(signal) { Signals.exit_with_signal(signal) }
   exit_code
+}
+
+fn print_statement(folder: Folder, settings: Farm, options: Options) -> u8 {
+  job = jobs.read(folder, settings.limits) catch e { return io.report(1, "coverage: {e}") }
+  var logger = undrawn.Logger.new()
+  logger.log_changed(job.tracks.undrawn())
+
+  work = days.in_each_field(settings, job.tracks)
+  period = Period { from: options.from, to: options.to }
+  text = if options.totals {
+    statements.totals(work, period)
+  } else {
+    statements.by_day(work, period)
+  }
+
+  io.write_stdout(text) catch e { return io.report(1, "coverage: {e}") }
+  if job.is_whole { 0 } else { 3 }
 }
 
 fn report(ending: worker.Ending) -> u8 {

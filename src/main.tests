@@ -418,7 +418,7 @@ test "each time for saving logs the undrawn steps that have changed, in any orde
   })
 }
 
-// The rest are the owner's cases, with the default settings. All but two are in this field of 40 by
+// The rest are the owner's cases, with the default settings. Most are in this field of 40 by
 // 140 m.
 const home = [
   (52.499820268, 5.599705494),
@@ -427,9 +427,12 @@ const home = [
   (52.501078392, 5.599705494),
 ]
 
+fn ring_in_degrees(corners: [(F64, F64)]) -> Text {
+  "[" + corners.map(((lat, lon)) => "\{\"lat\":{lat},\"lon\":{lon}}").join(",") + "]"
+}
+
 fn with_home(corners: [(F64, F64)], scene: fn()) {
-  boundary = corners.map(((lat, lon)) => "\{\"lat\":{lat},\"lon\":{lon}}").join(",")
-  settings = `{"fields":[{"name":"Home","boundary":[` + boundary + "]}]}"
+  settings = `{"fields":[{"name":"Home","boundary":` + ring_in_degrees(corners) + "}]}"
   scenarios.run(main, autostart: false, files: [("farm/farm.json", settings.bytes)], scene)
 }
 
@@ -541,5 +544,182 @@ test "a strip that runs northeast and is over the limit isn't missed, even at it
     send("1.jsonl", upload_text(ann))
     send("2.jsonl", upload_text(bo))
     expect run_command(once) == CommandResult { stdout: headline("0.12 ha of 0.17 ha", 0) }
+  })
+}
+
+const statement = "farm --statement"
+
+fn names_at_top() -> List<Text> { main_host().run_function(() => io.list_names("farm")) }
+
+fn statement_of(rows: [Str]) -> Text {
+  header = "field,machine,date,first,last,sown_m2,over_own_m2,over_others_m2\n"
+  header + rows.map(row => "{row}\n").join("")
+}
+
+// A pass of 100 m and 40 s that starts at this time, and ends with its section lifted.
+fn sowing(machine: Str, lon: F64, start: Str, is_southward: Bool = false) -> List<Report> {
+  south = (52.5, lon)
+  north = (52.50089866, lon)
+  (from, to) = if is_southward { (north, south) } else { (south, north) }
+  var track = pass_in_degrees(machine, 6, from, to, 10)
+  start_time = time.parse("{start}Z") else panic("a test's time is valid")
+  for edit report in track { report.position.time_ms += start_time.ms() }
+  track[10].position.sections = "0"
+  track
+}
+
+fn anns_morning() -> List<Report> { sowing("ann", 5.6, "2026-10-05T07:00:00") }
+
+test "a statement has a row for each machine and date" with scenarios {
+  with_home(home, () => {
+    expect run_command(statement) == CommandResult { stdout: statement_of([]) }
+    send("1.jsonl", upload_text(anns_morning()))
+    send("2.jsonl", upload_text(sowing("bo", 5.600073627, "2026-10-05T08:00:00", true)))
+    send("3.jsonl", upload_text(sowing("ann", 5.599919011, "2026-10-06T09:30:00")))
+    expect run_command(statement) == CommandResult {
+      stdout: statement_of([
+        "Home,ann,2026-10-05,07:00:00,07:00:36,600.00,0.00,0.00",
+        "Home,ann,2026-10-06,09:30:00,09:30:36,550.00,50.00,0.00",
+        "Home,bo,2026-10-05,08:00:00,08:00:36,500.00,0.00,100.00",
+      ]),
+    }
+
+    expect names_at_top() == ["farm.json", "inbox"] and names_in("inbox").size == 3
+  })
+}
+
+test "the earliest pass is credited, even if it came last, backward and twice" with scenarios {
+  with_home(home, () => {
+    bo = sowing("bo", 5.600058901, "2026-10-05T08:00:00")
+      + sowing("bo", 5.600058901, "2026-10-05T08:01:00", true)
+    write_file("farm/accepted/1791190000000-bo.jsonl", upload_text(bo))
+    write_file("farm/accepted/1791190000001-ann.jsonl", upload_text(anns_morning()[5..]))
+    send("ann-again.jsonl", upload_text(anns_morning().reversed()))
+    expect run_command(statement) == CommandResult {
+      stdout: statement_of([
+        "Home,ann,2026-10-05,07:00:00,07:00:36,600.00,0.00,0.00",
+        "Home,bo,2026-10-05,08:00:00,08:01:36,400.00,400.00,400.00",
+      ]),
+    }
+  })
+}
+
+test "a pass is split at local midnight" with scenarios {
+  with_home(home, () => {
+    set(`"utc_offset":"-05:30"`)
+    send("1.jsonl", upload_text(sowing("ann", 5.6, "2026-10-06T05:29:44")))
+    before = "Home,ann,2026-10-05,23:59:44,23:59:56,240.00,0.00,0.00"
+    after = "Home,ann,2026-10-06,00:00:00,00:00:20,360.00,0.00,0.00"
+    expect run_command(statement) == CommandResult { stdout: statement_of([before, after]) }
+    expect run_command("{statement} --to 2026-10-05").stdout == statement_of([before])
+    expect run_command("{statement} --from 2026-10-06 --to 2026-10-06").stdout
+      == statement_of([after])
+  })
+}
+
+test "ground that was sown before a period isn't sown again in its totals" with scenarios {
+  with_home(home, () => {
+    sent = anns_morning()
+      + sowing("bo", 5.600073627, "2026-10-06T00:00:00")
+      + sowing("bo", 5.600154616, "2026-10-07T23:59:00")
+      + sowing("cy", 5.599882197, "2026-10-08T00:00:00")
+    send("1.jsonl", upload_text(sent))
+    expect run_command("{statement} --totals --from 2026-10-06 --to 2026-10-07") == CommandResult {
+      stdout: "field,machine,sown_m2,over_own_m2,over_others_m2\nHome,bo,1050.00,50.00,100.00\n",
+    }
+  })
+}
+
+fn box(south: F64, west: F64, north: F64, east: F64) -> Text {
+  ring_in_degrees([(south, west), (south, east), (north, east), (north, west)])
+}
+
+test "a statement goes by the fields' order, and leaves out obstacles, gaps and lifted sections"
+    with scenarios {
+  with_home(home, () => {
+    pond = box(52.500089866, 5.599852747, 52.500179732, 5.6)
+    fields = [
+      ("West", box(52.499820268, 5.599705494, 52.501078392, 5.600014725), pond),
+      ("East", box(52.500269598, 5.599985275, 52.501078392, 5.600294506), ""),
+      ("Far", box(52.5, 5.601472532, 52.500179732, 5.601767039), ""),
+    ].map(
+      ((name, ring, ponds)) => "\{\"name\":\"{name}\",\"boundary\":{ring},\"obstacles\":[{ponds}]}"
+    )
+    write_file("farm/farm.json", `{"fields":[` + fields.join(",") + "]}")
+
+    send("1.jsonl", upload_text(anns_morning()[..6] + anns_morning()[8..]))
+    var lifted = sowing("bo", 5.600147253, "2026-10-05T08:00:00")
+    for edit report in lifted { report.position.sections = "0" }
+    send("2.jsonl", upload_text(lifted))
+    gap = "ann: steps not drawn: 1 over max_gap_seconds, 0 over max_speed_kmh\n"
+    expect run_command(statement) == CommandResult {
+      stdout: statement_of([
+        "West,ann,2026-10-05,07:00:00,07:00:36,250.00,0.00,0.00",
+        "East,ann,2026-10-05,07:00:12,07:00:36,160.00,0.00,0.00",
+      ]),
+      stderr: gap,
+    }
+
+    expect run_command("{statement} --from 2026-10-06")
+      == CommandResult { stdout: statement_of([]), stderr: gap }
+  })
+}
+
+test "a statement quotes names, settles a tie, and leaves a bad upload for the worker"
+    with scenarios {
+  with_home(home, () => {
+    settings = read_file("farm/farm.json") else panic("it's in every scene")
+    write_file("farm/farm.json", settings.replace("Home", "Home, low"))
+    send("1.jsonl", upload_text(anns_morning()))
+    send("2.jsonl", upload_text(sowing(`Zed "2"`, 5.600058901, "2026-10-05T07:00:00")) + "oops\n")
+    result = run_command(statement)
+    expect result.exit_code == 3 and result.stderr.starts_with("inbox/2.jsonl: skipped line 12: ")
+    expect result.stdout == statement_of([
+      `"Home, low","Zed ""2""",2026-10-05,07:00:00,07:00:36,600.00,0.00,0.00`,
+      `"Home, low",ann,2026-10-05,07:00:00,07:00:36,400.00,0.00,200.00`,
+    ])
+
+    worked = run_command(once)
+    expect worked.exit_code == 3 and worked.stderr.contains("skipped")
+    expect worked.stdout
+      == "Home, low: 0.10 ha of 0.56 ha covered, 200 m² of it twice or more, 0 m² in missed strips\n"
+
+    later = run_command(statement)
+    expect later.exit_code == 0 and later.stdout == result.stdout and later.stderr == worked.stderr
+  })
+}
+
+test "a statement's wrong options and settings exit with 2, and print nothing" with scenarios {
+  with_home(home, () => {
+    send("1.jsonl", upload_text(anns_morning()))
+    for (options, why) in [
+      ("--statement --from 2026-10-07 --to 2026-10-06", "--from is after --to"),
+      ("--statement --once", "can't be used with --once"),
+      ("--once --from 2026-10-05", "need --statement"),
+      ("--to 2026-10-05", "need --statement"),
+      ("--totals", "need --statement"),
+      ("--statement --from 2026-02-29", "--from"),
+      ("--statement --to 2026-10-5", "--to"),
+    ] {
+      result = run_command("farm {options}")
+      expect result.exit_code == 2 and result.stdout == "" and result.stderr.contains(why)
+    }
+
+    set(`"utc_offset":"+14:01"`)
+    for result in [run_command(statement), run_command(once)] {
+      expect result.exit_code == 2 and result.stdout == "" and result.stderr.contains("utc_offset")
+    }
+
+    expect names_at_top() == ["farm.json", "inbox"]
+  })
+}
+
+test "a statement prints nothing if an accepted upload can't be read" with scenarios {
+  with_home(home, () => {
+    send("1.jsonl", upload_text(anns_morning()))
+    write_file("farm/accepted/a", upload_text(anns_morning()))
+    main_host().edit_disk(disk => { disk.denied = ["farm/accepted/a"] })
+    result = run_command(statement)
+    expect result.exit_code == 1 and result.stdout == "" and result.stderr.contains("accepted/a")
   })
 }
