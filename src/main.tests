@@ -1,6 +1,7 @@
 // These tests run the real main on a simulated machine. The field is 8 m by 2 m, with cells of 1 m.
 import json
 import random
+import sim
 import tasks
 import server/scenarios {
   CommandResult, becomes_true, checkpoint, consistently, main_host, read_file, run_command,
@@ -721,5 +722,93 @@ test "a statement prints nothing if an accepted upload can't be read" with scena
     main_host().edit_disk(disk => { disk.denied = ["farm/accepted/a"] })
     result = run_command(statement)
     expect result.exit_code == 1 and result.stdout == "" and result.stderr.contains("accepted/a")
+  })
+}
+
+// Ann's upload is accepted, and Bo's and Cy's wait in the inbox. Returns their statement.
+fn three_neighbors() -> Text {
+  write_file("farm/accepted/1-a", pass("ann", 0, 2.0))
+  send("a", pass("bo", 100, 5.0))
+  send("c".repeat(210), pass("cy", 200, 6.0))
+  statement_of([
+    "home,ann,1970-01-01,00:00:01,00:00:01,8.00,0.00,0.00",
+    "home,bo,1970-01-01,00:01:41,00:01:41,6.00,0.00,2.00",
+    "home,cy,1970-01-01,00:03:21,00:03:21,2.00,0.00,6.00",
+  ])
+}
+
+// Runs a statement, and stops it before one of its file operations for something else to happen.
+fn statement_around(meanwhile: concurrent fn()) -> CommandResult {
+  operation = each(1..=40)
+  (result, happened) =
+    sim.pause_at_file_operation(operation, 1m, () => run_command(statement), _ => meanwhile())
+  if operation == 40 { expect happened is none }  // So no operation was left out.
+  result
+}
+
+test "a statement misses nothing, at whichever moment a worker empties the inbox" with scenarios {
+  with_farm(() => {
+    whole = three_neighbors()
+    is_name_reused = each(false, true)
+    result = statement_around(() => {
+      expect run_command(once).exit_code == 0
+      if is_name_reused { send("a", pass("dee", 300, 50.0)) }
+    })
+
+    expect result == CommandResult { stdout: whole }
+  })
+}
+
+test "an upload that's changed or taken away under a statement counts whole, or is reported"
+    with scenarios {
+  with_farm(() => {
+    whole = three_neighbors()
+    is_renamed = each(false, true)
+    result = statement_around(() => {
+      if is_renamed {
+        main_host().run_function(() => io.rename("farm/inbox/a", "farm/inbox/b"))
+      } else {
+        main_host().run_function(() => io.append_lines("farm/inbox/a", "\n"))
+      }
+    })
+
+    if result.exit_code == 0 {
+      expect result == CommandResult { stdout: whole }
+    } else {
+      why = if is_renamed { "gone from the inbox" } else { `left in the inbox: "farm/inbox/a"` }
+      expect result.exit_code == 3 and result.stderr.starts_with(why)
+      expect result.stdout == statement_of([
+        "home,ann,1970-01-01,00:00:01,00:00:01,8.00,0.00,0.00",
+        "home,cy,1970-01-01,00:03:21,00:03:21,8.00,0.00,0.00",
+      ])
+    }
+  })
+}
+
+test "statements run beside a worker and each other, and none disturbs another" with scenarios {
+  with_farm(() => {
+    whole = three_neighbors()
+    running = start_command("farm --save-every 1s")
+    simulate(only: [], () => {
+      tasks.each_index(3, _ => {
+        expect run_command(statement) == CommandResult { stdout: whole }
+      })
+    })
+
+    expect becomes_true(1m, () => saved_row() == "1 1 1 2 2 2 2 1")
+    expect running.stderr() == "" and run_command(statement) == CommandResult { stdout: whole }
+  })
+}
+
+test "whatever fails, a statement that exits with 0 is whole" with scenarios {
+  with_farm(() => {
+    whole = three_neighbors()
+    simulate(() => {
+      result = run_command(statement)
+      if result.exit_code == 0 { expect result.stdout == whole }
+      if result.exit_code == 3 { expect result.stderr.contains("the inbox") }
+    })
+
+    expect run_command(statement) == CommandResult { stdout: whole }
   })
 }
