@@ -40,3 +40,18 @@ test "$(grep -c ': 36.00 ha of 36.00 ha covered, 0 mÂ² of it twice or more, 0 mÂ
 
 "$PROGRAM" mixed --once > out
 diff -r -q ordered/maps mixed/maps
+
+# A statement credits each field whole to its machine, in seconds, even if every line is shuffled.
+mkdir -p shuffled/inbox
+cp ordered/farm.json shuffled/
+shuf ordered/accepted/* > shuffled/inbox/1
+awk 'BEGIN {
+  print "field,machine,date,first,last,sown_m2,over_own_m2,over_others_m2"
+  for (field = 0; field < 20; field++)
+    printf "field%d,m%d,2026-10-%02d,00:00:00,09:42:29,360000.00,0.00,0.00\n", field, field % 4, 1 + field / 4
+}' > expected
+
+for folder in ordered mixed shuffled; do
+  (ulimit -t 30 && "$PROGRAM" $folder --statement > out)
+  diff expected out
+done

@@ -1,0 +1,61 @@
+#!/bin/sh
+# Runs statements through the built program, $PROGRAM: on the demo, beside a busy worker, and on the
+# largest field. It runs in an empty folder.
+set -eu
+export LC_ALL=C
+
+listing() { ls -lARi --full-time "$1"; }
+
+# The demo's sown ground adds up to what its map covers, and the folder stays as it was.
+sh "$(dirname "$0")/../demo/setup.sh" demo
+listing demo > before
+"$PROGRAM" demo --statement --totals > out
+listing demo | diff before -
+diff - out <<'END'
+field,machine,sown_m2,over_own_m2,over_others_m2
+Long Acre,ann,17722.63,172.81,0.13
+Long Acre,bo,16882.75,121.00,599.88
+END
+"$PROGRAM" demo --statement > expected
+"$PROGRAM" demo --once > out
+grep -q '"covered_m2": 34605.38,' 'demo/maps/Long Acre.json'
+
+# Statements are whole while a worker moves the same positions, cut into some 900 uploads.
+mkdir -p busy/inbox
+cp demo/farm.json busy/
+sort -u demo/accepted/* | split -a 3 -l 2 - busy/inbox/
+"$PROGRAM" busy --once > /dev/null &
+worker=$!
+trap 'kill $worker 2> /dev/null || true' EXIT
+for _ in $(seq 20); do
+  "$PROGRAM" busy --statement > out
+  diff expected out
+done
+wait $worker
+trap - EXIT
+
+# The largest field has 20,000 cells each way. Ann sows it all, and then Bo goes over her first pass.
+mkdir -p large/inbox
+awk '
+  function place(x, y) { return sprintf("\"lat\":%.9f,\"lon\":%.9f", y / 110574.276, x / 111319.491) }
+  function corner(x, y) { return "{" place(x, y) "}" }
+
+  BEGIN {
+    print "{\"fields\":[{\"name\":\"large\",\"boundary\":[" corner(0, 0) "," corner(0, 9999.9) "," \
+      corner(9999.9, 9999.9) "," corner(9999.9, 0) "]}]}" > "large/farm.json"
+    for (pass = 0; pass <= 400; pass++) {
+      for (step = 0; step <= 102; step++) {
+        second = (pass * 103 + step) * 5
+        printf "{\"machine\":\"%s\",\"time\":\"2026-10-%02dT%02d:%02d:%02dZ\",%s,\"width\":25,\"sections\":\"%d\"}\n",
+          pass < 400 ? "ann" : "bo", 1 + second / 86400, second / 3600 % 24, second / 60 % 60, second % 60,
+          place(12.5 + pass % 400 * 25, step * 100 - 100), (step < 102) > "large/inbox/1"
+      }
+    }
+  }
+'
+"$PROGRAM" large --statement --totals > out
+diff - out <<'END'
+field,machine,sown_m2,over_own_m2,over_others_m2
+large,ann,100000000.00,0.00,0.00
+large,bo,0.00,0.00,250000.00
+END
