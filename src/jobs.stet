@@ -16,6 +16,8 @@ const batch_size = 50_000
 // A worker only moves uploads from inbox/ to accepted/. So accepted/ is listed after the inbox has
 // been read, and by then it has each upload that got away.
 pub fn read(folder: Folder, limits: Limits) -> Job {
+  claim if succeeds { uploads.read never failed }
+
   earlier = Set.of(empty_if_missing(() => folder.accepted()))
   var reports = List<Report>(), gone = List<Text>(), is_whole = true
   for name in empty_if_missing(() => folder.inbox()) {

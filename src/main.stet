@@ -51,6 +51,9 @@ claim never uses files except [files.read, Folder.open, Folder.accept, saving.Sa
 const grace = 2m
 
 fn main() -> u8 {
+  // A statement takes no lock, makes no folder and starts no worker.
+  claim if print_statement called { Folder.open never called and worker.run never called }
+
   options = cli.read<Options>("coverage") catch e { return cli.report(e) }
   folder = Folder.at(options.folder.path())
   text = io.read(folder.settings()) catch e { return io.report(2, "coverage: {e}") }
@@ -79,6 +82,9 @@ fn main() -> u8 {
 }
 
 fn print_statement(folder: Folder, settings: Farm, options: Options) -> u8 {
+  claim never uses files except [files.read]
+  claim before io.write_stdout(_) { jobs.read returned _ }
+
   job = jobs.read(folder, settings.limits) catch e { return io.report(1, "coverage: {e}") }
   var logger = undrawn.Logger.new()
   logger.log_changed(job.tracks.undrawn())

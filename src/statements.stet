@@ -1,7 +1,7 @@
 // A statement of the work in a period, as CSV.
 import system { unquoted_line }
 import time { Date }
-import ./credits { Credit }
+import ./credits { Credit, Kind }
 import ./days { Day, Work }
 import ./grids { Grid }
 import ./reports
@@ -9,8 +9,16 @@ import ./reports
 // Local dates, with both ends included.
 pub data Period { from: Date? = none, to: Date? = none }
 
+spec fn Period.holds(self, day: Day) -> Bool {
+  (@from?.day_number() else day.number) <= day.number <= (@to?.day_number() else day.number)
+}
+
 // A period only picks among the whole job's days, so it can't change who is credited.
 fn Period.days_of(self, work: Work) -> List<Day> {
+  claim every day: Day {
+    result.count_of(day) == if @holds(day) { work.days.count_of(day) } else { 0 }
+  }
+
   work.days.filter(day => {
     is_early = @from is some(from) and day.number < from.day_number()
     is_late = @to is some(to) and day.number > to.day_number()
@@ -43,6 +51,11 @@ pub fn totals(job: [Work], period: Period) -> Text {
 }
 
 fn by_machine(listed: [Day]) -> Map<Text, Credit> {
+  claim every machine: Text, kind: Kind {
+    (result.get(machine) else Credit {}).of(kind)
+      == listed.sum(day => if day.machine == machine { day.credit.of(kind) } else { 0 })
+  }
+
   var sums = Map<Text, Credit>()
   for day in listed {
     sums[day.machine] = day.credit.plus(sums.get(day.machine) else Credit {})

@@ -159,6 +159,8 @@ pub fn Tracks.machines(self) -> List<Text> { @by_machine.keys().sorted() }
 
 // The strips that stand for one machine, which are those that the maps count.
 pub fn Tracks.sweep(self, machine: Text) -> List<Strip> {
+  claim result == @strips_of(machine)
+
   track = @by_machine.get(machine) else return []
   var sweeper = Sweeper.new()
   sweeper.along(track.by_time.values(), @limits)
