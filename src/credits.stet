@@ -49,17 +49,12 @@ fn sow_all(edit ground: [List<i32>], passes: [Pass]) -> List<Credit> {
   var credits = List<Credit>()
   for done, pass in passes {
     invariant credits.size == done and is_after(ground, old ground, passes[..done])
-    invariant every at in 0..done, kind: Kind {
-      credits[at].of(kind) == earned(old ground, passes[..at], passes[at], kind)
-    }
-
     invariant credits.sum(it => it.sown) == covered_cells(old ground, passes[..done])
 
     spec was = ground
     proof earns_the_same(was, old ground, passes[..done], pass)
     proof sows_what_is_new(old ground, passes[..done], pass)
     credits.push(sow(edit ground, pass))
-    proof one_more_pass(ground, was, old ground, passes[..done], pass)
   }
 
   credits
@@ -73,15 +68,6 @@ fn sow(edit ground: [List<i32>], pass: Pass) -> Credit {
   var total = Credit {}
   rows = pass.quad.rows().within(0, ground.size)
   for row in rows.from..rows.to {
-    invariant ground.size == (old ground).size
-    invariant every at in 0..ground.size {
-      if rows.from <= at < row {
-        is_row_after(ground[at], (old ground)[at], at, [pass])
-      } else {
-        ground[at] == (old ground)[at]
-      }
-    }
-
     invariant every kind: Kind {
       total.of(kind) == earned_in_rows(old ground, rows.from, row, [], pass, kind)
     }

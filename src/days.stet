@@ -68,11 +68,6 @@ fn passes_near(field: Field, swept: [Swept]) -> List<Pass> {
 
   var passes = List<Pass>()
   for at, it in swept {
-    invariant every column: Int, row: Int {
-      passes_over(passes, column, row)
-        == swept[..at].sum(earlier => strips_over(earlier.strips, field, column, row))
-    }
-
     spec before = passes
     for done, strip in it.strips {
       invariant every column: Int, row: Int {

@@ -106,14 +106,3 @@ proof fn sows_what_is_new(start: [List<i32>], earlier: [Pass], pass: Pass) {
   claim covered_cells(start, earlier + [pass])
     == covered_cells(start, earlier) + earned(start, earlier, pass, :sown)
 }
-
-proof fn one_more_pass(
-  ground: [List<i32>],
-  was: [List<i32>],
-  start: [List<i32>],
-  earlier: [Pass],
-  pass: Pass,
-) {
-  require is_after(was, start, earlier), is_after(ground, was, [pass])
-  claim is_after(ground, start, earlier + [pass])
-}
