@@ -1,11 +1,13 @@
 # Shared field coverage
 
 A worker that turns several farm machines' positions into one map for each field, showing what's
-sown, what's sown twice and what was missed. Uploads may come late, twice or in any order.
+sown, what's sown twice and what was missed. Uploads may come late, twice or in any order. It also
+prints a statement of who sowed what, and when.
 
     stet build                  # writes tmp/main
     demo/setup.sh tmp/farm      # a field, and two neighbors' uploads
     tmp/main tmp/farm --once    # then open "tmp/farm/maps/Long Acre.svg"
+    tmp/main tmp/farm --statement
 
 Without `--once`, it keeps running. It looks for uploads every second, saves the maps that have
 changed every 30 s (`--save-every`), and saves once more at Ctrl-C or SIGTERM. An upload that has a
@@ -35,6 +37,7 @@ defaults. A field may also have `obstacles`, a list of rings like its boundary, 
       "max_gap_seconds": 10,
       "max_speed_kmh": 100,
       "missed_strip_meters": 5,
+      "utc_offset": "+00:00",
       "fields": [{"name": "Home", "boundary": [
         {"lat": 52.5, "lon": 5.6}, {"lat": 52.501, "lon": 5.6}, {"lat": 52.501, "lon": 5.602}]}]
     }
@@ -71,6 +74,44 @@ s and 3.4 GB once it's sown, and 30 s and 4.3 GB with a missed strip beside each
 Uploads that wait together are drawn oldest first, so a long stop is quick however they're named.
 It's slow in one large upload whose lines run newest first: eight hours at ten reports a second then
 take about 8 s, and twice the hours take four times as long.
+
+## Statements
+`--statement` prints CSV on standard output and exits:
+
+    field,machine,date,first,last,sown_m2,over_own_m2,over_others_m2
+    Home,ann,2026-10-05,07:00:00,07:00:36,600.00,0.00,0.00
+    Home,bo,2026-10-05,08:00:00,08:00:36,500.00,0.00,100.00
+
+It counts the passes that the maps count. A pass over a cell has the machine and time of its step's
+first position. The earliest is credited with the cell as `sown_m2`, whenever its upload came, and a
+tie goes to the name that's first in byte order. Each other pass is `over_own_m2` if its machine is
+the one credited, and otherwise `over_others_m2`. Ground in two fields counts in both.
+
+There's a row for each field, machine and date that has a pass, in the order of farm.json, then of
+the names' bytes, then of the dates. `first` and `last` are the times of its earliest and latest
+pass. Names are escaped as in the log, and quoted if they have a comma or a quote.
+
+Dates and times are local, by `utc_offset` in farm.json, which is written as "+02:00" and runs from
+-14:00 to +14:00. **It doesn't follow summer time:** one offset holds for the whole job.
+
+`--from 2026-10-05` and `--to 2026-10-09` keep only the passes of those dates and between. Credit
+still comes from the whole job, so ground that was sown before isn't sown again. `--totals` gives
+one row for each field and machine, without `date`, `first` and `last`, and rounds after adding up.
+
+A statement runs whether or not a worker is using the folder. It reads accepted/ and the inbox, and
+changes nothing. It logs skipped lines, whatever it passed over in the inbox, and the whole job's
+undrawn steps, which leave a bill short. It exits with 3, after printing, if it passed over
+something unhidden in the inbox or skipped lines there. If an accepted upload can't be read, it
+prints nothing and exits with 1, and for a wrong option or setting, with 2.
+
+A season takes about 3 s and 280 MB, even if every line is shuffled, or 5 s if it waits in the inbox
+as 120,000 uploads. The largest field takes 5 s and 1.6 GB.
+
+Before you settle up:
+- **A late upload can change a day that's been billed,** if it has earlier passes over that ground.
+- **A machine whose clock is behind can take another's credit,** since only the times decide.
+- **A spreadsheet may run a name that starts with =, +, - or @ as a formula.** Names come from the
+  uploads, so import that column as text.
 
 ## Wobble
 A straight pass counts once whether the machine drives, creeps or stands, for however long. That
@@ -143,6 +184,15 @@ Proved, for all positions and settings, in a run that doesn't panic:
 - **The worker never removes or overwrites an upload.** It only makes its folders, moves an upload
   from inbox/ to a free name in accepted/, and replaces files in maps/ whole. It saves nothing
   until its reading of accepted/ has succeeded. That it reads every file there is only tested.
+- **A statement credits each covered cell as sown exactly once,** to the first pass over it, by time
+  and then by the machines' order. Every other pass over it counts once, as over its own ground or
+  another's. Each cell gets as many passes as the machines' whole tracks give it on the map, and a
+  field's days add up to the credit of all its passes. Which cells are in a field, listing the
+  machines in byte order, and giving each pass its machine, time and row are only tested.
+- **A period keeps just the whole job's days that lie in it,** unchanged, and each machine's totals
+  are the sums of those, in cells. Local dates, rounding and writing the CSV are only tested.
+- **A statement only reads files,** takes no lock and starts no worker. It prints nothing if reading
+  an accepted upload has failed. That it finds every upload is only tested.
 
 Only tested:
 - Wobble adds no pass and leaves no crack, and a real second pass counts, within the limits under
@@ -158,5 +208,9 @@ Only tested:
   inbox is logged once, holds up no other, and makes `--once` exit with 3.
 - No upload is lost and no file is half written after a kill, a power cut or a failing disk, which
   are simulated.
+- A statement's days are those of a plain model that settles one cell at a time, in any order of
+  uploads and with resends, and they add up to the map's figures.
+- A statement misses no upload when a worker empties the inbox before any one of its file
+  operations, or runs beside it. One that's renamed or added to meanwhile is counted or reported.
 
 Checked at run time: no cell's count goes below zero.
