@@ -9,9 +9,9 @@ prints a statement of who sowed what, and when.
     tmp/main tmp/farm --once    # then open "tmp/farm/maps/Long Acre.svg"
     tmp/main tmp/farm --statement
 
-Without `--once`, it keeps running. It looks for uploads every second, saves the maps that have
-changed every 30 s (`--save-every`), and saves once more at Ctrl-C or SIGTERM. An upload that has a
-position from within 2 minutes of now (`--live-within`) goes ahead of backlogs.
+Without `--once`, the worker keeps running. It looks for uploads every second, saves the maps that
+have changed every 30 s (`--save-every`), and saves once more at Ctrl-C or SIGTERM. An upload that
+has a position from within 2 minutes of now (`--live-within`) goes ahead of backlogs.
 
 It exits with 1 if the work failed, 2 for a wrong option or setting, and 3 if `--once` finished but
 had to leave something in the inbox, or skip some lines of a new upload.
@@ -187,8 +187,9 @@ Proved, for all positions and settings, in a run that doesn't panic:
 - **A statement credits each covered cell as sown exactly once,** to the first pass over it, by time
   and then by the machines' order. Every other pass over it counts once, as over its own ground or
   another's. Each cell gets as many passes as the machines' whole tracks give it on the map, and a
-  field's days add up to the credit of all its passes. Which cells are in a field, listing the
-  machines in byte order, and giving each pass its machine, time and row are only tested.
+  field's days add up to the credit of all its passes. Each of those steps is proved by itself.
+  Joining them, which cells are in a field, listing the machines in byte order, and giving each pass
+  its machine, time and row are only tested.
 - **A period keeps just the whole job's days that lie in it,** unchanged, and each machine's totals
   are the sums of those, in cells. Local dates, rounding and writing the CSV are only tested.
 - **A statement only reads files,** takes no lock and starts no worker. It prints nothing if reading
