@@ -1,7 +1,12 @@
 # Notes
 
 ## Open questions about the spec
-None.
+- **How should a correction be corrected?** The ticket says that a correction replaces what was sent
+  before, so a second one would replace the first. But nothing in a line says which was sent first,
+  and going by arrival would break rules 3, 8 and 11: a delayed or resent copy of the first would
+  undo the second. So those rules are kept, and of two corrections for one machine and time, the one
+  that sorts first wins. A second correction may therefore not take. A revision number in the line
+  would settle it. Is one wanted?
 
 ## Rules that must always hold
 1. No strip is drawn across a reporting gap that's longer than the limit. A machine that
@@ -25,15 +30,19 @@ None.
     however often they were resent.
 12. A statement changes nothing in the folder, and never silently misses an upload that was there
     when it began, even one that a worker is moving.
+13. A position that a correction replaces leaves no trace. The maps, the statement and the counts of
+    undrawn steps are what they'd be if the corrected values had been sent in the first place.
 
 ## Other rules
 - Uploads are files in the inbox, so a live machine sends a small file every few seconds.
 - The limit on a reporting gap is a setting, and so is the top speed. A jump that's under the top
   speed is drawn like any other step.
 - Going back less than 30 cm is wobble, whatever the receiver.
-- A position is known by its machine's exact name and its time, to the millisecond. Of two that
-  differ, the one that sorts first is kept: the southernmost, then the westernmost, the narrowest
-  and the lowest `sections`.
+- A position is known by its machine's exact name and its time, to the millisecond. A correction is
+  kept over an ordinary line, even one that comes later. Of two corrections, or two ordinary lines,
+  the one that sorts first is kept: the southernmost, then the westernmost, the narrowest and the
+  lowest `sections`.
+- An upload of corrections is live or a backlog by its positions' times, like any other.
 - A position's width and sections hold until the machine's next position.
 - A cell counts as covered if its center is. Ground in two fields counts in both.
 - The heading comes from the last 2 m of travel, however long that took. At the start, and after a
