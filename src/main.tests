@@ -10,7 +10,7 @@ import server/scenarios {
 import ./earth { Place }
 import ./positions { Report }
 import ./reports { Summary }
-import ./samples { drive, farm_json, pass_in_degrees, rectangle, upload_text }
+import ./samples { as_corrections, drive, farm_json, pass_in_degrees, rectangle, upload_text }
 
 const once = "farm --once"
 
@@ -810,5 +810,87 @@ test "whatever fails, a statement that exits with 0 is whole" with scenarios {
     })
 
     expect run_command(statement) == CommandResult { stdout: whole }
+  })
+}
+
+const first_upload = "farm/accepted/1791194400000-1.jsonl"
+
+// A pass of 100 m and 40 s to the north, 6 m wide, which starts at this hour of 5 October.
+fn pass_at(hour: Int, machine: Str, lon: F64) -> List<Report> {
+  var track = sowing(machine, lon, "2026-10-05T{hour.zero_pad(2)}:00:00")
+  track[10].position.sections = "1"
+  track
+}
+
+fn anns_narrow_pass() -> List<Report> {
+  var track = pass_at(7, "ann", 5.6)
+  for edit report in track { report.position.width_mm = 4000 }
+  track
+}
+
+test "a pass that's sent again wider counts only if it's marked as a correction" with scenarios {
+  with_home(home, () => {
+    (value, covered, exit_code) =
+      each(("true", "0.06", 0), ("false", "0.04", 0), ("null", "0.04", 0), (`"yes"`, "0.04", 3))
+    write_file(first_upload, upload_text(anns_narrow_pass()))
+    send("2.jsonl", upload_text(as_corrections(pass_at(7, "ann", 5.6))).replace("true", value))
+    result = run_command(once)
+    expect result.exit_code == exit_code and result.stdout == headline("{covered} ha of 0.56 ha", 0)
+    expect result.stderr.count("skipped") == if exit_code == 3 { 6 } else { 0 }
+    expect read_file(first_upload) == upload_text(anns_narrow_pass())
+  })
+}
+
+test "ground that a correction takes from one machine goes to the next pass over it"
+    with scenarios {
+  with_home(home, () => {
+    sent =
+      pass_at(7, "ann", 5.599970549) + pass_at(8, "bo", 5.599882197) + pass_at(9, "cy", 5.599970549)
+    write_file(first_upload, upload_text(sent))
+    send("2.jsonl", upload_text(as_corrections(pass_at(7, "ann", 5.6))))
+    expected = CommandResult {
+      stdout: statement_of([
+        "Home,ann,2026-10-05,07:00:00,07:00:36,600.00,0.00,0.00",
+        "Home,bo,2026-10-05,08:00:00,08:00:36,600.00,0.00,0.00",
+        "Home,cy,2026-10-05,09:00:00,09:00:36,200.00,0.00,400.00",
+      ]),
+    }
+
+    expect run_command(statement) == expected
+    expect run_command(once).exit_code == 0 and names_in("inbox").is_empty()
+    expect run_command(statement) == expected
+  })
+}
+
+test "a correction lowers sections, and leaves the machine's other positions as they are"
+    with scenarios {
+  with_home(home, () => {
+    var lifted = pass_at(7, "ann", 5.6)
+    for at in 3..6 { lifted[at].position.sections = "0" }
+    write_file(first_upload, upload_text(lifted))
+    send("2.jsonl", upload_text(as_corrections(pass_at(7, "ann", 5.6)[3..5])))
+    expect run_command(statement) == CommandResult {
+      stdout: statement_of(["Home,ann,2026-10-05,07:00:00,07:00:36,540.00,0.00,0.00"]),
+    }
+  })
+}
+
+test "a jump that's been corrected is drawn, and isn't logged" with scenarios {
+  with_home(home, () => {
+    var jumping = pass_at(7, "ann", 5.6)
+    jumping[5].position.place = Place.at(52.495506702, 5.6)
+    write_file(first_upload, upload_text(jumping))
+    send("2.jsonl", upload_text(as_corrections(pass_at(7, "ann", 5.6)[5..6])))
+    expect run_command(once) == CommandResult { stdout: headline("0.06 ha of 0.56 ha", 0) }
+  })
+}
+
+test "a correction that has nothing to replace is drawn as a position" with scenarios {
+  with_home(home, () => {
+    write_file(first_upload, upload_text(pass_at(7, "ann", 5.6)[..6]))
+    send("2.jsonl", upload_text(as_corrections(pass_at(7, "ann", 5.6)[6..])))
+    expect run_command(statement) == CommandResult {
+      stdout: statement_of(["Home,ann,2026-10-05,07:00:00,07:00:36,600.00,0.00,0.00"]),
+    }
   })
 }

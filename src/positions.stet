@@ -7,7 +7,14 @@ pub type Sections = Text
   where not it.is_empty() and it.bytes.all(digit => digit is '0' | '1'),
     "must be a 0 or a 1 for each section"
 
-pub data Position { time_ms: Int, place: Place, width_mm: Int, sections: Sections }
+// Of two for the same time, a track keeps the one that sorts first, so the fields' order matters.
+pub data Position {
+  time_ms: Int,
+  is_ordinary: Bool = true,  // It's false for a correction, which therefore sorts first.
+  place: Place,
+  width_mm: Int,
+  sections: Sections,
+}
 
 Position is Ordered
 
@@ -25,12 +32,14 @@ data Line is Json {
   lon: Longitude,
   width: Width,
   sections: Sections,
+  correction: Bool?,
 }
 
 pub fn parse(text: [u8]) -> Report {
   line = json.decode<Line>(text)
   position = Position {
     time_ms: line.time.ms(),
+    is_ordinary: line.correction != true,
     place: Place.at(line.lat, line.lon),
     width_mm: (line.width * 1000.0).round().to_int() else panic("a width is at most 200 m"),
     sections: line.sections,

@@ -24,6 +24,21 @@ test "a value that's out of range is refused" {
   expect problem("ann", "") == `"machine": can't be empty`
 }
 
+fn with_correction(value: Str) -> Text {
+  line.replace(`"width"`, `"correction":` + value + `,"width"`)
+}
+
+test "only true makes a line a correction, and false and null are the same as none" {
+  expect parse(with_correction("true")).position
+    == Position { ..parse(line).position, is_ordinary: false }
+  expect parse(with_correction(each("false", "null"))) == parse(line)
+}
+
+test "a line with any other value for correction isn't a position" {
+  value = each(`"yes"`, `"true"`, `"false"`, `""`, "1", "0", "[]", "[true]", `{}`)
+  expect parse(with_correction(value)) fails json.Error { path: "correction", .. }
+}
+
 test "a line that was cut short is never taken for a position" {
   expect parse(line[..each(0..line.size)]) fails json.Error { .. }
 }

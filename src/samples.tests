@@ -17,6 +17,10 @@ pub fn position(second: Int, east: F64, north: F64, sections: Sections = "1") ->
   Position { time_ms: second * 1000, place: place(east, north), width_mm: 4000, sections }
 }
 
+pub fn as_corrections(reports: [Report]) -> List<Report> {
+  reports.map(it => Report { ..it, position: Position { ..it.position, is_ordinary: false } })
+}
+
 // The strips of a whole track, swept in one go.
 pub fn strips_of(track: [Position], rules: Limits = limits) -> List<Strip> {
   var sweeper = Sweeper.new()
@@ -91,15 +95,14 @@ pub fn upload_text(reports: [Report]) -> Text {
   reports
     .map(report => {
       position = report.position
-      json.object()
-          .put("machine", report.machine)
-          .put("time", Moment.from_ms(position.time_ms))
-          .put("lat", position.place.lat())
-          .put("lon", position.place.lon())
-          .put("width", F64(position.width_mm) / 1000.0)
-          .put("sections", position.sections)
-          .finish()
-        + "\n"
+      line = json.object()
+        .put("machine", report.machine)
+        .put("time", Moment.from_ms(position.time_ms))
+        .put("lat", position.place.lat())
+        .put("lon", position.place.lon())
+        .put("width", F64(position.width_mm) / 1000.0)
+        .put("sections", position.sections)
+      (if position.is_ordinary { line } else { line.put("correction", true) }).finish() + "\n"
     })
     .join("")
 }
