@@ -894,3 +894,73 @@ test "a correction that has nothing to replace is drawn as a position" with scen
     }
   })
 }
+
+test "a running worker shows a correction at its next save, and a resend doesn't undo it"
+    with scenarios {
+  with_farm(() => {
+    running = start_command("farm --save-every 5s")
+    start = each(0, now_seconds())
+    send("a", pass("ann", start, 2.0))
+    expect becomes_true(7s, () => saved_row() == "1 1 1 1 0 0 0 0")
+
+    moved = drive("ann", start, (5.0, -3.0), (5.0, 6.0), 3)
+    send("a", upload_text(as_corrections(moved)) + pass("bo", 0, 6.0))
+    expect becomes_true(7s, () => saved_row() == "0 0 0 1 2 2 2 1")
+
+    send("a", pass("ann", start, 2.0))
+    expect consistently(12s, () => saved_row() == "0 0 0 1 2 2 2 1")
+    expect running.stderr() == "" and names_in("accepted").size == 3
+  })
+}
+
+test "a pass and its correction that are sent at the same time leave only the correction"
+    with scenarios {
+  with_farm(() => {
+    _ = start_command("farm --save-every 1s")
+    start = now_seconds()
+    moved = upload_text(as_corrections(drive("ann", start, (5.0, -3.0), (5.0, 6.0), 3)))
+    texts = [pass("ann", start, 2.0), moved, pass("ann", start, 2.0)]
+    simulate(only: [], () => {
+      tasks.each_index(3, n => {
+        for at, line in texts[n].lines() {
+          send("{n}-{at}", line)
+          _ = tasks.sleep(400ms)
+        }
+      })
+
+      expect becomes_true(1m, () => names_in("inbox").is_empty())
+    })
+
+    wait(10s)
+    expect saved_row() == "0 0 0 1 1 1 1 0" and names_in("accepted").size == 12
+  })
+}
+
+// It wanders over the field and its edges, and falls silent at times.
+fn wandering(edit rng: random.Rng, machine: Str) -> List<Report> {
+  var second = 0
+  List.filled_by(rng.below(12), _ => {
+    second += [1, 1, 2, 10, 11][rng.below(5)]
+    (east, north) = (12.0 * rng.float() - 2.0, 8.0 * rng.float() - 3.0)
+    sections = ["11", "11", "01", "00"][rng.below(4)]
+    Report { machine, position: samples.position(second, east, north, sections) }
+  })
+}
+
+test "a corrected job has the maps, statement and log of one that was right from the start" (
+  seed: u64,
+) with scenarios {
+  with_farm(() => {
+    var rng = random.new(seed)
+    right = wandering(edit rng, "ann") + wandering(edit rng, "bo")
+    sent = samples.with_mistakes_corrected(edit rng, right)
+    for at, upload in sent.chunks(rng.between(5, 20)).list() {
+      write_file("farm/{["inbox", "accepted"][rng.below(2)]}/{at}", upload_text(upload))
+    }
+
+    maps = maps_of("right", upload_text(right))
+    expect run_command(statement) == run_command("right --statement")
+    expect run_command(once) == run_command("right --once")
+    expect saved_maps("farm") == maps
+  })
+}

@@ -1,5 +1,6 @@
 // Places and positions for the tests, in meters from a point in the Netherlands.
 import json
+import random
 import ./earth { Offset, Place }
 import ./farm { Farm }
 import ./positions { Position, Report, Sections }
@@ -19,6 +20,38 @@ pub fn position(second: Int, east: F64, north: F64, sections: Sections = "1") ->
 
 pub fn as_corrections(reports: [Report]) -> List<Report> {
   reports.map(it => Report { ..it, position: Position { ..it.position, is_ordinary: false } })
+}
+
+// What's sent if stretches of these reports first go out wrong, or not at all, and are corrected.
+// Some lines are sent twice, and they're all shuffled.
+pub fn with_mistakes_corrected(edit rng: random.Rng, right: [Report]) -> List<Report> {
+  var sent = List<Report>()
+  for stretch in right.chunks(rng.between(1, 12)) {
+    if rng.chance(0.5) {
+      sent.extend(stretch)
+      continue
+    }
+
+    (north, east) = (shift(edit rng), shift(edit rng))
+    for report in stretch {
+      var wrong = copy report
+      wrong.position.place.north += north
+      wrong.position.place.east += east
+      if rng.chance(0.3) { wrong.position.width_mm = [2000, 6000][rng.below(2)] }
+      if rng.chance(0.3) { wrong.position.sections = ["0", "1", "0110"][rng.below(3)] }
+      sent.grow_by(rng.below(3), wrong)
+    }
+
+    for it in as_corrections(stretch) { sent.grow_by(1 + rng.below(2), it) }
+  }
+
+  rng.shuffle(edit sent)
+  sent
+}
+
+// Nothing, or about 10 cm, 3 m or 500 m either way, in the units of a Place.
+fn shift(edit rng: random.Rng) -> Int {
+  [0, 900, 27_000, 4_500_000][rng.below(4)] * [-1, 1][rng.below(2)]
 }
 
 // The strips of a whole track, swept in one go.

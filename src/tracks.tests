@@ -1,5 +1,5 @@
 import random
-import ./samples { limits, position, strips_of }
+import ./samples { as_corrections, limits, position, strips_of }
 
 fn north_at(second: Int) -> Report {
   Report { machine: "ann", position: position(second, 0.0, F64(second) * 3.0) }
@@ -48,6 +48,48 @@ test "of two positions for one time, the southernmost is kept, then the westernm
   }
 
   expect tracks.by_machine["ann"].by_time.values() == [kept]
+}
+
+// Ann's track after these have come, in one batch and also one at a time.
+fn kept_of(sent: [Position]) -> List<Position> {
+  var tracks = Tracks.new(limits)
+  for batch in sent.chunks(each(1, sent.size)) {
+    _ = tracks.add(batch.map(it => Report { machine: "ann", position: it }))
+  }
+
+  tracks.by_machine["ann"].by_time.values()
+}
+
+test "a correction is kept over an ordinary line, even one that's later or sent again" {
+  wrong = position(0, 0.0, 0.0, "10")
+  values = each(
+    position(0, 0.0, each(-0.1, 0.1), "10"),
+    position(0, each(-0.1, 0.1), 0.0, "10"),
+    Position { ..wrong, width_mm: each(3000, 6000), sections: each("0", "111") },
+  )
+
+  right = Position { ..values, is_ordinary: false }
+  expect kept_of(each([wrong, right], [right, wrong], [wrong, right, wrong])) == [right]
+}
+
+test "a correction that only confirms a position draws nothing, but holds it against a later line" {
+  var tracks = Tracks.new(limits)
+  expect summary(tracks.add([north_at(0), north_at(1)])) == "draw 0-1"
+  expect tracks.add(as_corrections([north_at(0), north_at(1)])).is_empty()
+  expect tracks.add([Report { machine: "ann", position: position(0, 0.0, -1.0) }]).is_empty()
+}
+
+test "of two corrections for one time, the one that sorts first is kept, whichever came last" {
+  narrow = Position { ..position(0, 0.0, 0.0), is_ordinary: false }
+  wide = Position { ..narrow, width_mm: 6000 }
+  expect kept_of(each([narrow, wide], [wide, narrow], [narrow, wide, narrow])) == [narrow]
+}
+
+test "a correction leaves another machine's position for that time alone" {
+  var tracks = Tracks.new(limits)
+  expect summary(tracks.add([north_at(0), north_at(1)])) == "draw 0-1"
+  other = Report { machine: "bo", position: position(0, 5.0, 0.0) }
+  expect tracks.add(as_corrections([other])).is_empty()
 }
 
 test "two machines' positions are never joined" {
@@ -123,4 +165,17 @@ test "any order of uploads, with resends and conflicts, leaves the whole track's
   }
 
   expect standing == Set.of(strips_of(drive, rules))
+}
+
+test "a drive that's been corrected has the strips and undrawn steps of the right one" (seed: u64) {
+  var rng = random.new(seed)
+  right = if each(false, true) { halting(edit rng, 10) } else { wandering(edit rng, 10) }
+  reports = right.map(it => Report { machine: "ann", position: it })
+  sent = samples.with_mistakes_corrected(edit rng, reports)
+
+  var tracks = Tracks.new(limits), standing = Set<Strip>(), plain = Tracks.new(limits)
+  for upload in sent.chunks(1 + rng.below(20)) { apply(edit standing, tracks.add(upload)) }
+  _ = plain.add(reports)
+  expect standing == Set.of(strips_of(right)) and tracks.sweep("ann") == strips_of(right)
+  expect tracks.undrawn() == plain.undrawn()
 }
