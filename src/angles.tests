@@ -58,7 +58,13 @@ fn Scene.survey(self, boundary: Str, sown: [Area]) -> List<Cell> {
     all.add([(0, area.back), (60_000, area.front)].map(((time_ms, along)) => {
       (east, north) = @turned((area.left + area.right) / 2.0, along)
       width_mm = ((area.right - area.left) * 1000.0).round().to_int() else panic("it's small")
-      position = Position { time_ms, place: place(east, north), width_mm, sections: "1" }
+      position = Position {
+        time_ms,
+        place: place(east, north),
+        width_mm: i32(width_mm),
+        sections: "1",
+      }
+
       Report { machine: "{at}", position }
     }))
   }

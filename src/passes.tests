@@ -157,7 +157,7 @@ fn Drive.reports(self, edit rng: random.Rng, wobble: Wobble?) -> List<Report> {
     position = Position {
       time_ms: truth.time_ms,
       place: place(real.east + error.east, real.north + error.north),
-      width_mm,
+      width_mm: i32(width_mm),
       sections: if truth.is_down { "1" } else { "0" },
     }
 

@@ -12,7 +12,7 @@ pub data Position {
   time_ms: Int,
   is_ordinary: Bool = true,  // It's false for a correction, which therefore sorts first.
   place: Place,
-  width_mm: Int,
+  width_mm: i32,  // An Int would make each position 8 bytes larger, and a job has millions.
   sections: Sections,
 }
 
@@ -37,11 +37,12 @@ data Line is Json {
 
 pub fn parse(text: [u8]) -> Report {
   line = json.decode<Line>(text)
+  width_mm = (line.width * 1000.0).round().to_int() else panic("a width is at most 200 m")
   position = Position {
     time_ms: line.time.ms(),
     is_ordinary: line.correction != true,
     place: Place.at(line.lat, line.lon),
-    width_mm: (line.width * 1000.0).round().to_int() else panic("a width is at most 200 m"),
+    width_mm: i32(width_mm),
     sections: line.sections,
   }
 

@@ -37,7 +37,7 @@ pub fn with_mistakes_corrected(edit rng: random.Rng, right: [Report]) -> List<Re
       var wrong = copy report
       wrong.position.place.north += north
       wrong.position.place.east += east
-      if rng.chance(0.3) { wrong.position.width_mm = [2000, 6000][rng.below(2)] }
+      if rng.chance(0.3) { wrong.position.width_mm = i32([2000, 6000][rng.below(2)]) }
       if rng.chance(0.3) { wrong.position.sections = ["0", "1", "0110"][rng.below(3)] }
       sent.grow_by(rng.below(3), wrong)
     }
@@ -104,7 +104,7 @@ pub fn drive(
 // A straight pass in equal steps, between two places that are given as (latitude, longitude).
 pub fn pass_in_degrees(
   machine: Str,
-  width_meters: Int,
+  width_meters: i32,
   from: (F64, F64),
   to: (F64, F64),
   steps: Size,

@@ -20,7 +20,7 @@ fn recorded(text: Str) -> List<Spot> {
   })
 }
 
-fn reports(spots: [Spot], width_mm: Int = 6000, every_ms: Int = 1000) -> List<Report> {
+fn reports(spots: [Spot], width_mm: i32 = 6000, every_ms: Int = 1000) -> List<Report> {
   List.filled_by(spots.size, at => {
     place_now = place(spots[at].0, spots[at].1)
     position = Position { time_ms: at * every_ms, place: place_now, width_mm, sections: "1" }
