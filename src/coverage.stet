@@ -21,7 +21,8 @@ spec fn FieldMap.shows(self, strips: [Strip]) -> Bool {
 }
 
 // The counts depend only on the settings, and on which positions were received. So the order of
-// uploads makes no difference, nor how they're cut up, nor how often a position is sent.
+// uploads makes no difference, nor how they're cut up, nor how often a position is sent. Nor does a
+// position that a correction replaces.
 pub proof fn same_positions_give_the_same_counts(a: Coverage, b: Coverage, settings: Farm) {
   require a.is_for(settings), b.is_for(settings), a.tracks.got_the_same_as(b.tracks)
   claim every at, field in settings.fields {

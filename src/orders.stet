@@ -1,9 +1,38 @@
-// The proof that the strips and the undrawn steps depend only on which positions were received.
+// The proof that the strips and the undrawn steps depend only on which positions were received, and
+// not on any that a correction replaces.
 part of tracks
 
-// Whether both were sent the same positions, in any order and however many times.
+// Whether both were sent the same positions, in any order and however many times. Either may have
+// been sent others as well, which corrections replace.
 pub spec fn Tracks.got_the_same_as(self, other: Tracks) -> Bool {
-  every report: Report { @received.has(report) == other.received.has(report) }
+  every report: Report { @got_unreplaced(report) == other.got_unreplaced(report) }
+}
+
+spec fn Tracks.got_unreplaced(self, report: Report) -> Bool {
+  @received.has(report)
+    and not (report.position.is_ordinary and any it in @received { corrects(it, report) })
+}
+
+spec fn corrects(correction: Report, report: Report) -> Bool {
+  not correction.position.is_ordinary
+    and correction.machine == report.machine
+    and correction.position.time_ms == report.position.time_ms
+}
+
+// A replaced position is never on its machine's track. Only another correction can keep a
+// correction off, and only a line for the same machine and time can keep any position off.
+pub proof fn Tracks.heed_corrections(self, report: Report) {
+  require @received.has(report)
+
+  spec is_held = @holds(report.machine, report.position)
+  claim if not @got_unreplaced(report) { not is_held }
+  claim if not report.position.is_ordinary {
+    is_held or any it in @received { it != report and corrects(it, report) }
+  }
+
+  claim is_held or any it in @received {
+    it != report and it.machine == report.machine and it.position.time_ms == report.position.time_ms
+  }
 }
 
 pub proof fn same_positions_give_the_same_strips(a: Tracks, b: Tracks) {

@@ -184,7 +184,8 @@ spec fn Track.took_in(self, was: Track, batch: [Position]) -> Bool {
     }
 }
 
-// Of two positions for the same time, the one that sorts first is kept, whichever came first.
+// Of two positions for the same time, the one that sorts first is kept, whichever came first. A
+// correction sorts ahead of every ordinary position.
 fn Track.is_news(self, position: Position) -> Bool {
   claim result == not @settles(position)
 
