@@ -41,6 +41,14 @@ test "$(grep -c ': 36.00 ha of 36.00 ha covered, 0 mÂ² of it twice or more, 0 mÂ
 "$PROGRAM" mixed --once > out
 diff -r -q ordered/maps mixed/maps
 
+# A third has it all 4 m wide, and then gets it again as corrections.
+mkdir -p corrected/inbox corrected/accepted
+cp ordered/farm.json corrected/
+sed 's/"width":6/"width":4/' ordered/accepted/* > corrected/accepted/1
+sed 's/}$/,"correction":true}/' ordered/accepted/* > corrected/inbox/2
+"$PROGRAM" corrected --once > out
+diff -r -q ordered/maps corrected/maps
+
 # A statement credits each field whole to its machine, in seconds, even if every line is shuffled.
 mkdir -p shuffled/inbox
 cp ordered/farm.json shuffled/
@@ -51,7 +59,7 @@ awk 'BEGIN {
     printf "field%d,m%d,2026-10-%02d,00:00:00,09:42:29,360000.00,0.00,0.00\n", field, field % 4, 1 + field / 4
 }' > expected
 
-for folder in ordered mixed shuffled; do
+for folder in ordered mixed corrected shuffled; do
   (ulimit -t 30 && "$PROGRAM" $folder --statement > out)
   diff expected out
 done
