@@ -75,6 +75,34 @@ Uploads that wait together are drawn oldest first, so a long stop is quick howev
 It's slow in one large upload whose lines run newest first: eight hours at ten reports a second then
 take about 8 s, and twice the hours take four times as long.
 
+## Corrections
+To put a position right, send it again with `"correction": true`, for the same machine and exactly
+the same time:
+
+    {"machine":"ann","time":"2026-10-05T07:00:00Z","lat":52.5,"lon":5.6,"width":6,"sections":"1","correction":true}
+
+That replaces its place, its width and its sections, and the machine's other positions stay as they
+are. So to correct a pass, send each of its positions. If there's none for that time, the correction
+is drawn as one. An upload may mix corrections with ordinary lines. `false` and `null` are the same
+as no `correction`, and a line with any other value is skipped and logged.
+
+The maps, the statement and the counts of undrawn steps are then as if the corrected values had been
+sent in the first place, even if the wrong ones come later or are sent again. A running worker shows
+the change at its next save. The wrong upload stays in accepted/, untouched.
+
+- **A correction can change a day that's been billed,** and not only for its own machine. Ground
+  that it takes from one machine is credited to the next pass over it, and ground that it adds is
+  taken from any later one.
+- **A second correction of the same position may not take,** and nothing is logged. Uploads come in
+  any order, so the one that sorts first is kept: the southernmost, then the westernmost, the
+  narrowest and the lowest `sections`. To be rid of a wrong correction, stop the worker and remove
+  its lines from accepted/.
+
+A season that's corrected throughout takes twice as long to draw, and its statement 390 MB. Moving a
+long stop is slow, at each start too. Eight hours at ten reports a second take about 11 s in one
+upload, and 30 s in an upload for each minute, so send such a correction as one. Twice the hours
+take four times as long. Correcting only the stop's width takes 1 to 4 s.
+
 ## Statements
 `--statement` prints CSV on standard output and exits:
 
@@ -109,6 +137,7 @@ as 120,000 uploads. The largest field takes 5 s and 1.6 GB.
 
 Before you settle up:
 - **A late upload can change a day that's been billed,** if it has earlier passes over that ground.
+- **So can a correction,** for its own machine and for any other that went over the same ground.
 - **A machine whose clock is behind can take another's credit,** since only the times decide.
 - **A spreadsheet may run a name that starts with =, +, - or @ as a formula.** Names come from the
   uploads, so import that column as text.
@@ -140,9 +169,10 @@ every second, where a good one takes under 15 MB.
 
 ## Where else a map can mislead
 - **A pass that's resent with its sections lifted comes off the map,** and nothing is logged. Of two
-  positions for one machine and time, the one that sorts first is kept, whichever came first: the
-  southernmost, then the westernmost, the narrowest and the lowest `sections`. So a correction may
-  not take, and two machines that share a name spoil each other's tracks.
+  ordinary lines for one machine and time, the one that sorts first is kept, whichever came first:
+  the southernmost, then the westernmost, the narrowest and the lowest `sections`. So a change may
+  not take unless it's marked as a correction, and two machines that share a name spoil each other's
+  tracks.
 - **A jump under the top speed is drawn as sown.** One position that's 19 m off, at a report a
   second with a 6 m drill, adds 115 m² of cover and 83 m² of overlap.
 - **A low top speed leaves sown ground bare.** At 13 km/h, a pass at 12 km/h with ten reports a
@@ -174,6 +204,10 @@ Proved, for all positions and settings, in a run that doesn't panic:
   logging them, are only tested.
 - **A machine's track keeps every position that it sent, and has no others.** Of two for the same
   time, it keeps the one that sorts first.
+- **A position that a correction replaces is never on the track,** and only another correction for
+  that time can keep the correction off. The cells' counts and the undrawn steps are the same as if
+  the replaced position had never been sent. Reading `correction` from a line, and that a correction
+  is drawn just like an ordinary line with its values, are only tested.
 - **No strip crosses a reporting gap.** Each belongs to two consecutive positions, in a part of the
   track that has no gap over the limit. It ends abreast of the second, and starts abreast of a
   position in that same part, or of a point within 30 cm of one. Those 30 cm let a machine that
@@ -205,6 +239,9 @@ Only tested:
   the boundary, at sown ground or in wide unsown ground. Ground that lies square to the grid is
   compared with a plain model.
 - The built worker saves the same files for a whole season in two orders, and for a long stop.
+- A corrected job has the maps, the statement and the log of one that was right from the start.
+  Generated jobs have wrong places, widths and sections, and are sent shuffled and with resends. A
+  whole season's width is corrected too.
 - Uploads that wait together are drawn oldest first. Anything unhidden that has to be left in the
   inbox is logged once, holds up no other, and makes `--once` exit with 3.
 - No upload is lost and no file is half written after a kill, a power cut or a failing disk, which
