@@ -190,44 +190,47 @@ every second, where a good one takes under 15 MB.
   down is drawn on the wrong side.
 
 ## What's proved and what's tested
-Proved, for all positions and settings, in a run that doesn't panic:
-- **The counts depend only on the settings and on which positions were received.** The order of
-  uploads makes no difference, nor how they're cut into batches, nor how often a position is resent.
-  The proof runs from the batches that are handed over for drawing, to the rows of counts that are
-  read out for saving. Reading the uploads and writing the files are only tested.
-- **Each cell has one pass for each strip that covers its center,** wherever the tiles' edges fall.
-  The strips are those of each machine's whole track, swept in one go, however it was redrawn. An
-  erase only takes back a strip that stands. Putting a strip's corners on a field's grid, and
-  passing over a strip that's nowhere near, are only tested.
-- **The counts of undrawn steps are those of each machine's whole track,** gone over in one go. So
-  they too are the same in any order of uploads, and after any resends. Which steps count, and
-  logging them, are only tested.
-- **A machine's track keeps every position that it sent, and has no others.** Of two for the same
-  time, it keeps the one that sorts first.
-- **A position that a correction replaces is never on the track,** and only another correction for
-  that time can keep the correction off. The cells' counts and the undrawn steps are the same as if
-  the replaced position had never been sent. Reading `correction` from a line, and that a correction
-  is drawn just like an ordinary line with its values, are only tested.
-- **No strip crosses a reporting gap.** Each belongs to two consecutive positions, in a part of the
-  track that has no gap over the limit. It ends abreast of the second, and starts abreast of a
-  position in that same part, or of a point within 30 cm of one. Those 30 cm let a machine that
-  stood through a gap go on where it stopped. Measuring in meters, and a strip's width and
-  direction, are only tested. So is that a strip is drawn at all.
-- **Of the batches that are waiting, a live one is always drawn first,** and none is dropped from
-  the line. Telling live uploads from backlogs, and that a backlog gets its turn, are only tested.
-- **The worker never removes or overwrites an upload.** It only makes its folders, moves an upload
-  from inbox/ to a free name in accepted/, and replaces files in maps/ whole. It saves nothing
-  until its reading of accepted/ has succeeded. That it reads every file there is only tested.
-- **A statement credits each covered cell as sown exactly once,** to the first pass over it, by time
-  and then by the machines' order. Every other pass over it counts once, as over its own ground or
-  another's. Each cell gets as many passes as the machines' whole tracks give it on the map, and a
-  field's days add up to the credit of all its passes. Each of those steps is proved by itself.
-  Joining them, which cells are in a field, listing the machines in byte order, and giving each pass
-  its machine, time and row are only tested.
-- **A period keeps just the whole job's days that lie in it,** unchanged, and each machine's totals
-  are the sums of those, in cells. Local dates, rounding and writing the CSV are only tested.
-- **A statement only reads files,** takes no lock and starts no worker. It prints nothing if reading
-  an accepted upload has failed. That it finds every upload is only tested.
+The rules below are proved for all positions and settings, in a run that doesn't panic. The proofs
+begin once farm.json and the uploads' lines have been read, and end at the counts of cells. Reading
+that input, turning cells into square meters, and what's written in the maps, the CSV and the log
+are only tested.
+
+A *track* is a machine's positions in order of time. A *strip* is the ground that's drawn between
+two consecutive ones.
+
+Proved of the maps:
+- **The order of uploads never changes a count, and nor does a resend.** That goes for each cell's
+  passes, and for each machine's undrawn steps. Which steps count as undrawn is only tested.
+- **A track has one position for each time that its machine reported, and no others.** Which of two
+  is kept never depends on which came first. That it's the southernmost, and so on, is only tested.
+- **A correction always replaces an ordinary line** for its machine and time. The cells' counts and
+  the undrawn steps are then as if that line had never been sent. It doesn't always replace another
+  correction. That it's drawn just like an ordinary line with its values is only tested.
+- **Each cell has one pass for each strip that covers its center,** also along the tiles' edges, and
+  after late positions have changed a track. Where a strip lies on a field's grid is only tested.
+- **No strip crosses a reporting gap that's over the limit.** Each runs between positions that have
+  no such gap between them, though it may start up to 30 cm from one, so that a machine that stood
+  through a gap goes on where it stopped. A strip's width and direction, measuring those 30 cm, and
+  that a strip is drawn at all, are only tested.
+
+Proved of the worker:
+- **It never removes or overwrites an upload.** It only makes its folders, moves an upload from
+  inbox/ to a free name in accepted/, and replaces files in maps/ whole.
+- **It saves no map until it has read accepted/ without a failure.** That it finds every upload
+  there is only tested.
+- **In the line for drawing, live positions go ahead of backlogs,** and the line loses none. Telling
+  the two apart, drawing what comes out of the line, and that a backlog gets its turn, are only
+  tested.
+
+Proved of a statement:
+- **Each covered cell is credited as sown exactly once,** to the earliest pass over it. Every other
+  pass counts once, as over its own ground or another's. A cell gets as many passes as on the map,
+  and a field's days add up to all its passes. These are separate proofs, and that they fit together
+  is only tested. **So is that the credit lands in the right machine's row, on the right date,** as
+  well as which cells are in a field, and which name wins a tie.
+- **A period keeps just its own days, unchanged,** and each machine's totals are their sums.
+- **It only reads files.** It doesn't take the worker's lock or start a worker, and prints nothing
+  if reading an accepted upload has failed. That it finds every upload is only tested.
 
 Only tested:
 - Wobble adds no pass and leaves no crack, and a real second pass counts, within the limits under
