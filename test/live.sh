@@ -1,0 +1,33 @@
+#!/bin/sh
+# Sends live uploads to the built program, $PROGRAM, while it has slow backlogs to draw. It runs in
+# an empty folder.
+set -eu
+. "$(dirname "$0")/helpers.sh"
+
+# A live upload should take about ten seconds at most. This leaves room for a busy machine.
+patience=20
+
+# send_live MACHINE EAST: sends its last five seconds, in which it sowed 48 m².
+send_live() {
+  now=$(date +%s)
+  for second in 0 1 2 3 4; do
+    reports "$1" 0 1 1 1 "place($2, $second * 2)" |
+      sed "s/2026[^Z]*/$(date -u -d @$((now - 5 + second)) +%FT%T)/"
+  done > farm/inbox/.live
+  mv farm/inbox/.live "farm/inbox/$1-live"
+}
+
+# Ann's eight hours arrive after she's been parked for a weekend, and then 40,320 uploads of Bo's.
+mkdir -p farm/inbox farm/accepted ann bo
+echo "{\"fields\":[$(field Home 0 864),$(field Far -200 -100)]}" > farm/farm.json
+reports ann 29400 245400 10 0 'place(-50, -50)' > farm/accepted/parked
+reports ann 0 28800 10 1 'sowing(s)' | split -a 4 -l 50 - ann/ann-
+reports bo 86400 288000 1 1 'sowing(s % 28800)' | split -a 4 -l 5 - bo/bo-
+
+start_worker
+arrive ann
+sleep 3
+arrive bo
+send_live zoe -180
+within $patience has_covered Far 48
+kill_worker
