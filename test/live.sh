@@ -17,17 +17,36 @@ send_live() {
   mv farm/inbox/.live "farm/inbox/$1-live"
 }
 
-# Ann's eight hours arrive after she's been parked for a weekend, and then 40,320 uploads of Bo's.
+# Ann's backlog arrives, and then 40,320 uploads of Bo's. Zoe doesn't have to wait for them, and nor
+# do Ann's own live positions.
+try_backlog() {
+  reports bo 86400 288000 1 1 'sowing(s % 28800)' | split -a 4 -l 5 - bo/bo-
+  start_worker
+  arrive ann
+  sleep 3
+  arrive bo
+  send_live ann -160
+  send_live zoe -180
+  within $patience has_covered Far 96
+  kill_worker
+  find farm/inbox farm/accepted -type f ! -name parked -delete
+}
+
 mkdir -p farm/inbox farm/accepted ann bo
-echo "{\"fields\":[$(field Home 0 864),$(field Far -200 -100)]}" > farm/farm.json
+fields="\"fields\":[$(field Home 0 864),$(field Far -200 -150)]"
+echo "{$fields}" > farm/farm.json
+
+# Each backlog is slow to draw in its own way. These are eight hours from before a parked weekend.
 reports ann 29400 245400 10 0 'place(-50, -50)' > farm/accepted/parked
 reports ann 0 28800 10 1 'sowing(s)' | split -a 4 -l 50 - ann/ann-
-reports bo 86400 288000 1 1 'sowing(s % 28800)' | split -a 4 -l 5 - bo/bo-
+try_backlog
 
-start_worker
-arrive ann
-sleep 3
-arrive bo
-send_live zoe -180
-within $patience has_covered Far 48
-kill_worker
+# This moves a day of that weekend's stop, newest first.
+head -n 864000 farm/accepted/parked | tac | sed 's/"lon":-/"lon":/; s/}$/,"correction":true}/' > ann/moved
+try_backlog
+
+# Each of these 200,000 strips covers 16 million cells. Drawing them all takes minutes.
+rm farm/accepted/parked
+echo "{\"cell_meters\":0.1,\"max_speed_kmh\":300,$fields}" > farm/farm.json
+reports ann 0 2000000 0.1 1 'place(tick % 2 * 800, 200)' | sed 's/"width":6/"width":200/' > ann/wide
+try_backlog
