@@ -101,16 +101,77 @@ pub fn Coverage.add(edit self, reports: [Report]) {
     if (old self).is_for(settings) { @is_for(settings) }
   }
 
-  changes = @tracks.add(reports)
-  prove every grid: Grid, column: Int, row: Int {
-    passes_added(changes, grid, column, row)
-      == @tracks.strips().count(strip => covers(strip, grid, column, row))
-        - (old @tracks).strips().count(strip => covers(strip, grid, column, row))
-  } by {
-    passes_follow_strips(changes, (old @tracks).strips(), @tracks.strips(), grid, column, row)
+  draw(edit @tracks, edit @maps, reports, () => {})
+}
+
+// Like `add`, but it often calls `go_on`, which can give the work up by failing.
+pub fn Coverage.after_adding<E>(take self, reports: [Report], go_on: fn() fails E) -> Coverage {
+  claim if succeeds { result.tracks.received == old @tracks.received + reports }
+  claim every settings: Farm {
+    if succeeds and (old self).is_for(settings) { result.is_for(settings) }
   }
 
-  @maps.parallel_each((_, edit map) => map.apply(changes))
+  var all_tracks = take @tracks, maps = take @maps
+  draw(edit all_tracks, edit maps, reports, go_on)
+  Coverage { tracks: all_tracks, maps }
+}
+
+// Each tile under a strip gets its own copy of the mark, so this keeps the memory down too.
+const changes_at_a_time = 2000
+
+fn draw<E>(edit all_tracks: Tracks, edit maps: [FieldMap], reports: [Report], go_on: fn() fails E) {
+  proved require every map in maps { map.shows(all_tracks.strips()) }
+  claim if succeeds {
+    every map in maps { map.shows(all_tracks.strips()) }
+  }
+
+  claim every at in 0..maps.size { identical(maps[at].field, (old maps)[at].field) }
+  claim all_tracks.received == old all_tracks.received + reports
+  claim identical(all_tracks.limits, old all_tracks.limits)
+
+  changes = all_tracks.add(reports)
+  prove every grid: Grid, column: Int, row: Int {
+    passes_added(changes, grid, column, row)
+      == all_tracks.strips().count(strip => covers(strip, grid, column, row))
+        - (old all_tracks).strips().count(strip => covers(strip, grid, column, row))
+  } by {
+    passes_follow_strips(changes, (old all_tracks).strips(), all_tracks.strips(), grid, column, row)
+  }
+
+  var done = 0
+  while done < changes.size {
+    invariant 0 <= done <= changes.size
+    invariant every at in 0..maps.size { maps[at].is_after((old maps)[at], changes[..done]) }
+
+    go_on()
+    end = min(done + changes_at_a_time, changes.size)
+    maps.parallel_each((_, edit map) => map.apply(changes[done..end]))
+    done = end
+  }
+}
+
+spec fn FieldMap.is_after(self, was: FieldMap, changes: [Change]) -> Bool {
+  identical(@field, was.field)
+    and every column in 0..@field.grid.columns, row in 0..@field.grid.rows {
+      @passes_at(column, row)
+        == was.passes_at(column, row) + passes_added(changes, @field.grid, column, row)
+    }
+}
+
+// Becomes a copy that has been drawn on elsewhere. Both have counted revisions since they parted,
+// so the copy's numbers can't be kept.
+pub fn Coverage.adopt(edit self, take draft: Coverage) {
+  require draft.maps.size == @maps.size
+  claim identical(@tracks, old draft.tracks)
+  claim every at in 0..@maps.size {
+    @maps[at].revision > (old @maps)[at].revision or @maps[at].handlers == (old @maps)[at].handlers
+  }
+
+  for at, edit map in draft.maps {
+    map.revision = @maps[at].revision + if map.handlers == @maps[at].handlers { 0 } else { 1 }
+  }
+
+  self = draft
 }
 
 pub fn Coverage.snapshot(self) -> List<FieldMap> {

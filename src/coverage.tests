@@ -51,6 +51,32 @@ test "a copy of a map keeps its counts while the work goes on" {
   expect snapshot.revision != all.maps[0].revision
 }
 
+test "a copy can be drawn on and adopted, and its map has a new revision only if it differs" {
+  ann = drive("ann", 0, (2.0, -1.0), (2.0, 5.0), 3)
+  (east, passes) = each((2.0, 2), (50.0, 1))
+  var all = Coverage.new(plot(4.0, 4.0))
+  all.add(ann[..2])
+  draft = all.after_adding(ann[2..] + drive("bo", 0, (east, -1.0), (east, 5.0), 3), () => {})
+  expect all.maps[0].row(0) == [0, 0, 0, 0]
+
+  all.add(ann[2..])
+  saved = all.maps[0].revision
+  all.adopt(draft)
+  expect counts(all.maps[0]).all(count => count == passes)
+  expect (all.maps[0].revision == saved) == (passes == 1)
+}
+
+test "a long batch is drawn whole, unless it's given up partway" {
+  pass = drive("ann", 0, (2.0, -1.0), (2.0, 141.0), 2 * changes_at_a_time + 500)
+  expect counts_after(plot(4.0, 140.0), [pass]).all(count => count == 1)
+
+  var turns = 0
+  expect Coverage.new(plot(4.0, 140.0)).after_adding(pass, () => {
+    turns += 1
+    if turns == 3 { fail NoAnswer {} }
+  }) fails NoAnswer { .. }
+}
+
 // The usual ray test, with no tiles, rows or division.
 fn is_inside(corners: [Point], x: Int, y: Int) -> Bool {
   var inside = false

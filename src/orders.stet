@@ -130,14 +130,14 @@ proof fn same_total(a: [Text], b: [Text], f: fn(Text) -> Int) {
   }
 }
 
-proof fn counts_add_up(tracks: [Track], limits: Limits, strip: Strip) {
+proof fn counts_add_up(tracks: [Frozen<Track>], limits: Limits, strip: Strip) {
   claim tracks.flat_map(track => track.strips(limits)).count_of(strip)
     == tracks.sum(track => track.strips(limits).count_of(strip))
 
   if tracks.size > 0 { counts_add_up(tracks[..tracks.size - 1], limits, strip) }
 }
 
-proof fn one_track_is_a_part(by_machine: Map<Text, Track>, machine: Text, limits: Limits) {
+proof fn one_track_is_a_part(by_machine: Map<Text, Frozen<Track>>, machine: Text, limits: Limits) {
   claim every strip: Strip {
     strips_in(by_machine, limits).count_of(strip)
       >= if by_machine.get(machine) is some(track) {

@@ -10,9 +10,10 @@ import ./positions { Position, Report }
 import ./strips { Limits, Strip, Sweeper, no_strip_crosses_a_gap }
 import ./undrawn { Reason, Undrawn, one_if_undrawn }
 
+// A copy shares each machine's track until that's added to.
 pub type Tracks {
   pub readonly limits: Limits,
-  by_machine: Map<Text, Track> = Map(),
+  by_machine: Map<Text, Frozen<Track>> = Map(),
   pub readonly received: ProofOnly<List<Report>> = proof_only([]),
 }
   claim every _, track in @by_machine { track.is_within(@limits) and track.is_current(@limits) }
@@ -63,7 +64,7 @@ pub proof fn Tracks.never_cross_a_gap(self) {
   }
 }
 
-spec fn strips_in(by_machine: Map<Text, Track>, limits: Limits) -> [Strip] {
+spec fn strips_in(by_machine: Map<Text, Frozen<Track>>, limits: Limits) -> [Strip] {
   opaque
 
   claim every strip: Strip {
@@ -128,9 +129,9 @@ pub fn Tracks.add(edit self, reports: [Report]) -> List<Change> {
 
     spec standing = strips_in(@by_machine, @limits)
     proof one_track_is_a_part(@by_machine, machine, @limits)
-    edit track = @by_machine.get_or_insert(machine, Track {})
+    edit track = @by_machine.get_or_insert(machine, Frozen.of(Track {}))
     spec was = track.strips(@limits)
-    redrawn = track.add(batch, @limits)
+    redrawn = track.edit_value(it => it.add(batch, @limits))
     spec now = track.strips(@limits)
     proof leads_among_others(redrawn, was, now, standing, strips_in(@by_machine, @limits))
     proof one_leads_to_another(
