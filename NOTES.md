@@ -17,7 +17,7 @@
    and the joints between strips never show as gaps or overlaps. That holds on a straight line and
    in a bend of 25 m radius or more, within the limits under Wobble in README.md. A tighter bend
    can show false overlaps, and a run of under 2 m between two gaps isn't drawn.
-5. A live machine doesn't wait behind a backlog, and the backlog still gets drawn.
+5. A live machine never waits for a backlog to be drawn, and the backlog still gets drawn.
 6. No upload is lost, and no map is left half written, whenever the worker is stopped.
 7. `--once` never exits with 0 after passing over something unhidden in the inbox.
 8. The final counts of undrawn steps are the same whatever order the uploads came in, and however
@@ -67,6 +67,8 @@
 - An upload over 1 MiB is a backlog, however recent. So is one that's dated too far in the future.
 - A live upload may wait while new arrivals are sorted into live and backlog, which takes about 3 s
   for 100,000 of them.
+- A running worker that's told to stop draws what it has read, but gives up on a batch of backlog
+  that has taken 3 s. The next start draws it.
 - A line that isn't a position is skipped and logged, up to five for each upload and then a total.
   It's logged again at each start, but doesn't affect that run's exit code.
 - An upload stays in the inbox while it can't be read or moved, or while it's open for writing,

@@ -34,18 +34,24 @@ fn take_in_all(texts: [Text]) -> Bool {
   run(Folder.at("farm"), Options { once: true, live_within: 2m })
 }
 
+// The machine of each upload that comes through a lane, where each has this many positions.
+fn machines_in(lane: Lane, upload_size: Size) -> List<Text> {
+  var machines = List<Text>()
+  lanes.take_each(
+    lane,
+    batch => machines.append(batch.chunks(upload_size).map(it => it[0].machine)),
+  )
+  machines
+}
+
 test "an upload that runs up to now goes in the live lane, and an older one doesn't" {
   expect take_in_all([ten_minutes("bo", 1h), ten_minutes("cy", 3m), ten_minutes("ann", 0s)])
-  expect Batches.waiting(:live) == 1 and Batches.waiting(:backlog) == 2
-
-  var order = List<Text>()
-  lanes.take_each(batch => order.push(batch[0].machine))
-  expect order == ["ann", "bo", "cy"]
+  expect machines_in(:live, 601) == ["ann"] and machines_in(:backlog, 601) == ["bo", "cy"]
 }
 
 test "an upload that's written newest first is live too" {
   expect take_in_all([ten_minutes("ann", 0s).lines().reversed().join("\n")])
-  expect Batches.waiting(:live) == 1
+  expect Batches.waiting(:live) == 601
 }
 
 test "one recent position makes an upload live, wherever it is and however long the lines are" (
@@ -63,14 +69,15 @@ test "one recent position makes an upload live, wherever it is and however long 
 
   padding = " ".repeat(if has_long_lines { 900_000 / text.count("\n") } else { 0 })
   expect take_in_all([text.replace("}", padding + "}")])
+  lines = text.count("\n")
   expect (Batches.waiting(:live), Batches.waiting(:backlog))
-    == if is_recent { (1, 0) } else { (0, 1) }
+    == if is_recent { (lines, 0) } else { (0, lines) }
 }
 
 test "a skipped line is reported, in either lane" {
   (ago, lane) = each((0s, Lane.live), (1h, Lane.backlog))
   expect not take_in_all(["junk\n" + ten_minutes("ann", ago)])
-  expect Batches.waiting(lane) == 1
+  expect Batches.waiting(lane) == 601
 }
 
 // For the next 100 ms, this upload can be read, but its place in accepted/ is denied. That goes
@@ -87,7 +94,7 @@ test "an upload that can't be moved doesn't hold up the next one" {
   (ago, lane) = each((0s, Lane.live), (1h, Lane.backlog))
   pin("0")
   expect not take_in_all([ten_minutes("ann", ago), ten_minutes("bo", ago)])
-  expect Batches.waiting(lane) == 1 and Folder.at("farm").inbox() == ["0"]
+  expect Batches.waiting(lane) == 601 and Folder.at("farm").inbox() == ["0"]
 }
 
 type Trouble = unreadable | unmovable
@@ -123,9 +130,7 @@ fn make_trouble(sent: [Sent]) {
 }
 
 fn machines_drawn() -> List<Text> {
-  var machines = List<Text>()
-  lanes.take_each(batch => machines.push(batch[0].machine))
-  machines.sorted()
+  tasks.map(Lane.all, lane => machines_in(lane, 2)).flatten().sorted()
 }
 
 fn times_logged(name: Str) -> Int {

@@ -1,4 +1,4 @@
-// The positions that are waiting to be drawn. Live ones go ahead of backlogs.
+// The positions that are waiting to be drawn. Live ones have a lane of their own.
 import tasks
 import ./positions { Report }
 
@@ -6,42 +6,40 @@ pub type Lane = live | backlog
 pub type Batch = List<Report>
 
 // Readers wait when their lane is full, so that a burst stays on the disk until its turn.
-const max_waiting = 4
+const max_waiting = 200_000
 
 const changed = tasks.Notify.new()
 
-pub shared port Batches = Lanes { add, next, waiting, close, is_ready }
+pub shared port Batches = Lanes { add, next, waiting, close, is_closed }
 
-pub type Lanes {
-  live: Deque<Batch> = Deque(),
-  backlog: Deque<Batch> = Deque(),
-  is_closed: Bool = false,
+pub type Lanes { live: Batch = [], backlog: Batch = [], has_closed: Bool = false }
+
+spec fn Lanes.in_line(self, lane: Lane) -> [Report] {
+  if lane is :live { @live } else { @backlog }
 }
-
-spec fn Lanes.in_line(self) -> [Batch] { @live.items() + @backlog.items() }
 
 pub fn Lanes.new() -> Lanes { Lanes {} }
 
 fn Lanes.add(edit self, lane: Lane, take batch: Batch) {
-  claim @live.items() == (old @live).items() + if lane is :live { [old batch] } else { [] }
-  claim @backlog.items() == (old @backlog).items() + if lane is :backlog { [old batch] } else { [] }
-
-  match lane {
-    :live => @live.push_back(batch)
-    :backlog => @backlog.push_back(batch)
+  claim every it: Lane {
+    @in_line(it) == (old self).in_line(it) + if it == lane { old batch } else { [] }
   }
 
+  edit line = if lane is :live { @live } else { @backlog }
+  line.append(batch)
   changed.wake_all()
 }
 
-fn Lanes.next(edit self) -> Batch? {
-  // It hands out the first in line, where the live batches stand ahead, and loses no other.
-  claim result == (old self).in_line().first()
-  claim if result is some(first) { [first] + @in_line() == (old self).in_line() }
+fn Lanes.next(edit self, lane: Lane) -> Batch {
+  // It hands out all that's in one lane, whatever is in the other, and loses nothing.
+  claim result == (old self).in_line(lane)
+  claim every it: Lane {
+    @in_line(it) == if it == lane { [] } else { (old self).in_line(it) }
+  }
 
-  batch = try (@live.pop_front() else @backlog.pop_front())
+  edit line = if lane is :live { @live } else { @backlog }
   changed.wake_all()
-  batch
+  replace(edit line, [])
 }
 
 fn Lanes.waiting(self, lane: Lane) -> Size {
@@ -53,12 +51,11 @@ fn Lanes.waiting(self, lane: Lane) -> Size {
 
 // Says that nothing more will be added.
 fn Lanes.close(edit self) {
-  @is_closed = true
+  @has_closed = true
   changed.wake_all()
 }
 
-// Whether there's a batch to take, or else no point in waiting for one.
-fn Lanes.is_ready(self) -> Bool { @is_closed or not (@live.is_empty() and @backlog.is_empty()) }
+fn Lanes.is_closed(self) -> Bool { @has_closed }
 
 // Adds a batch, and waits until there's room for another, or the task is canceled.
 pub fn put(lane: Lane, take batch: Batch) {
@@ -66,9 +63,12 @@ pub fn put(lane: Lane, take batch: Batch) {
   _ = changed.wait_until(() => Batches.waiting(lane) < max_waiting)
 }
 
-// Handles batches until the lanes are closed and empty, or the task is canceled.
-pub fn take_each(handle: fn(Batch)) {
-  while tasks.yield_now() and changed.wait_until(() => Batches.is_ready()) {
-    handle(Batches.next() else return)
+// Handles a lane's positions until it's empty, and either it's closed or the task is canceled.
+pub fn take_each(lane: Lane, handle: fn(Batch)) {
+  loop {
+    _ = changed.wait_until(() => Batches.waiting(lane) > 0 or Batches.is_closed())
+    batch = Batches.next(lane)
+    if batch.is_empty() { return }
+    handle(batch)
   }
 }

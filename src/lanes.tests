@@ -1,48 +1,49 @@
-import sim
 import ./samples { position }
 
 with Batches = Lanes.new()
 
 fn batch_from(machine: Str) -> Batch { [Report { machine, position: position(0, 0.0, 0.0) }] }
 
-// Takes a second over each batch, and returns their machines in order.
-fn draw_slowly() -> List<Text> {
+// Takes a second over each batch, and returns the machines in order.
+fn draw_slowly(lane: Lane) -> Text {
   var order = List<Text>()
-  take_each(batch => {
-    order.push(batch[0].machine)
+  take_each(lane, batch => {
+    order.append(batch.map(it => it.machine))
     _ = tasks.sleep(1s)
   })
 
-  order
+  order.join(" ")
 }
 
-fn send_both(live_after: Duration) {
-  _ = tasks.all(
-    () => {
-      for n in 0..7 {
-        put(:backlog, batch_from("{n}"))
-        expect Batches.waiting(:backlog) <= max_waiting
-      }
-    },
-    () => {
-      _ = tasks.sleep(live_after)
-      for machine in ["ann", "bo"] { put(:live, batch_from(machine)) }
-    },
-  )
-
+test "a full lane holds up its own reader, and not the other lane" {
+  put(:backlog, List.filled(max_waiting - 1, batch_from("bo")[0]))
+  expect tasks.within(1h, () => put(:backlog, batch_from("bo"))) is :cut_short(_)
+  expect tasks.within(1h, () => put(:live, batch_from("ann"))) is :whole(_)
   Batches.close()
+  expect draw_slowly(:live) == "ann" and Batches.waiting(:backlog) == max_waiting
 }
 
-test "live batches wait only for the batch that's being drawn" {
-  sim.set_max_delay(0ms)
-  (order, _) = tasks.all(draw_slowly, () => send_both(1500ms))
-  expect order.join(" ") == "0 1 ann bo 2 3 4 5 6"
+test "what's in a lane at a cancel is still handed out" {
+  put(:backlog, batch_from("bo"))
+  expect tasks.limit_waits(0s, () => draw_slowly(:backlog)) == "bo"
 }
 
-test "however the tasks take turns, each batch is drawn once, in its lane's order" {
+test "however the tasks take turns, each position is drawn once, in its lane's order" {
   simulate(only: [], () => {
-    (order, _) = tasks.all(draw_slowly, () => send_both(2s))
-    expect order.filter(name => name.size == 1).join(" ") == "0 1 2 3 4 5 6"
-    expect order.filter(name => name.size > 1).join(" ") == "ann bo"
+    (orders, _) = tasks.all(
+      () => tasks.map(Lane.all, draw_slowly),
+      () => {
+        _ = tasks.map(Lane.all, lane => {
+          for n in 0..4 {
+            put(lane, batch_from("{lane.name}{n}"))
+            _ = tasks.sleep(400ms)
+          }
+        })
+
+        Batches.close()
+      },
+    )
+
+    expect orders == ["live0 live1 live2 live3", "backlog0 backlog1 backlog2 backlog3"]
   })
 }

@@ -1,7 +1,7 @@
 // Runs the intake, the drawing and the saving side by side.
 import io
 import tasks
-import ./coverage { Coverage }
+import ./drawing { Board, Maps }
 import ./farm { Farm }
 import ./folders { Folder }
 import ./intake
@@ -14,33 +14,20 @@ pub data Options { intake: intake.Options, save_every: Duration }
 
 pub type Ending = done | skipped_some | stopped | failed(io.Error)
 
-shared port Maps = Coverage { add, snapshot, undrawn }
-
 // Works until it's canceled, or with `once`, until the inbox is done, and then saves the maps.
 pub fn run(folder: Folder, settings: Farm, options: Options) -> Ending {
   // Or else a map would lose what it showed in the last run.
   claim before Saver.save_changed(_, _) { redraw_accepted returned _ }
 
-  with Maps = Coverage.new(settings), Batches = Lanes.new() {
+  with Maps = Board.new(settings), Batches = Lanes.new() {
     redraw_accepted(folder) catch e { return ending_after(e) }
 
-    var saver = Saver.new(folder, settings.missed_strip_meters), logger = undrawn.Logger.new()
-    (_, ending) = tasks.race(
-      () => {
-        while tasks.sleep(options.save_every) is :woke {
-          logger.log_changed(Maps.undrawn())
-
-          // The disk may have room by the next time, and meanwhile the work goes on.
-          saver.save_changed(Maps.snapshot()) catch e {
-            if not tasks.is_canceled() {
-              Log.line("couldn't save the maps, and will try again: {e}")
-            }
-          }
-        }
-      },
+    (ending, (last_saver, last_logger)) = tasks.race(
       () => draw_uploads(folder, options.intake),
+      () => save_regularly(Saver.new(folder, settings.missed_strip_meters), options.save_every),
     )
 
+    var saver = last_saver, logger = last_logger
     logger.log_changed(Maps.undrawn())
     tasks.uncanceled(forever, () => saver.save_changed(Maps.snapshot())) catch e {
       return :failed(e)
@@ -48,6 +35,21 @@ pub fn run(folder: Folder, settings: Farm, options: Options) -> Ending {
 
     ending
   }
+}
+
+// Returns what the last save needs, once it's canceled.
+fn save_regularly(take saver: Saver, interval: Duration) -> (Saver, undrawn.Logger) {
+  var logger = undrawn.Logger.new()
+  while tasks.sleep(interval) is :woke {
+    logger.log_changed(Maps.undrawn())
+
+    // The disk may have room by the next time, and meanwhile the work goes on.
+    saver.save_changed(Maps.snapshot()) catch e {
+      if not tasks.is_canceled() { Log.line("couldn't save the maps, and will try again: {e}") }
+    }
+  }
+
+  (saver, logger)
 }
 
 fn redraw_accepted(folder: Folder) {
@@ -59,9 +61,9 @@ fn redraw_accepted(folder: Folder) {
 }
 
 fn draw_uploads(folder: Folder, options: intake.Options) -> Ending {
-  (is_whole, _) = tasks.all(
+  (_, is_whole) = tasks.all(
+    () => drawing.run(options.once),
     () => intake.run(folder, options),
-    () => lanes.take_each(batch => Maps.add(batch)),
   ) catch e {
     return ending_after(e)
   }

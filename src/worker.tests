@@ -3,7 +3,7 @@ import system { FakeDisk }
 import ./samples { drive, plot, upload_text }
 
 with Fs, Disk, FileInfo, FileControl = FakeDisk.new(),
-  Maps = Coverage.new(plot(4.0, 4.0)),
+  Maps = Board.new(plot(4.0, 4.0)),
   Batches = Lanes.new()
 
 test "uploads that wait together are drawn in each machine's order, whatever their names" (

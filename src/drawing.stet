@@ -1,0 +1,79 @@
+// Draws what comes out of the lanes.
+//
+// There's no telling how long a backlog will take, so another thread draws it on a draft of the
+// maps. Live positions go straight on the maps meanwhile, and are added to the draft before that
+// takes their place. The order makes no difference to the counts.
+import cores
+import tasks
+import ./coverage { Coverage, FieldMap }
+import ./farm { Farm }
+import ./lanes
+import ./positions { Report }
+import ./undrawn { Undrawn }
+
+// A worker that's stopping gives up a draft that has taken this long. The next start draws it.
+const patience = 3s
+
+pub shared port Maps = Board { add, start_draft, adopt, snapshot, undrawn }
+
+pub type Board { shown: Coverage, since_draft: List<Report>? = none }
+
+pub fn Board.new(settings: Farm) -> Board { Board { shown: Coverage.new(settings) } }
+
+fn Board.snapshot(self) -> List<FieldMap> { @shown.snapshot() }
+fn Board.undrawn(self) -> Map<Text, Undrawn> { @shown.undrawn() }
+
+fn Board.add(edit self, reports: [Report]) {
+  @shown.add(reports)
+  if edit @since_draft is some(missed) { missed.extend(reports) }
+}
+
+fn Board.start_draft(edit self) -> Coverage {
+  @since_draft = List<Report>()
+  @shown
+}
+
+fn Board.adopt(edit self, take draft: Coverage) {
+  draft.add(@since_draft.take() else panic("only a draft that was started is adopted"))
+  @shown.adopt(draft)
+}
+
+locked port Threads = cores.Crew<Coverage>
+locked port Finished = Tray { put, remove }
+
+type Tray { draft: Coverage? = none }
+
+fn Tray.put(edit self, take draft: Coverage) { @draft = draft }
+fn Tray.remove(edit self) -> Coverage? { @draft.take() }
+
+// Draws both lanes until they end. A single run saves nothing meanwhile, so it needs no drafts.
+// Only main's own task can call this, since it starts threads.
+pub fn run(once: Bool) {
+  _ = tasks.all(
+    () => lanes.take_each(:backlog, batch => {
+      if once { Maps.add(batch) } else { draw_aside(batch, give_up_if_stopping) }
+    }),
+    () => lanes.take_each(:live, batch => Maps.add(batch)),
+  )
+}
+
+fn give_up_if_stopping(start: MonotonicTime) {
+  if not tasks.yield_now() and Clock.monotonic() - start > patience { fail NoAnswer {} }
+}
+
+// `cores.compute` would be shorter, but it would mark the tiles on one core.
+fn draw_aside(batch: [Report], go_on: concurrent fn(MonotonicTime) fails NoAnswer) {
+  start = Clock.monotonic()
+  with Threads = cores.Crew<Coverage>.new(), Finished = Tray {} {
+    has_thread = cores.with_threads(
+      Threads,
+      () => Threads.start(Maps.start_draft()),
+      draft => {
+        Finished.put(draft.after_adding(batch, () => go_on(start)) catch _ { return })
+      },
+    )
+
+    if Finished.remove() is some(draft) { Maps.adopt(draft) }
+    if not has_thread { Maps.add(batch) }
+  }
+}
