@@ -1,4 +1,5 @@
 import random
+import sim
 import system { FakeDisk }
 import ./samples { drive, plot, upload_text }
 
@@ -36,4 +37,26 @@ test "uploads that wait together are drawn in each machine's order, whatever the
 
     expect times.size == 30 and times.is_sorted()
   }
+}
+
+// Any batch may have to sweep a long stop again, so it's the number of batches that takes the time.
+test "uploads that wait together are drawn in one batch, as one upload would be" (
+  seed: u64,
+  is_restart: Bool,
+  is_live: Bool,
+) {
+  sim.set_max_delay(0ms)
+  var rng = random.new(seed)
+  start = if is_live { Clock.now().seconds() } else { 0 }
+  var sent = ["ann", "bo"].flat_map(machine => drive(machine, start, (0.0, 0.0), (0.0, 60.0), 19))
+  rng.shuffle(edit sent)
+  for name in ["accepted", "inbox"] { io.make_folders("farm/{name}") }
+  for at, upload in sent.chunks(rng.between(1, 20)).list() {
+    Fs.write_file("farm/{if is_restart { "accepted" } else { "inbox" }}/{at}", upload_text(upload))
+  }
+
+  folder = Folder.at("farm")
+  redraw_accepted(folder)
+  _ = draw_uploads(folder, intake.Options { once: true, live_within: 2m })
+  expect Maps.add.calls.map(call => call.args.reports.size) == [40]
 }
