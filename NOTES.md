@@ -67,6 +67,8 @@
 - An upload over 1 MiB is a backlog, however recent. So is one that's dated too far in the future.
 - A live upload may wait while new arrivals are sorted into live and backlog, which takes about 3 s
   for 100,000 of them.
+- Uploads that wait together are drawn together, about 50,000 positions at a time. One that has been
+  read waits at most 5 s for the others to be read, or 1 s if it's live.
 - A running worker that's told to stop draws what it has read, but gives up on a batch of backlog
   that has taken 3 s. The next start draws it.
 - A line that isn't a position is skipped and logged, up to five for each upload and then a total.

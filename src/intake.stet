@@ -63,13 +63,21 @@ pub fn run(folder: Folder, options: Options) -> Bool {
         () => {
           loop {
             for upload in look(folder, options.live_within) { _ = queue.put(backlog, upload) }
+            Batches.release(:live)
             if options.once or tasks.sleep(look_every) is not :woke { break }
           }
 
           queue.close(backlog)
         },
         () => {
-          while queue.pop(backlog) is :ok(upload) { take_in(folder, upload, :backlog) }
+          while queue.pop_many(backlog, system.no_limit) is :ok(together) {
+            for upload in together {
+              if tasks.is_canceled() { return }
+              take_in(folder, upload, :backlog)
+            }
+
+            Batches.release(:backlog)
+          }
         },
       )
     })

@@ -1,21 +1,37 @@
 // The positions that are waiting to be drawn. Live ones have a lane of their own.
+//
+// A position from before a long stop makes its track sweep all of that stop again, once for each
+// batch. So a lane gathers uploads that wait together into one batch.
 import tasks
 import ./positions { Report }
 
-pub type Lane = live | backlog
+pub table Lane | max_gathering: Duration {
+  live         | 1s
+  backlog      | 5s
+}
+
 pub type Batch = List<Report>
 
+// A larger batch would save little time, and take more memory.
+pub const full_batch = 50_000
+
 // Readers wait when their lane is full, so that a burst stays on the disk until its turn.
-const max_waiting = 200_000
+const max_waiting = 4 * full_batch
 
 const changed = tasks.Notify.new()
 
-pub shared port Batches = Lanes { add, next, waiting, close, is_closed }
+pub shared port Batches = Lanes { add, release, next, waiting, is_gathering, close, is_closed }
 
-pub type Lanes { live: Batch = [], backlog: Batch = [], has_closed: Bool = false }
+pub type Lanes { live: Line = Line {}, backlog: Line = Line {}, has_closed: Bool = false }
+
+type Line { reports: Batch = [], expects_more: Bool = false }
+
+fn Lanes.line(self, lane: Lane) -> edit Line {
+  if lane is :live { @live } else { @backlog }
+}
 
 spec fn Lanes.in_line(self, lane: Lane) -> [Report] {
-  if lane is :live { @live } else { @backlog }
+  if lane is :live { @live.reports } else { @backlog.reports }
 }
 
 pub fn Lanes.new() -> Lanes { Lanes {} }
@@ -25,8 +41,17 @@ fn Lanes.add(edit self, lane: Lane, take batch: Batch) {
     @in_line(it) == (old self).in_line(it) + if it == lane { old batch } else { [] }
   }
 
-  edit line = if lane is :live { @live } else { @backlog }
-  line.append(batch)
+  edit line = @line(lane)
+  line.reports.append(batch)
+  line.expects_more = true
+  changed.wake_all()
+}
+
+// Says that the uploads that waited together have all been added.
+fn Lanes.release(edit self, lane: Lane) {
+  claim every it: Lane { @in_line(it) == (old self).in_line(it) }
+
+  @line(lane).expects_more = false
   changed.wake_all()
 }
 
@@ -37,16 +62,14 @@ fn Lanes.next(edit self, lane: Lane) -> Batch {
     @in_line(it) == if it == lane { [] } else { (old self).in_line(it) }
   }
 
-  edit line = if lane is :live { @live } else { @backlog }
   changed.wake_all()
-  replace(edit line, [])
+  replace(edit @line(lane).reports, [])
 }
 
-fn Lanes.waiting(self, lane: Lane) -> Size {
-  match lane {
-    :live => @live.size
-    :backlog => @backlog.size
-  }
+fn Lanes.waiting(self, lane: Lane) -> Size { @line(lane).reports.size }
+
+fn Lanes.is_gathering(self, lane: Lane) -> Bool {
+  @line(lane).expects_more and @waiting(lane) < full_batch and not @has_closed
 }
 
 // Says that nothing more will be added.
@@ -67,6 +90,7 @@ pub fn put(lane: Lane, take batch: Batch) {
 pub fn take_each(lane: Lane, handle: fn(Batch)) {
   loop {
     _ = changed.wait_until(() => Batches.waiting(lane) > 0 or Batches.is_closed())
+    _ = changed.wait_until(lane.max_gathering, () => not Batches.is_gathering(lane))
     batch = Batches.next(lane)
     if batch.is_empty() { return }
     handle(batch)

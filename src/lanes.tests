@@ -1,3 +1,4 @@
+import sim
 import ./samples { position }
 
 with Batches = Lanes.new()
@@ -21,6 +22,23 @@ test "a full lane holds up its own reader, and not the other lane" {
   expect tasks.within(1h, () => put(:live, batch_from("ann"))) is :whole(_)
   Batches.close()
   expect draw_slowly(:live) == "ann" and Batches.waiting(:backlog) == max_waiting
+}
+
+test "a lane gathers until it's released or has a full batch, but only for a few seconds" {
+  sim.set_max_delay(0ms)
+  (lane, size, is_released, expected) = each(
+    (Lane.live, 1, false, 1s),
+    (Lane.backlog, full_batch - 1, false, 5s),
+    (Lane.backlog, full_batch, false, 0s),
+    (Lane.backlog, 1, true, 0s),
+  )
+
+  put(lane, List.filled(size, batch_from("bo")[0]))
+  if is_released { Batches.release(lane) }
+  start = Clock.now()
+  var waits = List<Duration>()
+  tasks.limit_waits(1m, () => take_each(lane, _ => waits.push(Clock.now() - start)))
+  expect waits == [expected]
 }
 
 test "what's in a lane at a cancel is still handed out" {

@@ -4,10 +4,8 @@ import tasks
 import ./folders { Folder }
 import ./positions { Report }
 
-// Every other task waits while a batch is drawn, so these keep that to some milliseconds. A track
-// is redrawn around each minute that has a new position, which makes a shuffled upload costly.
+// An upload may be of any size, so it's passed on in pieces.
 const max_batch_size = 2000
-const max_batch_minutes = 64
 
 // A file of the wrong kind shouldn't flood the log.
 const max_logged_lines = 5
@@ -15,16 +13,14 @@ const max_logged_lines = 5
 // How much of an accepted upload is searched for its first position.
 const head_bytes = 64 << 10
 
-type Batcher { reports: List<Report> = [], minutes: Set<(Text, Int)> = Set() }
+type Batcher { reports: List<Report> = [] }
 
 // Returns the batch if this fills it.
 fn Batcher.add(edit self, take report: Report) -> List<Report>? {
   claim (result else []) + @reports == old @reports + [report]
 
-  @minutes.add((report.machine, report.position.time_ms.floor_div(60_000)))
   @reports.push(report)
-  if @reports.size < max_batch_size and @minutes.size < max_batch_minutes { return none }
-  @minutes.clear()
+  if @reports.size < max_batch_size { return none }
   replace(edit @reports, [])
 }
 

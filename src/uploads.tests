@@ -22,6 +22,6 @@ test "a long upload is passed on whole, in batches" {
   expect batch_sizes(2000, 1) == [2000] and batch_sizes(0, 1).is_empty()
 }
 
-test "positions that are scattered in time make smaller batches" {
-  expect batch_sizes(130, 3600) == [64, 64, 2]
+test "positions that are scattered in time make batches as large as any" {
+  expect batch_sizes(130, 3600) == [130]
 }

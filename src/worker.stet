@@ -55,9 +55,15 @@ fn save_regularly(take saver: Saver, interval: Duration) -> (Saver, undrawn.Logg
 fn redraw_accepted(folder: Folder) {
   claim if succeeds { uploads.read never failed }
 
+  var gathered = lanes.Batch()
   for name in uploads.accepted_oldest_first(folder) {
-    _ = uploads.read(folder, name, batch => Maps.add(batch))
+    _ = uploads.read(folder, name, batch => {
+      gathered.append(batch)
+      if gathered.size >= lanes.full_batch { Maps.add(replace(edit gathered, [])) }
+    })
   }
+
+  if not gathered.is_empty() { Maps.add(gathered) }
 }
 
 fn draw_uploads(folder: Folder, options: intake.Options) -> Ending {
