@@ -964,3 +964,62 @@ test "a corrected job has the maps, statement and log of one that was right from
     expect saved_maps("farm") == maps
   })
 }
+
+fn conflicts_line(machine: Str, count: Int) -> Text {
+  "{machine}: times with conflicting positions: {count}\n"
+}
+
+test "two corrections that differ are logged, and the one that sorts first is billed"
+    with scenarios {
+  with_home(home, () => {
+    var wider = anns_narrow_pass()
+    for edit report in wider { report.position.width_mm = 5000 }
+    write_file(first_upload, upload_text(anns_narrow_pass()))
+    write_file("farm/accepted/1791194500000-2.jsonl", upload_text(as_corrections(wider)))
+    send("3.jsonl", upload_text(as_corrections(pass_at(7, "ann", 5.6))))
+    expect run_command(statement) == CommandResult {
+      stdout: statement_of(["Home,ann,2026-10-05,07:00:00,07:00:36,500.00,0.00,0.00"]),
+      stderr: conflicts_line("ann", 11),
+    }
+  })
+}
+
+test "half a pass that's resent with its sections lifted is logged" with scenarios {
+  with_home(home, () => {
+    var lifted = pass_at(7, "ann", 5.6)
+    for edit report in lifted { report.position.sections = "0" }
+    write_file(first_upload, upload_text(pass_at(7, "ann", 5.6)))
+    send("2.jsonl", upload_text(lifted[5..]))
+    expect run_command(once) == CommandResult {
+      stdout: headline("0.03 ha of 0.56 ha", 0),
+      stderr: conflicts_line("ann", 6),
+    }
+  })
+}
+
+test "two machines that share a name are logged" with scenarios {
+  with_home(home, () => {
+    write_file(first_upload, upload_text(pass_at(7, "ann", 5.599852747)))
+    send("2.jsonl", upload_text(pass_at(7, "ann", 5.600147253)))
+    expect run_command(once) == CommandResult {
+      stdout: headline("0.06 ha of 0.56 ha", 0),
+      stderr: conflicts_line("ann", 11),
+    }
+  })
+}
+
+test "a correction settles one of two conflicts" with scenarios {
+  with_home(home, () => {
+    right = pass_at(7, "ann", 5.6)
+    var lost: List<Report> = [right[3], right[7]]
+    for edit report in lost { report.position.place = Place.at(0.0, 0.0) }
+    write_file(first_upload, upload_text(right))
+    send("2.jsonl", upload_text(lost))
+    send("3.jsonl", upload_text(as_corrections(right[3..4])))
+    expect run_command(statement) == CommandResult {
+      stdout: statement_of(["Home,ann,2026-10-05,07:00:00,07:00:36,480.00,0.00,0.00"]),
+      stderr: "ann: steps not drawn: 0 over max_gap_seconds, 2 over max_speed_kmh\n"
+        + conflicts_line("ann", 1),
+    }
+  })
+}
