@@ -330,13 +330,21 @@ test "a run that can't save its maps fails" with scenarios {
 }
 
 // A position on a track that runs north, well clear of the field.
-data Sent { machine: Text, time_ms: Int, north_cm: Int, sections: Text }
+data Sent {
+  machine: Text,
+  time_ms: Int,
+  north_cm: Int,
+  sections: Text,
+  is_ordinary: Bool = true,
+  east: Int = 0,  // This is in a Place's units, so it's too little to change a step's length.
+  width_mm: i32 = 4000,
+}
 
 // These are in order of name.
 const machines: List<Text> = ["Old Deere 2", "ann", "bo"]
 
 // The steps fall on both sides of the gap limit, the top speed and 30 cm. Some positions are sent
-// twice, and some again with their sections lifted.
+// twice, and some again with other values or as corrections.
 fn shuffled_tracks(edit rng: random.Rng) -> List<Sent> {
   var all = List<Sent>()
   for machine in machines {
@@ -347,6 +355,13 @@ fn shuffled_tracks(edit rng: random.Rng) -> List<Sent> {
       sent = Sent { machine, time_ms, north_cm, sections: ["11", "01", "10", "00"][rng.below(4)] }
       all.grow_by(1 + rng.below(2), sent)
       if rng.below(8) == 0 { all.push(Sent { ..sent, sections: "00" }) }
+      while rng.below(3) == 0 {
+        var again = Sent { ..sent, is_ordinary: rng.chance(0.4) }
+        if rng.chance(0.3) { again.east += 1 }
+        if rng.chance(0.3) { again.width_mm += 1 }
+        if rng.chance(0.3) { again.sections = "00" }
+        all.push(again)
+      }
     }
   }
 
@@ -357,13 +372,16 @@ fn shuffled_tracks(edit rng: random.Rng) -> List<Sent> {
 fn Sent.report(self) -> Report {
   var at = samples.position(0, 0.0, F64(@north_cm) / 100.0, @sections)
   at.time_ms = @time_ms
+  at.is_ordinary = @is_ordinary
+  at.place.east += @east
+  at.width_mm = @width_mm
   Report { machine: @machine, position: at }
 }
 
 // A plain model of a machine's undrawn steps, as (gaps, jumps), under the default limits.
 fn undrawn_steps(machine: Str, received: [Sent]) -> (Int, Int) {
   var track = received.filter(it => it.machine == machine), gaps = 0, jumps = 0
-  track.sort_by(it => (it.time_ms, it.sections[..]))
+  track.sort_by(it => (it.time_ms, it.is_ordinary, it.east, it.width_mm, it.sections[..]))
   track.dedup_by(it => it.time_ms)
   for at in 1..track.size {
     (from, to) = (track[at - 1], track[at])
@@ -376,8 +394,17 @@ fn undrawn_steps(machine: Str, received: [Sent]) -> (Int, Int) {
   (gaps, jumps)
 }
 
+// A plain model of the number of times at which a machine's positions conflict.
+fn conflicts(machine: Str, received: [Sent]) -> Int {
+  received.filter(it => it.machine == machine).group_by(it => it.time_ms).count((_, lines) => {
+    corrections = lines.filter(it => not it.is_ordinary)
+    rivals = if corrections.is_empty() { lines } else { corrections }
+    rivals.any(it => it != rivals[0])
+  })
+}
+
 // What a save should log, if the one before it came after the positions `earlier`.
-fn undrawn_lines(earlier: [Sent], received: [Sent]) -> Text {
+fn log_lines(earlier: [Sent], received: [Sent]) -> Text {
   var lines = ""
   for machine in machines {
     (gaps, jumps) = undrawn_steps(machine, received)
@@ -387,10 +414,15 @@ fn undrawn_lines(earlier: [Sent], received: [Sent]) -> Text {
     )
   }
 
+  for machine in machines {
+    count = conflicts(machine, received)
+    if count != conflicts(machine, earlier) { lines.add(conflicts_line(machine, count)) }
+  }
+
   lines
 }
 
-test "each time for saving logs the undrawn steps that have changed, in any order of uploads" (
+test "each time for saving logs the undrawn steps and conflicts that have changed, in any order" (
   seed: u64,
 ) with scenarios {
   with_farm(() => {
@@ -409,13 +441,14 @@ test "each time for saving logs the undrawn steps that have changed, in any orde
       expect running.stderr() == log
       if round == 3 { running.signal(:term) }
       wait(5s)
-      log.add(undrawn_lines(sent[..done], sent[..end]))
+      log.add(log_lines(sent[..done], sent[..end]))
       expect running.stderr() == log
       done = end
     }
 
-    result = run_command(once)
-    expect result.exit_code == 0 and result.stderr == undrawn_lines([], sent)
+    for result in [run_command(once), run_command("{statement} --from 2026-10-05")] {
+      expect result.exit_code == 0 and result.stderr == log_lines([], sent)
+    }
   })
 }
 
