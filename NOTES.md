@@ -1,12 +1,7 @@
 # Notes
 
 ## Open questions about the spec
-- **How should a correction be corrected?** The ticket says that a correction replaces what was sent
-  before, so a second one would replace the first. But nothing in a line says which was sent first,
-  and going by arrival would break rules 3, 8 and 11: a delayed or resent copy of the first would
-  undo the second. So those rules are kept, and of two corrections for one machine and time, the one
-  that sorts first wins. A second correction may therefore not take. A revision number in the line
-  would settle it. Is one wanted?
+None.
 
 ## Rules that must always hold
 1. No strip is drawn across a reporting gap that's longer than the limit. A machine that
@@ -32,6 +27,8 @@
     when it began, even one that a worker is moving.
 13. A position that a correction replaces leaves no trace. The maps, the statement and the counts of
     undrawn steps are what they'd be if the corrected values had been sent in the first place.
+14. The final counts of conflicts are the same whatever order the uploads came in, and however often
+    they were resent.
 
 ## Other rules
 - Uploads are files in the inbox, so a live machine sends a small file every few seconds.
@@ -42,6 +39,8 @@
   kept over an ordinary line, even one that comes later. Of two corrections, or two ordinary lines,
   the one that sorts first is kept: the southernmost, then the westernmost, the narrowest and the
   lowest `sections`.
+- Lines conflict if they differ as they're kept: to a billionth of a degree, and a millimeter of
+  width. `sections` of "1" and "11" differ.
 - An upload of corrections is live or a backlog by its positions' times, like any other.
 - A position's width and sections hold until the machine's next position.
 - A cell counts as covered if its center is. Ground in two fields counts in both.
@@ -79,8 +78,9 @@
   else that isn't a plain file. A name that starts with a dot is never logged.
 - After a start, nothing is taken in or saved until accepted/ has been drawn again, so a map never
   loses what it showed.
-- The undrawn steps are logged just before each save, so also when that fails or has nothing to
-  write. Machines go in the byte order of their names, which have only control characters escaped.
+- The undrawn steps and conflicts are logged just before each save, so also when that fails or has
+  nothing to write. Every machine's undrawn steps come before the first's conflicts. Machines go in
+  the byte order of their names, which have only control characters escaped.
 - A regular save that fails is logged and tried again. Each file is replaced whole, but a field's
   three files are replaced one after another.
 - Latitudes run from -85 to 85, and widths from 0.01 to 200 m. Cells are 0.1 to 100 m, the gap limit

@@ -181,6 +181,7 @@ pub fn Coverage.snapshot(self) -> List<FieldMap> {
 }
 
 pub fn Coverage.undrawn(self) -> Map<Text, Undrawn> { @tracks.undrawn() }
+pub fn Coverage.conflicts(self) -> Map<Text, Int> { @tracks.conflicts() }
 
 proof fn passes_follow_strips(
   changes: [Change],

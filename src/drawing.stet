@@ -14,7 +14,7 @@ import ./undrawn { Undrawn }
 // A worker that's stopping gives up a draft that has taken this long. The next start draws it.
 const patience = 3s
 
-pub shared port Maps = Board { add, start_draft, adopt, snapshot, undrawn }
+pub shared port Maps = Board { add, start_draft, adopt, snapshot, undrawn, conflicts }
 
 pub type Board { shown: Coverage, since_draft: List<Report>? = none }
 
@@ -22,6 +22,7 @@ pub fn Board.new(settings: Farm) -> Board { Board { shown: Coverage.new(settings
 
 fn Board.snapshot(self) -> List<FieldMap> { @shown.snapshot() }
 fn Board.undrawn(self) -> Map<Text, Undrawn> { @shown.undrawn() }
+fn Board.conflicts(self) -> Map<Text, Int> { @shown.conflicts() }
 
 fn Board.add(edit self, reports: [Report]) {
   @shown.add(reports)

@@ -14,7 +14,7 @@ import ./intake
 import ./jobs
 import ./saving
 import ./statements { Period }
-import ./undrawn
+import ./warnings
 import ./worker
 
 // Turns farm machines' positions into a coverage map of each field.
@@ -86,8 +86,8 @@ fn print_statement(folder: Folder, settings: Farm, options: Options) -> u8 {
   claim before io.write_stdout(_) { jobs.read returned _ }
 
   job = jobs.read(folder, settings.limits) catch e { return io.report(1, "coverage: {e}") }
-  var logger = undrawn.Logger.new()
-  logger.log_changed(job.tracks.undrawn())
+  var logger = warnings.Logger.new()
+  logger.log_changed(job.tracks.undrawn(), job.tracks.conflicts())
 
   work = days.in_each_field(settings, job.tracks)
   period = Period { from: options.from, to: options.to }

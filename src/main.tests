@@ -1056,3 +1056,13 @@ test "a correction settles one of two conflicts" with scenarios {
     }
   })
 }
+
+test "a resend that's only spelled another way is no conflict" with scenarios {
+  with_home(home, () => {
+    text = upload_text(pass_at(7, "ann", 5.6))
+    respelled = text.replace(`"width":6,`, `"width":6.0,"correction":false,`).replace("Z", "+00:00")
+    expect respelled.count("6.0,") == 11
+    send("1.jsonl", text + respelled.replace(":5.6,", ":0.560e1,"))
+    expect run_command(once) == CommandResult { stdout: headline("0.06 ha of 0.56 ha", 0) }
+  })
+}

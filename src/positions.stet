@@ -20,6 +20,11 @@ Position is Ordered
 
 pub fn Position.width_meters(self) -> F64 { F64(@width_mm) / 1000.0 }
 
+// For two positions of one machine and time. A correction doesn't conflict with what it corrects.
+pub fn Position.conflicts_with(self, other: Position) -> Bool {
+  @is_ordinary == other.is_ordinary and self != other
+}
+
 pub data Report { machine: Text, position: Position }
 
 type Machine = Text where not it.is_empty(), "can't be empty"

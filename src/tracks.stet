@@ -38,6 +38,7 @@ type Track {
   by_time: SortedMap<Int, Position> = SortedMap.new(),
   by_period: SortedMap<Int, Sweeper> = SortedMap.new(),
   undrawn: Undrawn = Undrawn {},
+  rivals: Map<Int, Position> = Map(),  // For each time with a conflict, a position that lost it.
 }
   claim @by_time.is_valid()
   claim every entry in @by_time.entries() { entry.key == entry.value.time_ms }
@@ -156,6 +157,15 @@ pub fn Tracks.undrawn(self) -> Map<Text, Undrawn> {
   found
 }
 
+// The number of each machine's times that have conflicting positions.
+pub fn Tracks.conflicts(self) -> Map<Text, Int> {
+  claim every machine: Text { result.get(machine) == @by_machine.get(machine)?.rivals.size }
+
+  var found = Map<Text, Int>()
+  for machine, track in @by_machine { found[machine] = track.rivals.size }
+  found
+}
+
 pub fn Tracks.machines(self) -> List<Text> { @by_machine.keys().sorted() }
 
 // The strips that stand for one machine, which are those that the maps count.
@@ -169,9 +179,12 @@ pub fn Tracks.sweep(self, machine: Text) -> List<Strip> {
 
 spec fn Track.has(self, position: Position) -> Bool { @by_time.get(position.time_ms) == position }
 
-// Whether the track has this position, or one for the same time that sorts ahead of it.
+// Whether the track has this position, or one for the same time that sorts ahead of it. Unless that
+// one corrects it, the track also knows of a conflict there.
 spec fn Track.settles(self, position: Position) -> Bool {
-  @by_time.get(position.time_ms) is some(kept) and (kept == position or kept < position)
+  @by_time.get(position.time_ms) is some(kept)
+    and (kept == position or kept < position)
+    and (@rivals.has(position.time_ms) or not kept.conflicts_with(position))
 }
 
 // Whether this is the track `was`, once it has taken in the batch and nothing else.
@@ -186,12 +199,13 @@ spec fn Track.took_in(self, was: Track, batch: [Position]) -> Bool {
 }
 
 // Of two positions for the same time, the one that sorts first is kept, whichever came first. A
-// correction sorts ahead of every ordinary position.
+// correction sorts ahead of every ordinary position. One that loses is news if it's the first to
+// conflict.
 fn Track.is_news(self, position: Position) -> Bool {
   claim result == not @settles(position)
 
   known = @by_time.get(position.time_ms) else return true
-  position < known
+  position < known or (known.conflicts_with(position) and not @rivals.has(position.time_ms))
 }
 
 fn Track.keep(edit self, position: Position, limits: Limits) {
@@ -202,6 +216,19 @@ fn Track.keep(edit self, position: Position, limits: Limits) {
   }
 
   if not @is_news(position) { return }
+  if @by_time.get(position.time_ms) is some(known) {
+    if known < position {
+      @rivals[position.time_ms] = position
+      return
+    }
+
+    if known.conflicts_with(position) {
+      @rivals[position.time_ms] = known
+    } else {
+      _ = @rivals.swap_remove(position.time_ms)
+    }
+  }
+
   @undrawn = @undrawn_with(position, limits)
   _ = @by_time.put(position.time_ms, position)
   proof same_on_both_sides(self, old self, position.time_ms)

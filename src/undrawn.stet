@@ -1,5 +1,4 @@
 // The steps of a track that leave sown ground bare, because they're over one of the limits.
-import system { unquoted_line }
 import ./bars
 import ./positions { Position }
 import ./strips { Limits }
@@ -45,21 +44,5 @@ pub fn Undrawn.count(
   match (reason(first, second, limits) else return) {
     :gap => @gaps += change
     :jump => @jumps += change
-  }
-}
-
-// What each machine's last line in this run said.
-pub type Logger { logged: Map<Text, Undrawn> = Map() }
-
-pub fn Logger.new() -> Logger { Logger {} }
-
-pub fn Logger.log_changed(edit self, by_machine: Map<Text, Undrawn>) {
-  for machine in by_machine.keys().sorted() {
-    now = by_machine[machine]
-    if now == (@logged.get(machine) else Undrawn {}) { continue }
-    Log.line(
-      "{unquoted_line(machine)}: steps not drawn: {now.gaps} over max_gap_seconds, {now.jumps} over max_speed_kmh"
-    )
-    @logged[machine] = now
   }
 }

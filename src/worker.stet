@@ -7,7 +7,7 @@ import ./folders { Folder }
 import ./intake
 import ./lanes { Batches, Lanes }
 import ./saving { Saver }
-import ./undrawn
+import ./warnings
 import ./uploads
 
 pub data Options { intake: intake.Options, save_every: Duration }
@@ -28,7 +28,7 @@ pub fn run(folder: Folder, settings: Farm, options: Options) -> Ending {
     )
 
     var saver = last_saver, logger = last_logger
-    logger.log_changed(Maps.undrawn())
+    logger.log_changed(Maps.undrawn(), Maps.conflicts())
     tasks.uncanceled(forever, () => saver.save_changed(Maps.snapshot())) catch e {
       return :failed(e)
     }
@@ -38,10 +38,10 @@ pub fn run(folder: Folder, settings: Farm, options: Options) -> Ending {
 }
 
 // Returns what the last save needs, once it's canceled.
-fn save_regularly(take saver: Saver, interval: Duration) -> (Saver, undrawn.Logger) {
-  var logger = undrawn.Logger.new()
+fn save_regularly(take saver: Saver, interval: Duration) -> (Saver, warnings.Logger) {
+  var logger = warnings.Logger.new()
   while tasks.sleep(interval) is :woke {
-    logger.log_changed(Maps.undrawn())
+    logger.log_changed(Maps.undrawn(), Maps.conflicts())
 
     // The disk may have room by the next time, and meanwhile the work goes on.
     saver.save_changed(Maps.snapshot()) catch e {
