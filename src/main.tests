@@ -1066,3 +1066,69 @@ test "a resend that's only spelled another way is no conflict" with scenarios {
     expect run_command(once) == CommandResult { stdout: headline("0.06 ha of 0.56 ha", 0) }
   })
 }
+
+fn set_obstacles(rings: [Text]) {
+  settings = read_file("farm/farm.json") else panic("it's in every scene")
+  write_file(
+    "farm/farm.json",
+    settings.replace(`"boundary"`, "\"obstacles\":[{rings.join(",")}],\"boundary\""),
+  )
+}
+
+test "a boundary or an obstacle with two corners swapped is refused" with scenarios {
+  crossed_field = [
+    (52.5, 5.599705494),
+    (52.50089866, 5.600294506),
+    (52.5, 5.600294506),
+    (52.50089866, 5.599705494),
+  ]
+  crossed_pond = [
+    (52.500359464, 5.599852747),
+    (52.500539196, 5.600147253),
+    (52.500359464, 5.600147253),
+    (52.500539196, 5.599852747),
+  ]
+  ring = each("the boundary", "obstacle 1")
+  with_home(if ring == "the boundary" { crossed_field } else { home }, () => {
+    if ring != "the boundary" { set_obstacles([ring_in_degrees(crossed_pond)]) }
+    send("1.jsonl", upload_text(pass_at(7, "ann", 5.6)))
+    expect run_command(each(statement, once, "farm")) == CommandResult {
+      exit_code: 2,
+      stderr: "coverage: farm.json: {ring} of Home crosses itself: "
+        + "the edge from corner 1 to 2 crosses the edge from corner 3 to 4\n",
+    }
+
+    expect names_at_top() == ["farm.json", "inbox"] and names_in("inbox") == ["1.jsonl"]
+  })
+}
+
+test "a boundary may go in to a hole and back, and obstacles may cross it and each other"
+    with scenarios {
+  keyhole = [
+    home[0],
+    home[1],
+    home[1],
+    home[2],
+    home[3],
+    (52.500359464, 5.599705494),
+    (52.500359464, 5.599852747),
+    (52.500539196, 5.599852747),
+    (52.500539196, 5.600147253),
+    (52.500359464, 5.600147253),
+    (52.500359464, 5.599852747),
+    (52.500359464, 5.599705494),
+    home[0],
+  ]
+
+  with_home(keyhole, () => {
+    set_obstacles([
+      box(52.500629062, 5.599852747, 52.500718928, 5.60044176),
+      box(52.500673995, 5.599926373, 52.500763861, 5.600073627),
+    ])
+
+    send("1.jsonl", upload_text(pass_at(7, "ann", 5.6)))
+    expect run_command(statement) == CommandResult {
+      stdout: statement_of(["Home,ann,2026-10-05,07:00:00,07:00:36,390.00,0.00,0.00"]),
+    }
+  })
+}
