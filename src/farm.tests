@@ -1,3 +1,4 @@
+import random
 import ./samples { place }
 
 const triangle = `{"name":"Top field","boundary":[{"lat":52,"lon":5},{"lat":52.001,"lon":5},{"lat":52,"lon":5.001}]}`
@@ -91,4 +92,61 @@ test "a strip is put on a grid only if it comes near" {
     place(east, north),
   ]
   expect (grid.quad(corners) is not none) == is_near
+}
+
+// A plain model: it solves for where two lines meet, and asks if that's between the ends of both.
+fn meet_inside(a: (Int, Int), b: (Int, Int), c: (Int, Int), d: (Int, Int)) -> Bool {
+  divisor = F64((b.0 - a.0) * (d.1 - c.1) - (b.1 - a.1) * (d.0 - c.0))
+  along_first = F64((c.0 - a.0) * (d.1 - c.1) - (c.1 - a.1) * (d.0 - c.0)) / divisor
+  along_second = F64((c.0 - a.0) * (b.1 - a.1) - (c.1 - a.1) * (b.0 - a.0)) / divisor
+  0.0 < along_first < 1.0 and 0.0 < along_second < 1.0
+}
+
+fn crossed_edges(corners: [(Int, Int)]) -> Text? {
+  for a in 0..corners.size {
+    for c in a + 1..corners.size {
+      (b, d) = (a + 1, (c + 1) % corners.size)
+      if meet_inside(corners[a], corners[b], corners[c], corners[d]) {
+        return "the edge from corner {a + 1} to {b + 1} crosses the edge from corner {c + 1} to {d + 1}"
+      }
+    }
+  }
+
+  none
+}
+
+// The corners are on a small lattice, so rings often touch themselves, double back or repeat one.
+// The lattice may lie aslant, where a corner that's on an edge is rounded to either side of it.
+test "a ring is refused just if two of its edges cross, and the first two are named" (seed: u64) {
+  var rng = random.new(seed), corners: List<(Int, Int)> = [(1, 1), (2, 1), (1, 2)]
+  for _ in 0..rng.below(40) {
+    at = rng.between(0, corners.size)
+    corners.insert(at, (rng.below(4), rng.below(4)))
+    if crossed_edges(corners) is not none and rng.chance(0.9) { _ = corners.remove(at) }
+  }
+
+  angle = each(0.0, rng.float() * 6.0)
+  (x, y) = (angle.cos() * 10.0, angle.sin() * 10.0)
+  ring = samples.ring(corners.map(((i, j)) => (F64(i) * x - F64(j) * y, F64(i) * y + F64(j) * x)))
+  other = samples.rectangle(5.0, 5.0, 25.0, 25.0)
+  (which, settings) = each(
+    ("the boundary", samples.farm_json(ring, other)),
+    ("obstacle 2", samples.farm_json(other, "{other},{ring}")),
+  )
+
+  expect refusal(settings)
+    == crossed_edges(corners).map(it => "{which} of home crosses itself: {it}")
+}
+
+fn refusal(settings: Str) -> Text? {
+  _ = parse(settings) catch e { return "{e}" }
+  none
+}
+
+test "a corner that's a millimeter over an edge crosses it, even in the largest field" {
+  size = each(40.0, 1_900_000.0)
+  over = each(-0.001, 0.0, 0.001)
+  ring = samples.ring([(0.0, 0.0), (size, 0.0), (size, size), (size / 2.0, -over), (0.0, size)])
+  settings = samples.farm_json(ring).replace(`"cell_meters":1`, `"cell_meters":100`)
+  expect (refusal(settings) is none) == (over <= 0.0)
 }
