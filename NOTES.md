@@ -1,7 +1,10 @@
 # Notes
 
 ## Open questions about the spec
-None.
+- **Should a ring be refused if it passes through itself exactly at a corner?** A figure of eight
+  whose middle is one of its corners has no two edges that cross: each only ends there. The ticket
+  accepts a ring that touches itself or repeats a point, so this one is accepted too, and both its
+  loops are inside.
 
 ## Rules that must always hold
 1. No strip is drawn across a reporting gap that's longer than the limit. A machine that
@@ -85,6 +88,8 @@ None.
   three files are replaced one after another.
 - Latitudes run from -85 to 85, and widths from 0.01 to 200 m. Cells are 0.1 to 100 m, the gap limit
   is at most 600 s, and the top speed at most 300 km/h. A field can't cross longitude 180.
+- A corner that's off an edge by no more than rounding to a billionth of a degree, about 0.1 mm,
+  touches it. Only the first crossing in farm.json is named, and corners are numbered from 1.
 - A field's name has 1 to 200 bytes, and doesn't start with a dot. It has no slash or backslash, no
   character that's unsafe to print, and neither U+FFFE nor U+FFFF, which SVG can't hold.
 - Only one worker can use a folder at a time. Any number of statements can run beside it.

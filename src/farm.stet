@@ -4,6 +4,7 @@ import json { Json }
 import unicode
 import ./earth { Latitude, Longitude, Place }
 import ./grids { Grid }
+import ./rings
 import ./shapes { Point }
 import ./strips { Limits }
 
@@ -102,10 +103,18 @@ pub fn parse(text: [u8]) -> Farm {
 
 fn places(ring: [Corner]) -> List<Place> { ring.map(corner => Place.at(corner.lat, corner.lon)) }
 
+fn check_uncrossed(ring: [Corner], label: LogLine) {
+  (a, b) = rings.first_crossing(places(ring)) else return
+  fail error.other("{label} crosses itself: {a} crosses {b}")
+}
+
 fn lay_out(field: FieldSettings, cell_meters: F64) -> Field {
   // An obstacle may stick out over the boundary.
   grid = Grid.around(places(field.boundary + field.obstacles.flatten()), cell_meters)
     else fail error.other("{field.name} must be 1 to 20,000 cells across, each way")
+  check_uncrossed(field.boundary, "the boundary of {field.name}")
+  for at, ring in field.obstacles { check_uncrossed(ring, "obstacle {at + 1} of {field.name}") }
+
   Field {
     name: field.name,
     grid,

@@ -14,9 +14,16 @@ pub data Grid {
   rows: Extent,
 }
 
-type Box { northwest: Place, southeast: Place }
+pub type Box { northwest: Place, southeast: Place }
 
-fn box_around(places: [Place]) -> Box {
+pub fn Box.meets(self, other: Box) -> Bool {
+  @northwest.east <= other.southeast.east
+    and other.northwest.east <= @southeast.east
+    and @southeast.north <= other.northwest.north
+    and other.southeast.north <= @northwest.north
+}
+
+pub fn box_around(places: [Place]) -> Box {
   require not places.is_empty()
 
   var northwest = places[0], southeast = places[0]
@@ -64,9 +71,7 @@ fn Grid.coordinate(self, meters: F64) -> Coordinate {
 
 // A strip's shape on this grid, or none if it's nowhere near.
 pub fn Grid.quad(self, corners: [Place; 4]) -> Quad? {
-  box = box_around(corners)
-  if box.southeast.east < @northwest.east or box.northwest.east > @southeast.east { return none }
-  if box.northwest.north < @southeast.north or box.southeast.north > @northwest.north {
+  if not box_around(corners).meets(Box { northwest: @northwest, southeast: @southeast }) {
     return none
   }
 

@@ -59,3 +59,13 @@ field,machine,sown_m2,over_own_m2,over_others_m2
 large,ann,100000000.00,0.00,0.00
 large,bo,0.00,0.00,250000.00
 END
+
+# A boundary that was driven has 200,000 corners, and is checked for crossings in no time.
+mkdir round
+awk 'BEGIN {
+  printf "{\"fields\":[{\"name\":\"round\",\"boundary\":["
+  for (n = 0; n < 200000; n++)
+    printf "%s{\"lat\":%.9f,\"lon\":%.9f}", n ? "," : "", sin(n / 31831) / 100, cos(n / 31831) / 100
+  print "]}]}"
+}' > round/farm.json
+(ulimit -t 10 && "$PROGRAM" round --statement > out)
