@@ -82,3 +82,31 @@ test $status = 3
 for name in monday pipe link; do
   test "$(grep -c "left in the inbox: \"farm/inbox/$name\"" err)" = 1
 done
+
+# A worker stops if another job's folder is put in place of its own, by renaming or by a link.
+rm -r farm/inbox farm/accepted farm/maps
+mv farm blank
+for way in rename link; do
+  for job in first next; do cp -r blank $job; "$PROGRAM" $job --once > out; done
+  if [ $way = link ]; then ln -s first farm; else mv first farm; fi
+  pass ann 0.0002 > farm/inbox/ann
+  pass bo 0.0002 > next/inbox/bo
+
+  "$PROGRAM" farm --save-every 100ms > out 2> err &
+  worker=$!
+  trap 'kill $worker 2> /dev/null || true' EXIT
+  wait_for has_covered 1000
+  if [ $way = link ]; then ln -sfn next farm; else mv farm first; mv next farm; fi
+  wait_for grep -q 'folder was replaced' err
+  status=0
+  wait $worker || status=$?
+  trap - EXIT
+  test $status = 1
+  test -e farm/inbox/bo
+  has_covered 0
+
+  "$PROGRAM" farm --once > out
+  has_covered 1000
+  grep -q '"double_covered_m2": 0,' farm/maps/home.json
+  rm -rf farm first next
+done
