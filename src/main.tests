@@ -1132,3 +1132,44 @@ test "a boundary may go in to a hole and back, and obstacles may cross it and ea
     }
   })
 }
+
+// The worker starts, takes in a backlog and a live upload, saves, and then idles or exits.
+test "at whichever moment its folder is replaced, a worker stops and leaves the other job alone"
+    with scenarios {
+  set_time_limit(120s)
+  with_farm(() => {
+    blank = maps_of("next", "")
+    write_file("next/inbox/dee", pass("dee", each(0, now_seconds()), 2.0))
+    write_file("farm/accepted/1-a", pass("ann", 0, 2.0))
+    send("b", pass("bo", 0, 5.0))
+    send("c", pass("cy", now_seconds(), 6.0))
+
+    // Before its first operation, it would just be the other job's worker.
+    operation = each(2..=200)
+    running = start_command(each(once, "farm --save-every 1s"))
+    (exit_code, happened) = sim.pause_at_file_operation(
+      operation,
+      1m,
+      () => running.wait_for_exit(5m),
+      _ => { main_host().run_function(() => io.swap("farm", "next")) },
+    )
+
+    if happened is none {
+      expect exit_code == 0
+      return
+    }
+
+    // Only a file that it had begun to save can land in the wrong folder.
+    own = saved_maps("next").count(file => file != "no map")
+    strays = saved_maps("farm").count(file => not blank.has(file))
+    expect strays <= 1 and names_in("inbox") == ["dee"] and names_in("accepted").size == 1
+    if operation == 200 { expect own == 3 }  // So no operation was left out.
+
+    if running.words().has("--once") and own + strays == 3 {
+      expect exit_code == 0
+    } else {
+      expect exit_code == 1
+        and running.stderr() == "coverage: this worker's folder was replaced or moved\n"
+    }
+  })
+}
