@@ -32,6 +32,8 @@
     undrawn steps are what they'd be if the corrected values had been sent in the first place.
 14. The final counts of conflicts are the same whatever order the uploads came in, and however often
     they were resent.
+15. A worker whose folder is replaced takes no upload and saves no map in the new one, within the
+    limits under The folder in README.md.
 
 ## Other rules
 - Uploads are files in the inbox, so a live machine sends a small file every few seconds.

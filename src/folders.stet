@@ -2,20 +2,40 @@
 // there, so the maps can always be made again and there's no other state to save.
 import io
 
-pub type Folder { top: Path }
+// `original` is what the path led to at first.
+pub type Folder { top: Path, original: io.Stat? }
 
-pub fn Folder.at(top: Path) -> Folder { Folder { top } }
+pub fn Folder.at(top: Path) -> Folder { Folder { top, original: io.stat(top) } }
+
+// Fails unless the path still leads there. What a worker has read and locked belongs to that
+// folder, so it mustn't go on in another.
+pub fn Folder.check_in_place(self) {
+  if (@original, io.stat(@top)) is (some(original), some(now)) and now.is_same_file(original) {
+    return
+  }
+
+  fail io.error(@top, :missing)
+}
+
+// Whether the path is known to lead to another folder, or to none.
+pub fn Folder.is_replaced(self) -> Bool {
+  @check_in_place() catch e { return e.reason is :missing }
+  false
+}
 
 pub fn Folder.settings(self) -> Path { "{@top}/farm.json" }
+fn Folder.inbox_path(self) -> Path { "{@top}/inbox" }
+fn Folder.accepted_path(self) -> Path { "{@top}/accepted" }
 pub fn Folder.in_inbox(self, name: Str) -> Path { "{@top}/inbox/{name}" }
 pub fn Folder.in_accepted(self, name: Str) -> Path { "{@top}/accepted/{name}" }
 pub fn Folder.in_maps(self, name: Str) -> Path { "{@top}/maps/{name}" }
 
 // Makes the subfolders, and keeps other workers out until the result is dropped.
 pub fn Folder.open(self) -> io.Lock {
-  claim never uses files except [io.lock, io.make_folders, io.sync]
+  claim never uses files except [io.stat, io.lock, io.make_folders, io.sync]
 
   lock = io.lock("{@top}/", 0s)
+  @check_in_place()
   for name in ["accepted", "inbox", "maps"] {
     io.make_folders("{@top}/{name}")
     io.sync("{@top}/{name}")  // The last run may have been killed in the middle of a rename.
@@ -24,8 +44,8 @@ pub fn Folder.open(self) -> io.Lock {
   lock
 }
 
-pub fn Folder.inbox(self) -> List<Text> { visible_names("{@top}/inbox") }
-pub fn Folder.accepted(self) -> List<Text> { visible_names("{@top}/accepted") }
+pub fn Folder.inbox(self) -> List<Text> { visible_names(@inbox_path()) }
+pub fn Folder.accepted(self) -> List<Text> { visible_names(@accepted_path()) }
 
 // Senders give a file a hidden name until it's complete.
 fn visible_names(folder: Path) -> List<Text> {
@@ -35,25 +55,34 @@ fn visible_names(folder: Path) -> List<Text> {
 // Moves an upload out of the inbox, and returns its new name. Returns none if it has been removed
 // since it was listed, and fails if it has changed.
 pub fn Folder.accept(self, upload: io.Entry) -> Text? {
-  claim never uses files except [files.read, io.rename_new]
-  claim before io.rename_new(from, to, _) {
-    from == @in_inbox(upload.name) and any name: Text { to == @in_accepted(name) }
+  claim never uses files except [files.read, io.Folder.open_to_edit, io.Folder.rename_new]
+  claim before io.Folder.rename_new(source, from, _, _, into) {
+    from == upload.name
+      and (any io.Folder.open_to_edit(path) returned opened {
+        path == @inbox_path() and identical(opened, source)
+      })
+      and any io.Folder.open_to_edit(path) returned opened {
+        path == @accepted_path() and into is some(target) and identical(opened, target)
+      }
   }
 
   claim if succeeds and result is some(name) {
-    any io.rename_new(from, to, _) returned _ {
-      from == @in_inbox(upload.name) and to == @in_accepted(name)
-    }
+    any io.Folder.rename_new(_, _, to, _, _) returned _ { to == name }
   }
 
   stat = try io.stat_no_follow(@in_inbox(upload.name))
   if stat != upload.stat { fail io.error(@in_inbox(upload.name), :changed) }
 
+  // By their paths, the two ends of a move could be in different jobs' folders.
+  inbox = io.Folder.open_to_edit(@inbox_path())
+  accepted = io.Folder.open_to_edit(@accepted_path())
+  @check_in_place()
+
   // Machines may use a name again, and the earlier upload has to be kept.
   var stamp = Clock.now().ms()
   loop {
     name = "{stamp}-{kept_part(upload.name)}"
-    io.rename_new(@in_inbox(upload.name), @in_accepted(name)) catch e {
+    inbox.rename_new(upload.name, name, into: accepted) catch e {
       if e.reason is :missing and not io.exists(@in_inbox(upload.name)) { return none }
       if e.reason is not :exists { fail e }
       stamp += 1
@@ -62,6 +91,11 @@ pub fn Folder.accept(self, upload: io.Entry) -> Text? {
 
     return name
   }
+}
+
+pub fn Folder.save_map(self, name: Str, contents: [u8]) {
+  @check_in_place()
+  io.save(@in_maps(name), contents)
 }
 
 // A name has to leave room for its stamp.

@@ -107,6 +107,7 @@ fn take_in(folder: Folder, upload: io.Entry, lane: Lane) {
 
 // Takes in the new uploads that are live, and returns the other new ones, oldest first.
 fn look(folder: Folder, live_within: Duration) -> List<io.Entry> {
+  folder.check_in_place()
   names = Set.of(folder.inbox())
   Ledger.forget_all_but(names)
   var backlog = List<Arrival>()

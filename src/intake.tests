@@ -141,8 +141,8 @@ fn times_logged(name: Str) -> Int {
 test "an upload's trouble holds up no other, is logged once, and ends when it's mended" (
   rounds: [([Sent; 4], Bool); 3],
 ) {
-  folder = Folder.at("farm")
   for name in ["accepted", "inbox"] { io.make_folders("farm/{name}") }
+  folder = Folder.at("farm")
   end = Clock.now() + 30s
   var all_troubled = List<Text>()
   (_, _, drawn) = tasks.all(
@@ -188,8 +188,8 @@ test "a single run logs each upload that it leaves, and is whole only if it leav
   meddlings: [Meddling?; 3],
   moment: u8,
 ) {
-  folder = Folder.at("farm")
   for name in ["accepted", "inbox"] { io.make_folders("farm/{name}") }
+  folder = Folder.at("farm")
   troubled = send_all(sent)
   var open_files = List<io.File>()
   for at, meddling in meddlings {

@@ -47,6 +47,13 @@ type Interval = Duration where it > 0s, "must be more than 0s"
 // removed, or written in place.
 claim never uses files except [files.read, Folder.open, Folder.accept, saving.Saver.save_changed]
 
+// Each time, it first makes sure that the folder is still the one that it started in.
+claim before io.Folder.rename_new(_, _, _, _, _) inside Folder.accept {
+  Folder.check_in_place returned _
+}
+
+claim before io.save(_, _, _) inside Folder.save_map { Folder.check_in_place returned _ }
+
 // How long the last save may take, after a signal.
 const grace = 2m
 
@@ -55,17 +62,17 @@ fn main() -> u8 {
   claim if print_statement called { Folder.open never called and worker.run never called }
 
   options = cli.read<Options>("coverage") catch e { return cli.report(e) }
-  folder = Folder.at(options.folder.path())
+  folder = Folder.at(options.folder.path()) catch e { return io.report(2, "coverage: {e}") }
   text = io.read(folder.settings()) catch e { return io.report(2, "coverage: {e}") }
   settings = farm.parse(text) catch e { return io.report(2, "coverage: farm.json: {e}") }
   if options.statement { return print_statement(folder, settings, options) }
 
   _lock = folder.open() catch e {
     if e.reason is :busy {
-      return io.report(1, "coverage: another worker is using this folder")
+      return report_failure(folder, "another worker is using this folder")
     }
 
-    return io.report(1, "coverage: {e}")
+    return report_failure(folder, "{e}")
   }
 
   worker_options = worker.Options {
@@ -74,7 +81,7 @@ fn main() -> u8 {
   }
 
   (exit_code, received) = sockets.until_signal([:int, :term, :hup], grace, () => {
-    report(worker.run(folder, settings, worker_options))
+    report(folder, worker.run(folder, settings, worker_options))
   })
 
   if received is some(signal) { Signals.exit_with_signal(signal) }
@@ -101,10 +108,19 @@ fn print_statement(folder: Folder, settings: Farm, options: Options) -> u8 {
   if job.is_whole { 0 } else { 3 }
 }
 
-fn report(ending: worker.Ending) -> u8 {
+fn report(folder: Folder, ending: worker.Ending) -> u8 {
   match ending {
     :done | :stopped => 0
     :skipped_some => 3
-    :failed(e) => io.report(1, "coverage: {e}")
+    :failed(e) => report_failure(folder, "{e}")
   }
+}
+
+// Once the folder is replaced, any call on its files may be the first to fail.
+fn report_failure(folder: Folder, why: LogLine) -> u8 {
+  if folder.is_replaced() {
+    return io.report(1, "coverage: this worker's folder was replaced or moved")
+  }
+
+  io.report(1, "coverage: {why}")
 }

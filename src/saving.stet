@@ -29,7 +29,7 @@ pub fn Saver.new(folder: Folder, missed_strip_meters: F64) -> Saver {
 
 // If one field can't be saved, it still tries the others before it fails.
 pub fn Saver.save_changed(edit self, maps: [FieldMap]) {
-  claim never uses files except [io.save]
+  claim never uses files except [io.stat, io.save]
   claim before io.save(path, _, _) {
     any name: Text { path == (old self).folder.in_maps(name) }
   }
@@ -38,6 +38,7 @@ pub fn Saver.save_changed(edit self, maps: [FieldMap]) {
   for map in maps {
     if @saved_revisions.get(map.field.name) == map.revision { continue }
     @save(map) catch e {
+      @folder.check_in_place()  // Or else none of the others could be saved either.
       failure = e
       continue
     }
@@ -55,8 +56,8 @@ fn Saver.save(self, map: FieldMap) {
   // A helper thread does this, so that the drawing can go on.
   files = cores.compute(() => Frozen.of(render(map, meters)))
     else fail io.error(@folder.in_maps(name), :canceled)
-  io.save(@folder.in_maps("{name}.asc"), files.counts)
-  io.save(@folder.in_maps("{name}.svg"), files.picture)
-  io.save(@folder.in_maps("{name}.json"), files.summary)
+  @folder.save_map("{name}.asc", files.counts)
+  @folder.save_map("{name}.svg", files.picture)
+  @folder.save_map("{name}.json", files.summary)
   Console.print("{name}: {files.headline}")
 }

@@ -24,7 +24,7 @@ pub fn run(folder: Folder, settings: Farm, options: Options) -> Ending {
 
     (ending, (last_saver, last_logger)) = tasks.race(
       () => draw_uploads(folder, options.intake),
-      () => save_regularly(Saver.new(folder, settings.missed_strip_meters), options.save_every),
+      () => save_regularly(folder, settings, options.save_every),
     )
 
     var saver = last_saver, logger = last_logger
@@ -37,14 +37,15 @@ pub fn run(folder: Folder, settings: Farm, options: Options) -> Ending {
   }
 }
 
-// Returns what the last save needs, once it's canceled.
-fn save_regularly(take saver: Saver, interval: Duration) -> (Saver, warnings.Logger) {
-  var logger = warnings.Logger.new()
+// Returns what the last save needs, once it's canceled or the folder is replaced.
+fn save_regularly(folder: Folder, settings: Farm, interval: Duration) -> (Saver, warnings.Logger) {
+  var saver = Saver.new(folder, settings.missed_strip_meters), logger = warnings.Logger.new()
   while tasks.sleep(interval) is :woke {
     logger.log_changed(Maps.undrawn(), Maps.conflicts())
 
     // The disk may have room by the next time, and meanwhile the work goes on.
     saver.save_changed(Maps.snapshot()) catch e {
+      if folder.is_replaced() { break }  // The last save then fails too.
       if not tasks.is_canceled() { Log.line("couldn't save the maps, and will try again: {e}") }
     }
   }
