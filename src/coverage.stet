@@ -34,6 +34,8 @@ pub proof fn same_positions_give_the_same_counts(a: Coverage, b: Coverage, setti
   tracks.same_positions_give_the_same_strips(a.tracks, b.tracks)
 }
 
+pub spec fn Coverage.received(self) -> [Report] { @tracks.received }
+
 spec fn Coverage.is_for(self, settings: Farm) -> Bool {
   identical(@tracks.limits, settings.limits)
     and @maps.size == settings.fields.size

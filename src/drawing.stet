@@ -16,7 +16,12 @@ const patience = 3s
 
 pub shared port Maps = Board { add, start_draft, adopt, snapshot, undrawn, conflicts }
 
-pub type Board { shown: Coverage, since_draft: List<Report>? = none }
+pub type Board {
+  shown: Coverage,
+  since_draft: List<Report>? = none,
+  in_draft: ProofOnly<List<Report>> = proof_only([]),  // What the latest draft started with.
+}
+  claim if @since_draft is some(missed) { @shown.received() == @in_draft + missed }
 
 pub fn Board.new(settings: Farm) -> Board { Board { shown: Coverage.new(settings) } }
 
@@ -25,16 +30,28 @@ fn Board.undrawn(self) -> Map<Text, Undrawn> { @shown.undrawn() }
 fn Board.conflicts(self) -> Map<Text, Int> { @shown.conflicts() }
 
 fn Board.add(edit self, reports: [Report]) {
+  claim @shown.received() == (old @shown).received() + reports
+
   @shown.add(reports)
   if edit @since_draft is some(missed) { missed.extend(reports) }
 }
 
 fn Board.start_draft(edit self) -> Coverage {
+  claim identical(result, old @shown) and identical(@shown, old @shown)
+  claim @in_draft == result.received()
+
+  @in_draft = proof_only(@shown.received())
   @since_draft = List<Report>()
   @shown
 }
 
 fn Board.adopt(edit self, take draft: Coverage) {
+  // Neither the draft's positions nor the live ones are lost, if it's the latest draft.
+  claim every report in (old draft).received() { @shown.received().has(report) }
+  claim if every report in old @in_draft { (old draft).received().has(report) } {
+    every report in (old @shown).received() { @shown.received().has(report) }
+  }
+
   draft.add(@since_draft.take() else panic("only a draft that was started is adopted"))
   @shown.adopt(draft)
 }

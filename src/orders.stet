@@ -1,5 +1,5 @@
-// The proof that the strips and the undrawn steps depend only on which positions were received, and
-// not on any that a correction replaces.
+// The proof that the strips, the undrawn steps and the conflicts depend only on which positions
+// were received, and not on any that a correction replaces.
 part of tracks
 
 // Whether both were sent the same positions, in any order and however many times. Either may have
@@ -71,6 +71,52 @@ pub proof fn same_positions_give_the_same_undrawn_steps(a: Tracks, b: Tracks, ma
   same_track(a, b, machine)
 }
 
+// And for its count of conflicts.
+pub proof fn same_positions_give_the_same_conflicts(a: Tracks, b: Tracks, machine: Text) {
+  require a.got_the_same_as(b)
+  claim (a.conflicts().get(machine) else 0) == (b.conflicts().get(machine) else 0)
+
+  a.count_each_conflict_once(machine)
+  b.count_each_conflict_once(machine)
+  prove every time_ms: Int {
+    a.got_a_conflict(machine, time_ms) == b.got_a_conflict(machine, time_ms)
+  }
+
+  same_total(a.times_in_conflict(machine), b.times_in_conflict(machine), _ => 1)
+}
+
+// Whether a time has corrections that differ, or has no correction and ordinary lines that differ.
+spec fn Tracks.got_a_conflict(self, machine: Text, time_ms: Int) -> Bool {
+  any one: Position, other: Position {
+    one != other
+      and one.time_ms == time_ms
+      and other.time_ms == time_ms
+      and @got_unreplaced(Report { machine, position: one })
+      and @got_unreplaced(Report { machine, position: other })
+  }
+}
+
+spec fn Tracks.times_in_conflict(self, machine: Text) -> [Int] {
+  track = @by_machine.get(machine) else return []
+  track.rivals.keys()
+}
+
+// A machine's count is the number of those times.
+pub proof fn Tracks.count_each_conflict_once(self, machine: Text) {
+  spec times = @times_in_conflict(machine)
+  claim (@conflicts().get(machine) else 0) == times.size
+  claim every j in 0..times.size, i in 0..j { times[i] != times[j] }
+  claim every time_ms: Int { times.has(time_ms) == @got_a_conflict(machine, time_ms) }
+
+  if @by_machine.get(machine) is some(track) {
+    prove every time_ms, rival in track.rivals {
+      track.by_time.get(time_ms) is some(kept)
+        and @got_unreplaced(Report { machine, position: kept })
+        and @got_unreplaced(Report { machine, position: rival })
+    }
+  }
+}
+
 spec fn Tracks.strips_of(self, machine: Text) -> [Strip] {
   track = @by_machine.get(machine) else return []
   track.strips(@limits)
@@ -113,7 +159,7 @@ proof fn Tracks.adds_up(self, strip: Strip) {
 }
 
 // The machines may have been first heard from in different orders.
-proof fn same_total(a: [Text], b: [Text], f: fn(Text) -> Int) {
+proof fn same_total<T: Exact + Equal>(a: [T], b: [T], f: fn(T) -> Int) {
   require every j in 0..a.size, i in 0..j { a[i] != a[j] }
   require every j in 0..b.size, i in 0..j { b[i] != b[j] }
   require every it in a { f(it) == 0 or b.has(it) }

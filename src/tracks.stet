@@ -25,7 +25,7 @@ pub type Tracks {
   // A machine's track has only positions that it sent.
   claim every machine, track in @by_machine {
     every position: Position {
-      if track.has(position) { @received.has(Report { machine, position }) }
+      if track.knows(position) { @received.has(Report { machine, position }) }
     }
   }
 
@@ -42,6 +42,9 @@ type Track {
 }
   claim @by_time.is_valid()
   claim every entry in @by_time.entries() { entry.key == entry.value.time_ms }
+  claim every time_ms, rival in @rivals {
+    rival.time_ms == time_ms and @by_time.get(time_ms) is some(kept) and kept.conflicts_with(rival)
+  }
 
 spec fn Track.is_within(self, limits: Limits) -> Bool {
   @by_period.is_valid() and every entry in @by_period.entries() { entry.value.is_within(limits) }
@@ -122,7 +125,7 @@ pub fn Tracks.add(edit self, reports: [Report]) -> List<Change> {
 
     invariant every name, track in @by_machine {
       every position: Position {
-        if track.has(position) {
+        if track.knows(position) {
           (@received + reports).has(Report { machine: name, position })
         }
       }
@@ -179,6 +182,10 @@ pub fn Tracks.sweep(self, machine: Text) -> List<Strip> {
 
 spec fn Track.has(self, position: Position) -> Bool { @by_time.get(position.time_ms) == position }
 
+spec fn Track.knows(self, position: Position) -> Bool {
+  @has(position) or @rivals.get(position.time_ms) == position
+}
+
 // Whether the track has this position, or one for the same time that sorts ahead of it. Unless that
 // one corrects it, the track also knows of a conflict there.
 spec fn Track.settles(self, position: Position) -> Bool {
@@ -193,8 +200,11 @@ spec fn Track.took_in(self, was: Track, batch: [Position]) -> Bool {
     and (every position: Position {
       if was.settles(position) { @settles(position) }
     })
-    and every position: Position {
+    and (every position: Position {
       if @has(position) { was.has(position) or batch.has(position) }
+    })
+    and every position: Position {
+      if @knows(position) { was.knows(position) or batch.has(position) }
     }
 }
 
@@ -216,21 +226,20 @@ fn Track.keep(edit self, position: Position, limits: Limits) {
   }
 
   if not @is_news(position) { return }
-  if @by_time.get(position.time_ms) is some(known) {
-    if known < position {
-      @rivals[position.time_ms] = position
-      return
-    }
+  if @by_time.get(position.time_ms) is some(known) and known < position {
+    @rivals[position.time_ms] = position
+    return
+  }
 
-    if known.conflicts_with(position) {
-      @rivals[position.time_ms] = known
+  @undrawn = @undrawn_with(position, limits)
+  if @by_time.put(position.time_ms, position) is some(replaced) {
+    if replaced.conflicts_with(position) {
+      @rivals[position.time_ms] = replaced
     } else {
       _ = @rivals.swap_remove(position.time_ms)
     }
   }
 
-  @undrawn = @undrawn_with(position, limits)
-  _ = @by_time.put(position.time_ms, position)
   proof same_on_both_sides(self, old self, position.time_ms)
   prove every why: Reason {
     @undrawn.of(why) - undrawn_in(@positions(), limits, why)
