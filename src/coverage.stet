@@ -119,7 +119,7 @@ pub fn Coverage.after_adding<E>(take self, reports: [Report], go_on: fn() fails 
 }
 
 // Each tile under a strip gets its own copy of the mark, so this keeps the memory down too.
-const changes_at_a_time = 2000
+const changes_at_a_time = 500
 
 fn draw<E>(edit all_tracks: Tracks, edit maps: [FieldMap], reports: [Report], go_on: fn() fails E) {
   proved require every map in maps { map.shows(all_tracks.strips()) }

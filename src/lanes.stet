@@ -16,7 +16,7 @@ pub type Batch = List<Report>
 pub const full_batch = 50_000
 
 // Readers wait when their lane is full, so that a burst stays on the disk until its turn.
-const max_waiting = 4 * full_batch
+const max_waiting = 10 * full_batch
 
 const changed = tasks.Notify.new()
 
