@@ -7,8 +7,8 @@ import ./folders { Folder }
 import ./intake
 import ./lanes { Batches, Lanes }
 import ./saving { Saver }
-import ./warnings
 import ./uploads
+import ./warnings
 
 pub data Options { intake: intake.Options, save_every: Duration }
 
@@ -37,7 +37,7 @@ pub fn run(folder: Folder, settings: Farm, options: Options) -> Ending {
   }
 }
 
-// Returns what the last save needs, once it's canceled or the folder is replaced.
+// Returns what the last save needs, once it's canceled.
 fn save_regularly(folder: Folder, settings: Farm, interval: Duration) -> (Saver, warnings.Logger) {
   var saver = Saver.new(folder, settings.missed_strip_meters), logger = warnings.Logger.new()
   while tasks.sleep(interval) is :woke {
@@ -45,8 +45,8 @@ fn save_regularly(folder: Folder, settings: Farm, interval: Duration) -> (Saver,
 
     // The disk may have room by the next time, and meanwhile the work goes on.
     saver.save_changed(Maps.snapshot()) catch e {
-      if folder.is_replaced() { break }  // The last save then fails too.
-      if not tasks.is_canceled() { Log.line("couldn't save the maps, and will try again: {e}") }
+      is_ending = tasks.is_canceled() or folder.is_replaced()  // The next look finds that too.
+      if not is_ending { Log.line("couldn't save the maps, and will try again: {e}") }
     }
   }
 
