@@ -1173,3 +1173,18 @@ test "at whichever moment its folder is replaced, a worker stops and leaves the 
     }
   })
 }
+
+test "a pass that comes a position at a time is drawn, though its machine has since been parked"
+    with scenarios {
+  with_home(home, () => {
+    var parked = List.filled(120, anns_morning()[10])
+    for at, edit report in parked {
+      report.position.time_ms += 560_000 + at * 5000
+      report.position.place = Place.at(52.49955067, 5.599263734)
+    }
+
+    write_file(first_upload, upload_text(parked))
+    for at, report in anns_morning() { send("{at.zero_pad(2)}.jsonl", upload_text([report])) }
+    expect run_command(once) == CommandResult { stdout: headline("0.06 ha of 0.56 ha", 0) }
+  })
+}
