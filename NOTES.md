@@ -74,7 +74,7 @@
 - Uploads that wait together are drawn together, about 50,000 positions at a time. One that has been
   read waits at most 5 s for the others to be read, or 1 s if it's live.
 - A running worker that's told to stop draws what it has read, but gives up on a batch of backlog
-  that has taken 3 s. The next start draws it.
+  that has taken 3 s. The next start draws it. At a start or with `--once`, a batch is finished.
 - A line that isn't a position is skipped and logged, up to five for each upload and then a total.
   It's logged again at each start, but doesn't affect that run's exit code.
 - An upload stays in the inbox while it can't be read or moved, or while it's open for writing,

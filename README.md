@@ -11,7 +11,8 @@ prints a statement of who sowed what, and when.
 
 Without `--once`, the worker keeps running. It looks for uploads every second, saves the maps that
 have changed every 30 s (`--save-every`), and saves once more at Ctrl-C or SIGTERM. An upload that
-has a position from within 2 minutes of now (`--live-within`) goes ahead of backlogs.
+has a position from within 2 minutes of now (`--live-within`) goes ahead of backlogs, and never
+waits for one to be drawn.
 
 It exits with 1 if the work failed, 2 for a wrong option or setting, and 3 if `--once` finished but
 had to leave something in the inbox, or skip some lines of a new upload.
@@ -24,13 +25,21 @@ changed since their last line in this run, or from zero:
 A step is two consecutive positions of a machine's whole track, in a field or not. It counts if the
 first has a section down and it's over either limit below, and as a gap if it's over both. A gap
 between positions under 30 cm apart doesn't count. A late upload that fills a gap takes the count
-down. These lines don't affect the exit code.
+down. After those lines, and in the same way, it logs each machine's count of conflicts:
+
+    ann: times with conflicting positions: 11
+
+A time counts, once, if it has corrections that differ in place, width or sections, or has no
+correction and ordinary lines that differ. Only the one that sorts first is drawn. A correction can
+take the count down. None of these lines affect the exit code.
 
 ## The folder
 Use one folder for each job, such as this autumn's sowing. Every pass in it counts as the same work.
 
 **farm.json** lists the fields, and is read at the start. The other settings are shown here at their
 defaults. A field may also have `obstacles`, a list of rings like its boundary, for ponds and woods.
+The settings are refused if two edges of one ring cross. A ring may touch itself, go back along an
+edge or repeat a corner, and obstacles may cross each other and the boundary.
 
     {
       "cell_meters": 0.5,
@@ -67,13 +76,28 @@ maps.
   overlaps and unsown patches, largest first, each with a point to drive to.
 - NAME.asc has the number of passes over each cell, as an ASCII grid in degrees.
 
-A season of 1.2 million positions over 720 ha takes about 2 s and 270 MB, or about 25 s if every
+**Stop the worker before you replace its folder.** If the folder is moved, or another is put in its
+place by renaming or by changing a link, the worker says so and exits with 1, without a last save.
+It checks at each look, and before each upload that it takes and each file that it saves. But:
+- A swap just as it saves can leave that one file of the old job's map in the new folder, until a
+  worker is next started there.
+- It doesn't notice a folder that's swapped back between two checks, or one whose contents are
+  replaced, such as farm.json or accepted/. It then goes on with the old job's passes.
+- The new folder's own worker can start before the old one has exited.
+
+A season of 1.2 million positions over 720 ha takes about 2 s and 270 MB, or about 9 s if every
 line is shuffled. The largest field, 20,000 cells each way, takes 5 s and 1.6 GB while it's bare, 7
 s and 3.4 GB once it's sown, and 30 s and 4.3 GB with a missed strip beside each of 400 passes.
 
-Uploads that wait together are drawn oldest first, so a long stop is quick however they're named.
-It's slow in one large upload whose lines run newest first: eight hours at ten reports a second then
-take about 8 s, and twice the hours take four times as long.
+Uploads that wait together are drawn together, oldest first, so they're quick however they're cut up
+and named. Each 50,000 positions that come before a long stop, or in one, sweep the rest of it
+again. That takes half a second for a weekend at ten reports a second.
+
+A running worker draws backlogs on another thread, on a copy of the maps and of their machines'
+tracks. That can double its memory meanwhile, and a burst of millions of one machine's positions
+takes half as long again as with `--once`. A live upload is on the maps at the next save, however
+slow the backlog is. It does wait for a start to redraw accepted/, for other live uploads, and for
+the other fields that have changed to be saved.
 
 ## Corrections
 To put a position right, send it again with `"correction": true`, for the same machine and exactly
@@ -93,15 +117,14 @@ the change at its next save. The wrong upload stays in accepted/, untouched.
 - **A correction can change a day that's been billed,** and not only for its own machine. Ground
   that it takes from one machine is credited to the next pass over it, and ground that it adds is
   taken from any later one.
-- **A second correction of the same position may not take,** and nothing is logged. Uploads come in
-  any order, so the one that sorts first is kept: the southernmost, then the westernmost, the
-  narrowest and the lowest `sections`. To be rid of a wrong correction, stop the worker and remove
-  its lines from accepted/.
+- **A second correction of the same position may not take,** and is logged as a conflict. Uploads
+  come in any order, so the one that sorts first is kept: the southernmost, then the westernmost,
+  the narrowest and the lowest `sections`. To be rid of a wrong correction, stop the worker and
+  remove its lines from accepted/.
 
-A season that's corrected throughout takes twice as long to draw, and its statement 390 MB. Moving a
-long stop is slow, at each start too. Eight hours at ten reports a second take about 11 s in one
-upload, and 30 s in an upload for each minute, so send such a correction as one. Twice the hours
-take four times as long. Correcting only the stop's width takes 1 to 4 s.
+A season that's corrected throughout takes twice as long to draw, and its statement 390 MB. Moving
+an eight-hour stop at ten reports a second takes about 2 s, even as 5,760 uploads, and a whole
+weekend's takes 12 s. That goes for each start too.
 
 ## Statements
 `--statement` prints CSV on standard output and exits:
@@ -128,9 +151,9 @@ one row for each field and machine, without `date`, `first` and `last`, and roun
 
 A statement runs whether or not a worker is using the folder. It reads accepted/ and the inbox, and
 changes nothing. It logs skipped lines, whatever it passed over in the inbox, and the whole job's
-undrawn steps, which leave a bill short. It exits with 3, after printing, if it passed over
-something unhidden in the inbox or skipped lines there. If an accepted upload can't be read, it
-prints nothing and exits with 1, and for a wrong option or setting, with 2.
+undrawn steps and conflicts, which can leave a bill short. It exits with 3, after printing, if it
+passed over something unhidden in the inbox or skipped lines there. If an accepted upload can't be
+read, it prints nothing and exits with 1, and for a wrong option or setting, with 2.
 
 A season takes about 3 s and 280 MB, even if every line is shuffled, or 5 s if it waits in the inbox
 as 120,000 uploads. The largest field takes 5 s and 1.6 GB.
@@ -168,11 +191,11 @@ sections down. One that wobbles by 50 cm also takes 330 MB for each day that it'
 every second, where a good one takes under 15 MB.
 
 ## Where else a map can mislead
-- **A pass that's resent with its sections lifted comes off the map,** and nothing is logged. Of two
-  ordinary lines for one machine and time, the one that sorts first is kept, whichever came first:
-  the southernmost, then the westernmost, the narrowest and the lowest `sections`. So a change may
-  not take unless it's marked as a correction, and two machines that share a name spoil each other's
-  tracks.
+- **A pass that's resent with its sections lifted comes off the map,** and only the log of conflicts
+  says why. Of two ordinary lines for one machine and time, the one that sorts first is kept,
+  whichever came first: the southernmost, then the westernmost, the narrowest and the lowest
+  `sections`. So a change may not take unless it's marked as a correction, and two machines that
+  share a name spoil each other's tracks.
 - **A jump under the top speed is drawn as sown.** One position that's 19 m off, at a report a
   second with a 6 m drill, adds 115 m² of cover and 83 m² of overlap.
 - **A low top speed leaves sown ground bare.** At 13 km/h, a pass at 12 km/h with ten reports a
@@ -200,7 +223,10 @@ two consecutive ones.
 
 Proved of the maps:
 - **The order of uploads never changes a count, and nor does a resend.** That goes for each cell's
-  passes, and for each machine's undrawn steps. Which steps count as undrawn is only tested.
+  passes, and for each machine's undrawn steps and conflicts. Which steps count as undrawn is only
+  tested.
+- **A machine's count of conflicts is the number of its times that have differing lines,** leaving
+  out ordinary lines that a correction replaces.
 - **A track has one position for each time that its machine reported, and no others.** Which of two
   is kept never depends on which came first. That it's the southernmost, and so on, is only tested.
 - **A correction always replaces an ordinary line** for its machine and time. The cells' counts and
@@ -218,9 +244,11 @@ Proved of the worker:
   inbox/ to a free name in accepted/, and replaces files in maps/ whole.
 - **It saves no map until it has read accepted/ without a failure.** That it finds every upload
   there is only tested.
-- **In the line for drawing, live positions go ahead of backlogs,** and the line loses none. Telling
-  the two apart, drawing what comes out of the line, and that a backlog gets its turn, are only
-  tested.
+- **It moves an upload or saves a file only after a check of its folder has passed.** That the check
+  notices a replaced folder, and that the worker then exits, are only tested.
+- **Live positions never stand in line behind a backlog,** and neither line loses any. Nor are any
+  lost when the latest copy of the maps, with a backlog drawn on it, takes their place. Telling live
+  from backlog, and that both get drawn with no wait for the live ones, are only tested.
 
 Proved of a statement:
 - **Each covered cell is credited as sown exactly once,** to the earliest pass over it. Every other
@@ -245,8 +273,12 @@ Only tested:
 - A corrected job has the maps, the statement and the log of one that was right from the start.
   Generated jobs have wrong places, widths and sections, and are sent shuffled and with resends. A
   whole season's width is corrected too.
-- Uploads that wait together are drawn oldest first. Anything unhidden that has to be left in the
-  inbox is logged once, holds up no other, and makes `--once` exit with 3.
+- Uploads that wait together are drawn together, oldest first, and take seconds beside a long stop.
+  A live upload reaches the built worker's map beside three kinds of slow backlog.
+- Anything unhidden that has to be left in the inbox is logged once, holds up no other, and makes
+  `--once` exit with 3.
+- A ring is refused just if two of its edges cross. Generated rings are compared with a plain model.
+- A worker stops when its folder is replaced before any one of its file operations.
 - No upload is lost and no file is half written after a kill, a power cut or a failing disk, which
   are simulated.
 - A statement's days are those of a plain model that settles one cell at a time, in any order of
