@@ -35,6 +35,7 @@ take the count down. None of these lines affect the exit code.
 
 ## The folder
 Use one folder for each job, such as this autumn's sowing. Every pass in it counts as the same work.
+Only one worker can use a folder at a time, but any number of statements can run beside it.
 
 **farm.json** lists the fields, and is read at the start. The other settings are shown here at their
 defaults. A field may also have `obstacles`, a list of rings like its boundary, for ponds and woods.
@@ -76,6 +77,7 @@ maps.
   overlaps and unsown patches, largest first, each with a point to drive to.
 - NAME.asc has the number of passes over each cell, as an ASCII grid in degrees.
 
+### Replacing the folder
 **Stop the worker before you replace its folder.** If the folder is moved, or another is put in its
 place by renaming or by changing a link, the worker says so and exits with 1, without a last save.
 It checks at each look, and before each upload that it takes and each file that it saves. But:
@@ -97,7 +99,8 @@ A running worker draws backlogs on another thread, on a copy of the maps and of 
 tracks. That can double its memory meanwhile, and a burst of millions of one machine's positions
 takes half as long again as with `--once`. A live upload is on the maps at the next save, however
 slow the backlog is. It does wait for a start to redraw accepted/, for other live uploads, and for
-the other fields that have changed to be saved.
+the other fields that have changed to be saved. It may also wait while new arrivals are sorted into
+live and backlog, which takes about 3 s for 100,000 of them.
 
 ## Corrections
 To put a position right, send it again with `"correction": true`, for the same machine and exactly
@@ -205,6 +208,7 @@ every second, where a good one takes under 15 MB.
 - **A tip of wide unsown ground is a corner if it opens at 25° or more,** and a missed strip at 7°
   or less, as far as it's narrow. In between, it may be either. A cell or two at its very point can
   be cut off from the rest, and count as missed.
+- **The square where two missed strips cross or meet is listed as unsown,** whichever way they run.
 - **Coarse cells blur shapes.** Keep `missed_strip_meters` at ten cells or more, as it is by
   default. Below that, a slanted bare spot that's about as long as it's wide may be only partly
   reported. Below four cells, a sharp corner can pass for a strip, and below two, a slanted strip
