@@ -2,9 +2,8 @@
 // across a strip and along it, from the strip's middle, and is then turned.
 import random
 import ./coverage { Coverage }
-import ./farm
 import ./positions { Position, Report }
-import ./samples { place, rectangle, ring }
+import ./samples { Corners, FarmFile, one_field, place, rectangle, ring }
 import ./surveys { Ground, Survey }
 
 data Scene { cell: F64, limit: F64, angle: F64 }
@@ -41,18 +40,18 @@ fn Scene.turned(self, across: F64, along: F64) -> (F64, F64) {
   (across * @angle.cos() + along * @angle.sin(), along * @angle.cos() - across * @angle.sin())
 }
 
-fn Scene.ring(self, corners: [(F64, F64)]) -> Text {
+fn Scene.ring(self, corners: [(F64, F64)]) -> Corners {
   ring(corners.map(((across, along)) => @turned(across, along)))
 }
 
-fn Scene.outline(self, it: Area) -> Text {
+fn Scene.outline(self, it: Area) -> Corners {
   @ring([(it.left, it.back), (it.left, it.front), (it.right, it.front), (it.right, it.back)])
 }
 
 // Surveys a field in which each of these areas has been sown in one pass.
-fn Scene.survey(self, boundary: Str, sown: [Area]) -> List<Cell> {
-  limits = "\"cell_meters\":{@cell},\"missed_strip_meters\":{@limit},\"max_gap_seconds\":60"
-  settings = farm.parse("\{{limits},\"fields\":[\{\"name\":\"home\",\"boundary\":{boundary}}]}")
+fn Scene.survey(self, boundary: Corners, sown: [Area]) -> List<Cell> {
+  field = one_field(boundary, cell_meters: @cell)
+  settings = FarmFile { ..field, missed_strip_meters: @limit, max_gap_seconds: 60.0 }.parsed()
   var all = Coverage.new(settings)
   for at, area in sown {
     all.add([(0, area.back), (60_000, area.front)].map(((time_ms, along)) => {

@@ -1,4 +1,4 @@
-import ./samples { farm_json, plot, rectangle }
+import ./samples { one_field, plot, rectangle }
 import ./shapes { Point }
 
 fn corner(column: Int, row: Int) -> Point { Point { x: column * 1000, y: row * 1000 } }
@@ -25,7 +25,7 @@ test "a cell stays with the machine that sowed it, whoever goes over it after" {
 }
 
 test "nothing is credited outside the field, or in an obstacle" {
-  settings = farm.parse(farm_json(rectangle(0.0, 0.0, 7.99, 3.99), rectangle(2.0, 1.0, 4.0, 3.0)))
+  settings = one_field(rectangle(0.0, 0.0, 7.99, 3.99), [rectangle(2.0, 1.0, 4.0, 3.0)]).parsed()
   expect credit(settings.fields[0], [over(0, -9, 20), over(1, 2, 4), over(1, 8, 20)])
     == [Credit { sown: 28 }, Credit { over_others: 4 }, Credit {}]
 }

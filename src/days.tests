@@ -2,7 +2,7 @@ import random
 import time
 import ./coverage { Coverage }
 import ./positions { Position, Report }
-import ./samples { drive, farm_json, plot, position, rectangle, ring, strips_of }
+import ./samples { drive, one_field, plot, position, rectangle, ring, strips_of }
 import ./shapes { Point }
 import ./surveys { Survey }
 
@@ -29,7 +29,7 @@ test "the earliest pass sows, and a tie goes to the first name in byte order" {
 }
 
 test "a step that's near a field, but covers none of its cells, makes no day" {
-  settings = farm.parse(farm_json(ring([(0.0, 0.0), (0.0, 20.0), (20.0, 0.0)])))
+  settings = one_field(ring([(0.0, 0.0), (0.0, 20.0), (20.0, 0.0)])).parsed()
   expect days_after(settings, [drive("ann", 0, (17.0, 12.0), (17.0, 18.0), 2)]).is_empty()
 }
 
@@ -105,7 +105,7 @@ test "in any order, and with resends, the days are a plain model's, and add up t
 ) {
   var rng = random.new(seed)
   boundary = ring([(0.0, 0.0), (2.0, 16.0), (9.0, 11.0), (16.0, 15.0), (14.0, 1.0)])
-  var settings = farm.parse(farm_json(boundary, rectangle(5.0, -2.0, 8.0, 6.0)))
+  var settings = one_field(boundary, [rectangle(5.0, -2.0, 8.0, 6.0)]).parsed()
   settings.utc_offset = 1m * rng.between(-840, 840)
   tracks = names.map(_ => wandering(edit rng, -settings.utc_offset.seconds()))
 

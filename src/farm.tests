@@ -1,17 +1,29 @@
 import random
-import ./samples { place }
+import ./samples { FarmFile, FieldEntry, LatLon, one_field, place }
 
-const triangle = `{"name":"Top field","boundary":[{"lat":52,"lon":5},{"lat":52.001,"lon":5},{"lat":52,"lon":5.001}]}`
+const triangle = FieldEntry {
+  name: "Top field",
+  boundary: [
+    LatLon { lat: 52.0, lon: 5.0 },
+    LatLon { lat: 52.001, lon: 5.0 },
+    LatLon { lat: 52.0, lon: 5.001 },
+  ],
+}
 
-fn farm_json(settings: Str, fields: Str) -> Text { `{` + settings + `"fields":[` + fields + `]}` }
+const defaults = FarmFile { fields: [triangle] }
 
-fn problem(settings: Str, fields: Str) -> Text {
-  _ = parse(farm_json(settings, fields)) catch e { return "{e}" }
-  "none"
+// The text of farm.json with any setting at all, even one that a FarmFile can't hold.
+fn with_setting(name: Str, value: Str) -> Text {
+  "\{\"{name}\":{value},\"fields\":{json.encode(defaults.fields)}}"
+}
+
+fn refusal(text: Str) -> Text? {
+  _ = parse(text) catch e { return "{e}" }
+  none
 }
 
 test "a field gets a grid that just holds it" {
-  farm = parse(farm_json("", triangle))
+  farm = defaults.parsed()
   expect farm.limits.max_gap_ms == 10_000
 
   // A thousandth of a degree is 68.68 m east and 111.27 m north here.
@@ -22,25 +34,38 @@ test "a field gets a grid that just holds it" {
 }
 
 test "mistakes in the settings are named" {
-  expect problem(`"max_gap_seconds":0,`, triangle) == `"max_gap_seconds": must be from 0.001 to 600`
-  expect problem(`"max_gap":5,`, triangle).contains("max_gap")
-  expect problem("", "") == `"fields": needs at least one field`
-  expect problem("", triangle.replace(`{"lat":52,"lon":5},`, "")).ends_with("three corners")
-  expect problem("", triangle.replace("Top field", each("", "..", "a/b")))
-    .ends_with("a file's name")
-  expect problem("", "{triangle},{triangle.replace("Top", "top")}")
-    == `two fields are named "top field"`
-  expect problem("", triangle.replace("52.001", each("25.001", "52")))
-    == `"Top field" must be 1 to 20,000 cells across, each way`
+  expect refusal(with_setting("max_gap_seconds", "0"))
+    == `"max_gap_seconds": must be from 0.001 to 600`
+  expect refusal(with_setting("max_gap", "5")) is some(why) and why.contains("max_gap")
+}
+
+test "mistakes in the fields are named" {
+  var misplaced = copy triangle
+  misplaced.boundary[1].lat = each(25.001, 52.0)
+  mistakes: List<(List<FieldEntry>, Text)> = [
+    ([], `"fields": needs at least one field`),
+    (
+      [FieldEntry { ..triangle, boundary: triangle.boundary[1..] }],
+      `"fields[0].boundary": needs at least three corners`,
+    ),
+    (
+      [FieldEntry { ..triangle, name: each("", "..", "a/b") }],
+      `"fields[0].name": must be usable as a file's name`,
+    ),
+    ([triangle, FieldEntry { ..triangle, name: "top field" }], `two fields are named "top field"`),
+    ([misplaced], `"Top field" must be 1 to 20,000 cells across, each way`),
+  ]
+
+  for (fields, why) in mistakes { expect refusal(FarmFile { fields }.text()) == why }
 }
 
 fn offset_of(value: Str) -> Duration? {
-  settings = parse(farm_json("\"utc_offset\":{value},", triangle)) catch _ { return none }
+  settings = parse(with_setting("utc_offset", value)) catch _ { return none }
   settings.utc_offset
 }
 
 test "local time is UTC, unless it's set in just one form and within 14 hours" {
-  expect parse(farm_json("", triangle)).utc_offset == 0s
+  expect defaults.parsed().utc_offset == 0s
   for (text, minutes) in [("+02:00", 120), ("-05:30", -330), ("-00:01", -1), ("-00:00", 0)] {
     expect offset_of("\"{text}\"") == 1m * minutes
   }
@@ -54,7 +79,7 @@ test "local time is UTC, unless it's set in just one form and within 14 hours" {
     expect offset_of(value) is none
   }
 
-  expect problem(`"utc_offset":"+02",`, triangle)
+  expect refusal(with_setting("utc_offset", `"+02"`))
     == `"utc_offset": must be written as +02:00, from -14:00 to +14:00`
 }
 
@@ -75,7 +100,7 @@ test "a name may have any character that a picture, a path and a terminal can al
 }
 
 test "a strip is put on a grid only if it comes near" {
-  grid = parse(farm_json("", triangle)).fields[0].grid
+  grid = defaults.parsed().fields[0].grid
   (east, north, is_near) = each(
     (-1.0, -1.0, true),
     (68.0, 111.0, true),
@@ -130,23 +155,18 @@ test "a ring is refused just if two of its edges cross, and the first two are na
   ring = samples.ring(corners.map(((i, j)) => (F64(i) * x - F64(j) * y, F64(i) * y + F64(j) * x)))
   other = samples.rectangle(5.0, 5.0, 25.0, 25.0)
   (which, settings) = each(
-    ("the boundary", samples.farm_json(ring, other)),
-    ("obstacle 2", samples.farm_json(other, "{other},{ring}")),
+    ("the boundary", one_field(ring, [other])),
+    ("obstacle 2", one_field(other, [other, ring])),
   )
 
-  expect refusal(settings)
+  expect refusal(settings.text())
     == crossed_edges(corners).map(it => "{which} of home crosses itself: {it}")
-}
-
-fn refusal(settings: Str) -> Text? {
-  _ = parse(settings) catch e { return "{e}" }
-  none
 }
 
 test "a corner that's a millimeter over an edge crosses it, even in the largest field" {
   size = each(40.0, 1_900_000.0)
   over = each(-0.001, 0.0, 0.001)
   ring = samples.ring([(0.0, 0.0), (size, 0.0), (size, size), (size / 2.0, -over), (0.0, size)])
-  settings = samples.farm_json(ring).replace(`"cell_meters":1`, `"cell_meters":100`)
-  expect (refusal(settings) is none) == (over <= 0.0)
+  settings = one_field(ring, cell_meters: 100.0)
+  expect (refusal(settings.text()) is none) == (over <= 0.0)
 }

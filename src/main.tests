@@ -10,14 +10,22 @@ import server/scenarios {
 import ./earth { Place }
 import ./positions { Report }
 import ./reports { Summary }
-import ./samples { as_corrections, drive, farm_json, pass_in_degrees, rectangle, upload_text }
+import ./samples {
+  Corners, FarmFile, FieldEntry, LatLon, as_corrections, drive, one_field, pass_in_degrees,
+  rectangle, upload_text,
+}
 
 const once = "farm --once"
 
-fn with_farm(scene: fn()) {
-  settings = farm_json(rectangle(0.0, 0.0, 7.99, 1.99))
-  scenarios.run(main, autostart: false, files: [("farm/farm.json", settings.bytes)], scene)
+fn with_settings(settings: FarmFile, scene: fn()) {
+  text = settings.text()
+  scenarios.run(main, autostart: false, files: [("farm/farm.json", text.bytes)], scene)
 }
+
+fn change_settings(settings: FarmFile) { write_file("farm/farm.json", settings.text()) }
+
+fn small_farm() -> FarmFile { one_field(rectangle(0.0, 0.0, 7.99, 1.99)) }
+fn with_farm(scene: fn()) { with_settings(small_farm(), scene) }
 
 // A pass from south to north, 4 m wide, which starts at this second.
 fn pass(machine: Str, start: Int, east: F64) -> Text {
@@ -89,7 +97,7 @@ test "bad lines are reported, and the rest of the upload is drawn" with scenario
 test "missing or wrong settings stop the worker before it touches an upload" with scenarios {
   with_farm(() => {
     send("a", pass("ann", 0, 2.0))
-    write_file("farm/farm.json", `{"fields":[]}`)
+    change_settings(FarmFile { fields: [] })
     expect run_command(once) == CommandResult {
       exit_code: 2,
       stderr: "coverage: farm.json: \"fields\": needs at least one field\n",
@@ -99,11 +107,6 @@ test "missing or wrong settings stop the worker before it touches an upload" wit
   })
 }
 
-fn set(setting: Str) {
-  settings = read_file("farm/farm.json") else panic("it's in every scene")
-  write_file("farm/farm.json", "\{{setting},{settings[1..]}")
-}
-
 test "the limits in farm.json decide what's drawn, also of uploads from earlier runs"
     with scenarios {
   with_farm(() => {
@@ -111,14 +114,14 @@ test "the limits in farm.json decide what's drawn, also of uploads from earlier 
     send("a", pass("ann", 0, 2.0))
     expect run_command(once).exit_code == 0 and saved_row() == "1 1 1 1 0 0 0 0"
 
-    (setting, row) = each(
-      (`"max_gap_seconds":1`, "1 1 1 1 0 0 0 0"),
-      (`"max_gap_seconds":0.999`, "0 0 0 0 0 0 0 0"),
-      (`"max_speed_kmh":10.9`, "1 1 1 1 0 0 0 0"),
-      (`"max_speed_kmh":10.7`, "0 0 0 0 0 0 0 0"),
+    (settings, row) = each(
+      (FarmFile { ..small_farm(), max_gap_seconds: 1.0 }, "1 1 1 1 0 0 0 0"),
+      (FarmFile { ..small_farm(), max_gap_seconds: 0.999 }, "0 0 0 0 0 0 0 0"),
+      (FarmFile { ..small_farm(), max_speed_kmh: 10.9 }, "1 1 1 1 0 0 0 0"),
+      (FarmFile { ..small_farm(), max_speed_kmh: 10.7 }, "0 0 0 0 0 0 0 0"),
     )
 
-    set(setting)
+    change_settings(settings)
     expect run_command(once).exit_code == 0 and saved_row() == row
   })
 }
@@ -126,18 +129,17 @@ test "the limits in farm.json decide what's drawn, also of uploads from earlier 
 test "farm.json says how wide a missed strip can be" with scenarios {
   with_farm(() => {
     send("a", pass("ann", 0, 2.0))
-    (meters, missed_m2) = each(("4", 8), ("3.9", 0))
-    set("\"missed_strip_meters\":{meters}")
+    (meters, missed_m2) = each((4.0, 8), (3.9, 0))
+    change_settings(FarmFile { ..small_farm(), missed_strip_meters: meters })
     expect run_command(once).stdout.ends_with(", {missed_m2} m² in missed strips\n")
   })
 }
 
 test "ground in two fields counts in both, and one that can't be saved doesn't hold up the other"
     with scenarios {
-  with_farm(() => {
-    boundary = rectangle(0.0, 0.0, 7.99, 1.99)
-    first = `"fields":[{"name":"away","boundary":` + boundary + "},"
-    write_file("farm/farm.json", farm_json(boundary).replace(`"fields":[`, first))
+  var settings = small_farm()
+  settings.fields.insert(0, FieldEntry { ..settings.fields[0], name: "away" })
+  with_settings(settings, () => {
     send("a", pass("ann", 0, 2.0))
     write_file("farm/maps/away.asc/in the way", "")
     expect run_command(once).exit_code == 1 and saved_row() == "1 1 1 1 0 0 0 0"
@@ -452,23 +454,23 @@ test "each time for saving logs the undrawn steps and conflicts that have change
   })
 }
 
-// The rest are the owner's cases, with the default settings. Most are in this field of 40 by
-// 140 m.
-const home = [
-  (52.499820268, 5.599705494),
-  (52.499820268, 5.600294506),
-  (52.501078392, 5.600294506),
-  (52.501078392, 5.599705494),
-]
-
-fn ring_in_degrees(corners: [(F64, F64)]) -> Text {
-  "[" + corners.map(((lat, lon)) => "\{\"lat\":{lat},\"lon\":{lon}}").join(",") + "]"
+fn ring_in_degrees(corners: [(F64, F64)]) -> Corners {
+  corners.map(((lat, lon)) => LatLon { lat, lon })
 }
 
-fn with_home(corners: [(F64, F64)], scene: fn()) {
-  settings = `{"fields":[{"name":"Home","boundary":` + ring_in_degrees(corners) + "}]}"
-  scenarios.run(main, autostart: false, files: [("farm/farm.json", settings.bytes)], scene)
+// Most of the owner's cases are in this field of 40 m by 140 m.
+const home = FieldEntry {
+  name: "Home",
+  boundary: ring_in_degrees([
+    (52.499820268, 5.599705494),
+    (52.499820268, 5.600294506),
+    (52.501078392, 5.600294506),
+    (52.501078392, 5.599705494),
+  ]),
 }
+
+// The farm has just this field, and the default settings.
+fn with_field(field: FieldEntry, scene: fn()) { with_settings(FarmFile { fields: [field] }, scene) }
 
 fn headline(covered: Str, missed_m2: Int) -> Text {
   "Home: {covered} covered, 0 m² of it twice or more, {missed_m2} m² in missed strips\n"
@@ -480,7 +482,7 @@ fn up_home(machine: Str, lon: F64) -> List<Report> {
 }
 
 test "a missed strip counts even if it opens onto unsown ground" with scenarios {
-  with_home(home, () => {
+  with_field(home, () => {
     for (machine, lon) in [("ann", 5.59974967), ("bo", 5.599882197)] {
       send(
         machine,
@@ -493,7 +495,7 @@ test "a missed strip counts even if it opens onto unsown ground" with scenarios 
 }
 
 test "a patch of 1 m² is listed" with scenarios {
-  with_home(home, () => {
+  with_field(home, () => {
     // One section of six is lifted for a meter.
     var track = up_home("ann", 5.6)
     for edit report in track { report.position.sections = "111111" }
@@ -510,9 +512,7 @@ test "a patch of 1 m² is listed" with scenarios {
 }
 
 test "a field's name that SVG can't hold is refused" with scenarios {
-  with_home(home, () => {
-    settings = read_file("farm/farm.json") else panic("it's in every scene")
-    write_file("farm/farm.json", settings.replace("Home", each(`Home\ufffe`, `Home\uffff`)))
+  with_field(FieldEntry { ..home, name: each("Home\u{fffe}", "Home\u{ffff}") }, () => {
     send("1.jsonl", upload_text(up_home("ann", 5.6)))
     result = run_command(once)
     expect result.exit_code == 2 and result.stdout == "" and names_in("inbox") == ["1.jsonl"]
@@ -521,7 +521,7 @@ test "a field's name that SVG can't hold is refused" with scenarios {
 }
 
 test "a folder in the inbox is left and logged, and the run exits with 3" with scenarios {
-  with_home(home, () => {
+  with_field(home, () => {
     send("1.jsonl", upload_text(up_home("ann", 5.6)))
     send("monday/1.jsonl", upload_text(up_home("bo", 5.600088352)))
     result = run_command(once)
@@ -533,7 +533,7 @@ test "a folder in the inbox is left and logged, and the run exits with 3" with s
 }
 
 test "steps that are over the gap limit or the top speed are counted and logged" with scenarios {
-  with_home(home, () => {
+  with_field(home, () => {
     send("1.jsonl", upload_text(pass_in_degrees("ann", 6, (52.5, 5.6), (52.500808794, 5.6), 3, 15)))
     var jumping = up_home("bo", 5.600147253)
     jumping[5].position.place = Place.at(0.0, 0.0)
@@ -547,14 +547,14 @@ test "steps that are over the gap limit or the top speed are counted and logged"
 }
 
 test "a missed pass that runs northeast is reported" with scenarios {
-  corners = [
+  boundary = ring_in_degrees([
     (52.499996251, 5.600006143),
     (52.499925653, 5.600121825),
     (52.500562372, 5.601165145),
     (52.50063297, 5.601049463),
-  ]
+  ])
 
-  with_home(corners, () => {
+  with_field(FieldEntry { ..home, boundary }, () => {
     ann = pass_in_degrees("ann", 4, (52.499923746, 5.599916701), (52.500686284, 5.601166186), 12)
     bo = pass_in_degrees("bo", 4, (52.49987291, 5.6), (52.500635448, 5.601249485), 12)
     send("1.jsonl", upload_text(ann))
@@ -565,14 +565,14 @@ test "a missed pass that runs northeast is reported" with scenarios {
 
 test "a strip that runs northeast and is over the limit isn't missed, even at its ends"
     with scenarios {
-  corners = [
+  boundary = ring_in_degrees([
     (52.499996251, 5.600006143),
     (52.499887526, 5.600184299),
     (52.500524245, 5.601227619),
     (52.50063297, 5.601049463),
-  ]
+  ])
 
-  with_home(corners, () => {
+  with_field(FieldEntry { ..home, boundary }, () => {
     ann = pass_in_degrees("ann", 6, (52.499917392, 5.599927113), (52.50067993, 5.601176598), 12)
     bo = pass_in_degrees("bo", 6, (52.499841138, 5.600052062), (52.500603676, 5.601301547), 12)
     send("1.jsonl", upload_text(ann))
@@ -605,7 +605,7 @@ fn sowing(machine: Str, lon: F64, start: Str, is_southward: Bool = false) -> Lis
 fn anns_morning() -> List<Report> { sowing("ann", 5.6, "2026-10-05T07:00:00") }
 
 test "a statement has a row for each machine and date" with scenarios {
-  with_home(home, () => {
+  with_field(home, () => {
     expect run_command(statement) == CommandResult { stdout: statement_of([]) }
     send("1.jsonl", upload_text(anns_morning()))
     send("2.jsonl", upload_text(sowing("bo", 5.600073627, "2026-10-05T08:00:00", true)))
@@ -623,7 +623,7 @@ test "a statement has a row for each machine and date" with scenarios {
 }
 
 test "the earliest pass is credited, even if it came last, backward and twice" with scenarios {
-  with_home(home, () => {
+  with_field(home, () => {
     bo = sowing("bo", 5.600058901, "2026-10-05T08:00:00")
       + sowing("bo", 5.600058901, "2026-10-05T08:01:00", true)
     write_file("farm/accepted/1791190000000-bo.jsonl", upload_text(bo))
@@ -639,8 +639,7 @@ test "the earliest pass is credited, even if it came last, backward and twice" w
 }
 
 test "a pass is split at local midnight" with scenarios {
-  with_home(home, () => {
-    set(`"utc_offset":"-05:30"`)
+  with_settings(FarmFile { utc_offset: "-05:30", fields: [home] }, () => {
     send("1.jsonl", upload_text(sowing("ann", 5.6, "2026-10-06T05:29:44")))
     before = "Home,ann,2026-10-05,23:59:44,23:59:56,240.00,0.00,0.00"
     after = "Home,ann,2026-10-06,00:00:00,00:00:20,360.00,0.00,0.00"
@@ -652,7 +651,7 @@ test "a pass is split at local midnight" with scenarios {
 }
 
 test "ground that was sown before a period isn't sown again in its totals" with scenarios {
-  with_home(home, () => {
+  with_field(home, () => {
     sent = anns_morning()
       + sowing("bo", 5.600073627, "2026-10-06T00:00:00")
       + sowing("bo", 5.600154616, "2026-10-07T23:59:00")
@@ -664,23 +663,27 @@ test "ground that was sown before a period isn't sown again in its totals" with 
   })
 }
 
-fn box(south: F64, west: F64, north: F64, east: F64) -> Text {
+fn box(south: F64, west: F64, north: F64, east: F64) -> Corners {
   ring_in_degrees([(south, west), (south, east), (north, east), (north, west)])
 }
 
 test "a statement goes by the fields' order, and leaves out obstacles, gaps and lifted sections"
     with scenarios {
-  with_home(home, () => {
-    pond = box(52.500089866, 5.599852747, 52.500179732, 5.6)
-    fields = [
-      ("West", box(52.499820268, 5.599705494, 52.501078392, 5.600014725), pond),
-      ("East", box(52.500269598, 5.599985275, 52.501078392, 5.600294506), ""),
-      ("Far", box(52.5, 5.601472532, 52.500179732, 5.601767039), ""),
-    ].map(
-      ((name, ring, ponds)) => "\{\"name\":\"{name}\",\"boundary\":{ring},\"obstacles\":[{ponds}]}"
-    )
-    write_file("farm/farm.json", `{"fields":[` + fields.join(",") + "]}")
+  pond = box(52.500089866, 5.599852747, 52.500179732, 5.6)
+  fields = [
+    FieldEntry {
+      name: "West",
+      boundary: box(52.499820268, 5.599705494, 52.501078392, 5.600014725),
+      obstacles: [pond],
+    },
+    FieldEntry {
+      name: "East",
+      boundary: box(52.500269598, 5.599985275, 52.501078392, 5.600294506),
+    },
+    FieldEntry { name: "Far", boundary: box(52.5, 5.601472532, 52.500179732, 5.601767039) },
+  ]
 
+  with_settings(FarmFile { fields }, () => {
     send("1.jsonl", upload_text(anns_morning()[..6] + anns_morning()[8..]))
     var lifted = sowing("bo", 5.600147253, "2026-10-05T08:00:00")
     for edit report in lifted { report.position.sections = "0" }
@@ -701,9 +704,7 @@ test "a statement goes by the fields' order, and leaves out obstacles, gaps and 
 
 test "a statement quotes names, settles a tie, and leaves a bad upload for the worker"
     with scenarios {
-  with_home(home, () => {
-    settings = read_file("farm/farm.json") else panic("it's in every scene")
-    write_file("farm/farm.json", settings.replace("Home", "Home, low"))
+  with_field(FieldEntry { ..home, name: "Home, low" }, () => {
     send("1.jsonl", upload_text(anns_morning()))
     send("2.jsonl", upload_text(sowing(`Zed "2"`, 5.600058901, "2026-10-05T07:00:00")) + "oops\n")
     result = run_command(statement)
@@ -724,7 +725,7 @@ test "a statement quotes names, settles a tie, and leaves a bad upload for the w
 }
 
 test "a statement's wrong options and settings exit with 2, and print nothing" with scenarios {
-  with_home(home, () => {
+  with_field(home, () => {
     send("1.jsonl", upload_text(anns_morning()))
     for (options, why) in [
       ("--statement --from 2026-10-07 --to 2026-10-06", "--from is after --to"),
@@ -739,7 +740,7 @@ test "a statement's wrong options and settings exit with 2, and print nothing" w
       expect result.exit_code == 2 and result.stdout == "" and result.stderr.contains(why)
     }
 
-    set(`"utc_offset":"+14:01"`)
+    change_settings(FarmFile { utc_offset: "+14:01", fields: [home] })
     for result in [run_command(statement), run_command(once)] {
       expect result.exit_code == 2 and result.stdout == "" and result.stderr.contains("utc_offset")
     }
@@ -749,7 +750,7 @@ test "a statement's wrong options and settings exit with 2, and print nothing" w
 }
 
 test "a statement prints nothing if an accepted upload can't be read" with scenarios {
-  with_home(home, () => {
+  with_field(home, () => {
     send("1.jsonl", upload_text(anns_morning()))
     write_file("farm/accepted/a", upload_text(anns_morning()))
     main_host().edit_disk(disk => { disk.denied = ["farm/accepted/a"] })
@@ -862,7 +863,7 @@ fn anns_narrow_pass() -> List<Report> {
 }
 
 test "a pass that's sent again wider counts only if it's marked as a correction" with scenarios {
-  with_home(home, () => {
+  with_field(home, () => {
     (value, covered, exit_code) =
       each(("true", "0.06", 0), ("false", "0.04", 0), ("null", "0.04", 0), (`"yes"`, "0.04", 3))
     write_file(first_upload, upload_text(anns_narrow_pass()))
@@ -876,7 +877,7 @@ test "a pass that's sent again wider counts only if it's marked as a correction"
 
 test "ground that a correction takes from one machine goes to the next pass over it"
     with scenarios {
-  with_home(home, () => {
+  with_field(home, () => {
     sent =
       pass_at(7, "ann", 5.599970549) + pass_at(8, "bo", 5.599882197) + pass_at(9, "cy", 5.599970549)
     write_file(first_upload, upload_text(sent))
@@ -897,7 +898,7 @@ test "ground that a correction takes from one machine goes to the next pass over
 
 test "a correction lowers sections, and leaves the machine's other positions as they are"
     with scenarios {
-  with_home(home, () => {
+  with_field(home, () => {
     var lifted = pass_at(7, "ann", 5.6)
     for at in 3..6 { lifted[at].position.sections = "0" }
     write_file(first_upload, upload_text(lifted))
@@ -909,7 +910,7 @@ test "a correction lowers sections, and leaves the machine's other positions as 
 }
 
 test "a jump that's been corrected is drawn, and isn't logged" with scenarios {
-  with_home(home, () => {
+  with_field(home, () => {
     var jumping = pass_at(7, "ann", 5.6)
     jumping[5].position.place = Place.at(52.495506702, 5.6)
     write_file(first_upload, upload_text(jumping))
@@ -919,7 +920,7 @@ test "a jump that's been corrected is drawn, and isn't logged" with scenarios {
 }
 
 test "a correction that has nothing to replace is drawn as a position" with scenarios {
-  with_home(home, () => {
+  with_field(home, () => {
     write_file(first_upload, upload_text(pass_at(7, "ann", 5.6)[..6]))
     send("2.jsonl", upload_text(as_corrections(pass_at(7, "ann", 5.6)[6..])))
     expect run_command(statement) == CommandResult {
@@ -1004,7 +1005,7 @@ fn conflicts_line(machine: Str, count: Int) -> Text {
 
 test "two corrections that differ are logged, and the one that sorts first is billed"
     with scenarios {
-  with_home(home, () => {
+  with_field(home, () => {
     var wider = anns_narrow_pass()
     for edit report in wider { report.position.width_mm = 5000 }
     write_file(first_upload, upload_text(anns_narrow_pass()))
@@ -1018,7 +1019,7 @@ test "two corrections that differ are logged, and the one that sorts first is bi
 }
 
 test "half a pass that's resent with its sections lifted is logged" with scenarios {
-  with_home(home, () => {
+  with_field(home, () => {
     var lifted = pass_at(7, "ann", 5.6)
     for edit report in lifted { report.position.sections = "0" }
     write_file(first_upload, upload_text(pass_at(7, "ann", 5.6)))
@@ -1031,7 +1032,7 @@ test "half a pass that's resent with its sections lifted is logged" with scenari
 }
 
 test "two machines that share a name are logged" with scenarios {
-  with_home(home, () => {
+  with_field(home, () => {
     write_file(first_upload, upload_text(pass_at(7, "ann", 5.599852747)))
     send("2.jsonl", upload_text(pass_at(7, "ann", 5.600147253)))
     expect run_command(once) == CommandResult {
@@ -1042,7 +1043,7 @@ test "two machines that share a name are logged" with scenarios {
 }
 
 test "a correction settles one of two conflicts" with scenarios {
-  with_home(home, () => {
+  with_field(home, () => {
     right = pass_at(7, "ann", 5.6)
     var lost: List<Report> = [right[3], right[7]]
     for edit report in lost { report.position.place = Place.at(0.0, 0.0) }
@@ -1058,7 +1059,7 @@ test "a correction settles one of two conflicts" with scenarios {
 }
 
 test "a resend that's only spelled another way is no conflict" with scenarios {
-  with_home(home, () => {
+  with_field(home, () => {
     text = upload_text(pass_at(7, "ann", 5.6))
     respelled = text.replace(`"width":6,`, `"width":6.0,"correction":false,`).replace("Z", "+00:00")
     expect respelled.count("6.0,") == 11
@@ -1067,30 +1068,26 @@ test "a resend that's only spelled another way is no conflict" with scenarios {
   })
 }
 
-fn set_obstacles(rings: [Text]) {
-  settings = read_file("farm/farm.json") else panic("it's in every scene")
-  write_file(
-    "farm/farm.json",
-    settings.replace(`"boundary"`, "\"obstacles\":[{rings.join(",")}],\"boundary\""),
-  )
-}
-
 test "a boundary or an obstacle with two corners swapped is refused" with scenarios {
-  crossed_field = [
+  crossed_field = ring_in_degrees([
     (52.5, 5.599705494),
     (52.50089866, 5.600294506),
     (52.5, 5.600294506),
     (52.50089866, 5.599705494),
-  ]
-  crossed_pond = [
+  ])
+  crossed_pond = ring_in_degrees([
     (52.500359464, 5.599852747),
     (52.500539196, 5.600147253),
     (52.500359464, 5.600147253),
     (52.500539196, 5.599852747),
-  ]
-  ring = each("the boundary", "obstacle 1")
-  with_home(if ring == "the boundary" { crossed_field } else { home }, () => {
-    if ring != "the boundary" { set_obstacles([ring_in_degrees(crossed_pond)]) }
+  ])
+
+  (ring, field) = each(
+    ("the boundary", FieldEntry { ..home, boundary: crossed_field }),
+    ("obstacle 1", FieldEntry { ..home, obstacles: [crossed_pond] }),
+  )
+
+  with_field(field, () => {
     send("1.jsonl", upload_text(pass_at(7, "ann", 5.6)))
     expect run_command(each(statement, once, "farm")) == CommandResult {
       exit_code: 2,
@@ -1104,12 +1101,8 @@ test "a boundary or an obstacle with two corners swapped is refused" with scenar
 
 test "a boundary may go in to a hole and back, and obstacles may cross it and each other"
     with scenarios {
-  keyhole = [
-    home[0],
-    home[1],
-    home[1],
-    home[2],
-    home[3],
+  around = [0, 1, 1, 2, 3].map(at => home.boundary[at])
+  keyhole = ring_in_degrees([
     (52.500359464, 5.599705494),
     (52.500359464, 5.599852747),
     (52.500539196, 5.599852747),
@@ -1117,15 +1110,14 @@ test "a boundary may go in to a hole and back, and obstacles may cross it and ea
     (52.500359464, 5.600147253),
     (52.500359464, 5.599852747),
     (52.500359464, 5.599705494),
-    home[0],
+  ])
+
+  obstacles = [
+    box(52.500629062, 5.599852747, 52.500718928, 5.60044176),
+    box(52.500673995, 5.599926373, 52.500763861, 5.600073627),
   ]
 
-  with_home(keyhole, () => {
-    set_obstacles([
-      box(52.500629062, 5.599852747, 52.500718928, 5.60044176),
-      box(52.500673995, 5.599926373, 52.500763861, 5.600073627),
-    ])
-
+  with_field(FieldEntry { ..home, boundary: around + keyhole + [around[0]], obstacles }, () => {
     send("1.jsonl", upload_text(pass_at(7, "ann", 5.6)))
     expect run_command(statement) == CommandResult {
       stdout: statement_of(["Home,ann,2026-10-05,07:00:00,07:00:36,390.00,0.00,0.00"]),
@@ -1176,7 +1168,7 @@ test "at whichever moment its folder is replaced, a worker stops and leaves the 
 
 test "a pass that comes a position at a time is drawn, though its machine has since been parked"
     with scenarios {
-  with_home(home, () => {
+  with_field(home, () => {
     var parked = List.filled(120, anns_morning()[10])
     for at, edit report in parked {
       report.position.time_ms += 560_000 + at * 5000

@@ -4,9 +4,8 @@ import math { tau }
 import random
 import ./coverage { Coverage }
 import ./earth { Offset }
-import ./farm
 import ./positions { Position, Report }
-import ./samples { limits, origin, place, rectangle }
+import ./samples { limits, one_field, origin, place, rectangle }
 
 // Where the drill really is, in meters along the line.
 data Truth { time_ms: Int, meters: F64, is_down: Bool }
@@ -182,8 +181,8 @@ fn Drive.expect_counts(
   rng.shuffle(edit uploads)
 
   // It's a hair under 28 m each way, so that the grid has no cells outside the field.
-  field = "\{\"name\":\"home\",\"boundary\":{rectangle(-14.0, -13.99, 13.99, 14.0)}}"
-  var all = Coverage.new(farm.parse("\{\"cell_meters\":0.25,\"fields\":[{field}]}"))
+  field = one_field(rectangle(-14.0, -13.99, 13.99, 14.0), cell_meters: 0.25)
+  var all = Coverage.new(field.parsed())
   for upload in uploads { all.add(upload) }
 
   // A run of under 2 m has no heading, and isn't drawn. Wobble at its two ends blurs that limit.

@@ -1,5 +1,5 @@
 import ./coverage { Coverage }
-import ./samples { drive, farm_json, plot, rectangle }
+import ./samples { drive, one_field, plot, rectangle }
 
 fn map_after(settings: farm.Farm, passes: [F64]) -> FieldMap {
   var all = Coverage.new(settings)
@@ -25,14 +25,14 @@ test "a summary has the areas, and says where to look" {
 }
 
 test "a speck counts in the totals, but isn't listed" {
-  settings = farm.parse(farm_json(rectangle(0.0, 0.0, 4.49, 0.99)).replace(`":1,`, `":0.5,`))
+  settings = one_field(rectangle(0.0, 0.0, 4.49, 0.99), cell_meters: 0.5).parsed()
   map = map_after(settings, [2.0])
   summary = Summary.of(map.field, Survey.of(map, 5.0))
   expect summary.missed_strips_m2 == 0.5 and summary.missed_strips.is_empty()
 }
 
 test "the counts are saved with their place on the earth" {
-  settings = farm.parse(farm_json(rectangle(0.0, 0.0, 5.99, 1.99), rectangle(0.0, 0.0, 1.0, 1.0)))
+  settings = one_field(rectangle(0.0, 0.0, 5.99, 1.99), [rectangle(0.0, 0.0, 1.0, 1.0)]).parsed()
   map = map_after(settings, [2.0, 3.0, 3.0])
   expect counts_file(map, Survey.of(map, 5.0)) == """
     ncols 6

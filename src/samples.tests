@@ -1,5 +1,5 @@
 // Places and positions for the tests, in meters from a point in the Netherlands.
-import json
+import json { Json }
 import random
 import ./earth { Offset, Place }
 import ./farm { Farm }
@@ -60,29 +60,42 @@ pub fn strips_of(track: [Position], rules: Limits = limits) -> List<Strip> {
   sweeper.along(track, rules)
 }
 
-// A ring of corners, as farm.json has it.
-pub fn ring(corners: [(F64, F64)]) -> Text {
-  texts = corners.map(((east, north)) => {
-    corner = place(east, north)
-    "\{\"lat\":{corner.lat()},\"lon\":{corner.lon()}}"
-  })
-
-  "[{texts.join(",")}]"
+// What a test puts in farm.json. A setting that's none is left out, and so has its default.
+pub data FarmFile is Json {
+  cell_meters: F64? = none,
+  max_gap_seconds: F64? = none,
+  max_speed_kmh: F64? = none,
+  missed_strip_meters: F64? = none,
+  utc_offset: Text? = none,
+  fields: List<FieldEntry>,
 }
 
-pub fn rectangle(west: F64, south: F64, east: F64, north: F64) -> Text {
+pub data FieldEntry is Json { name: Text, boundary: Corners, obstacles: List<Corners>? = none }
+pub data LatLon is Json { lat: F64, lon: F64 }
+pub type Corners = List<LatLon>
+
+pub fn FarmFile.text(self) -> Text { json.encode(self) }
+pub fn FarmFile.parsed(self) -> Farm { farm.parse(@text()) }
+
+pub fn ring(corners: [(F64, F64)]) -> Corners {
+  corners.map(((east, north)) => {
+    corner = place(east, north)
+    LatLon { lat: corner.lat(), lon: corner.lon() }
+  })
+}
+
+pub fn rectangle(west: F64, south: F64, east: F64, north: F64) -> Corners {
   ring([(west, south), (west, north), (east, north), (east, south)])
 }
 
-// The settings for one field, "home", with cells of a meter.
-pub fn farm_json(boundary: Str, obstacles: Str = "") -> Text {
-  field = "\"name\":\"home\",\"boundary\":{boundary},\"obstacles\":[{obstacles}]"
-  "\{\"cell_meters\":1,\"fields\":[\{{field}}]}"
+// The settings for one field, "home".
+pub fn one_field(boundary: Corners, obstacles: [Corners] = [], cell_meters: F64 = 1.0) -> FarmFile {
+  FarmFile { cell_meters, fields: [FieldEntry { name: "home", boundary, obstacles }] }
 }
 
 // A field that starts at the origin, and is a hair under this size so that it has no extra cells.
 pub fn plot(east: F64, north: F64) -> Farm {
-  farm.parse(farm_json(rectangle(0.0, 0.0, east - 0.01, north - 0.01)))
+  one_field(rectangle(0.0, 0.0, east - 0.01, north - 0.01)).parsed()
 }
 
 // A straight drive in equal steps, with a position each second.

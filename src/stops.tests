@@ -3,7 +3,7 @@
 import server/scenarios { CommandResult, read_file, run_command, write_file }
 import ./main
 import ./positions { Position, Report, Sections }
-import ./samples { place, rectangle, upload_text }
+import ./samples { FarmFile, FieldEntry, place, rectangle, upload_text }
 
 type Spot = (F64, F64)
 
@@ -35,8 +35,8 @@ fn pass_with_stop() -> List<Report> {
 }
 
 fn expect_map(uploads: [List<Report>], hectares: Str, twice_m2: Int, log: Str = "") {
-  settings =
-    "\{\"fields\":[\{\"name\":\"Home\",\"boundary\":{rectangle(-20.0, -20.0, 19.99, 119.99)}}]}"
+  home = FieldEntry { name: "Home", boundary: rectangle(-20.0, -20.0, 19.99, 119.99) }
+  settings = FarmFile { fields: [home] }.text()
   scenarios.run(main.main, autostart: false, files: [("farm/farm.json", settings.bytes)], () => {
     for at, upload in uploads { write_file("farm/inbox/{at}", upload_text(upload)) }
     covered = "{hectares} ha of 0.56 ha covered"

@@ -1,7 +1,7 @@
 import random
 import ./coverage { Coverage }
 import ./farm { Farm }
-import ./samples { drive, farm_json, plot, rectangle, ring }
+import ./samples { FarmFile, drive, one_field, plot, rectangle, ring }
 
 // Surveys a field after a pass from south to north, 4 m wide, at each of these distances east.
 fn survey_after(settings: Farm, passes: [F64]) -> Survey {
@@ -39,9 +39,9 @@ test "bare ground is missed if it's narrow, and unsown if it's wide" {
 }
 
 test "a strip of just the limit is missed, also where the cells are 0.2 m" {
-  settings = farm_json(rectangle(0.0, 0.0, 6.39, 7.99))
-    .replace(`"cell_meters":1`, `"cell_meters":0.2,"missed_strip_meters":2.4`)
-  expect picture(survey_after(farm.parse(settings), [2.0]))[0] == "1".repeat(20) + "m".repeat(12)
+  field = one_field(rectangle(0.0, 0.0, 6.39, 7.99), cell_meters: 0.2)
+  settings = FarmFile { ..field, missed_strip_meters: 2.4 }.parsed()
+  expect picture(survey_after(settings, [2.0]))[0] == "1".repeat(20) + "m".repeat(12)
 }
 
 // The sizes are drawn in whole centimeters, so what's right takes no rounding.
@@ -52,10 +52,11 @@ test "bare ground is missed just if it's within the limit, whatever the cells' s
   (cell, limit) = (F64(cell_cm) / 100.0, F64(limit_cm) / 100.0)
 
   // The pass covers the field's first two columns.
-  settings = farm_json(rectangle(0.0, 0.0, F64(2 + bare_cells) * cell - 0.01, 2.0 * cell - 0.01))
-    .replace(`"cell_meters":1`, "\"cell_meters\":{cell},\"missed_strip_meters\":{limit}")
+  boundary = rectangle(0.0, 0.0, F64(2 + bare_cells) * cell - 0.01, 2.0 * cell - 0.01)
+  field = one_field(boundary, cell_meters: cell)
+  settings = FarmFile { ..field, missed_strip_meters: limit }.parsed()
   bare = if bare_cells * cell_cm <= limit_cm { "m" } else { "." }
-  expect picture(survey_after(farm.parse(settings), [2.0 * cell - 2.0]))
+  expect picture(survey_after(settings, [2.0 * cell - 2.0]))
     == List.filled(2, "11" + bare.repeat(bare_cells))
 }
 
@@ -85,7 +86,7 @@ test "a short skip between sown ground is missed, however small" {
 
 test "ground beyond the boundary or in an obstacle isn't counted" {
   boundary = ring([(0.0, 0.0), (0.0, 3.99), (3.9, 0.0)])
-  settings = farm.parse(farm_json(boundary, rectangle(1.0, 0.0, 2.0, 1.0)))
+  settings = one_field(boundary, [rectangle(1.0, 0.0, 2.0, 1.0)]).parsed()
   expect picture(survey_after(settings, [2.0])) == ["", "1", "11", "1 1"]
 }
 
