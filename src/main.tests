@@ -12,7 +12,7 @@ import ./positions { Report }
 import ./reports { Summary }
 import ./samples {
   Corners, FarmFile, FieldEntry, LatLon, as_corrections, drive, one_field, pass_in_degrees,
-  rectangle, upload_text,
+  rectangle, upload_text, with_sections, with_width,
 }
 
 const once = "farm --once"
@@ -476,10 +476,25 @@ fn headline(covered: Str, missed_m2: Int) -> Text {
   "Home: {covered} covered, 0 m² of it twice or more, {missed_m2} m² in missed strips\n"
 }
 
-// A pass of 100 m to the north, 6 m wide.
-fn up_home(machine: Str, lon: F64) -> List<Report> {
-  pass_in_degrees(machine, 6, (52.5, lon), (52.50089866, lon), 10)
+// A pass of 100 m with a 6 m drill, which has 11 positions, 4 s apart. It starts at this time in
+// UTC, on this day of October 2026.
+fn sowing(
+  machine: Str,
+  lon: F64,
+  start: Str = "07:00:00",
+  day: Int = 5,
+  is_southward: Bool = false,
+) -> List<Report> {
+  south = (52.5, lon)
+  north = (52.50089866, lon)
+  (from, to) = if is_southward { (north, south) } else { (south, north) }
+  var track = pass_in_degrees(machine, 6, from, to, 10)
+  start_time = time.parse("2026-10-{day.zero_pad(2)}T{start}Z") else panic("a test's time is valid")
+  for edit report in track { report.position.time_ms += start_time.ms() }
+  track
 }
+
+fn anns_morning() -> List<Report> { sowing("ann", 5.6) }
 
 test "a missed strip counts even if it opens onto unsown ground" with scenarios {
   with_field(home, () => {
@@ -497,8 +512,7 @@ test "a missed strip counts even if it opens onto unsown ground" with scenarios 
 test "a patch of 1 m² is listed" with scenarios {
   with_field(home, () => {
     // One section of six is lifted for a meter.
-    var track = up_home("ann", 5.6)
-    for edit report in track { report.position.sections = "111111" }
+    var track = with_sections(anns_morning(), "111111")
     var lowered = copy track[5]
     lowered.position.time_ms += 400
     lowered.position.place.north += 8986
@@ -513,7 +527,7 @@ test "a patch of 1 m² is listed" with scenarios {
 
 test "a field's name that SVG can't hold is refused" with scenarios {
   with_field(FieldEntry { ..home, name: each("Home\u{fffe}", "Home\u{ffff}") }, () => {
-    send("1.jsonl", upload_text(up_home("ann", 5.6)))
+    send("1.jsonl", upload_text(anns_morning()))
     result = run_command(once)
     expect result.exit_code == 2 and result.stdout == "" and names_in("inbox") == ["1.jsonl"]
     expect result.stderr.ends_with("must be usable as a file's name\n")
@@ -522,8 +536,8 @@ test "a field's name that SVG can't hold is refused" with scenarios {
 
 test "a folder in the inbox is left and logged, and the run exits with 3" with scenarios {
   with_field(home, () => {
-    send("1.jsonl", upload_text(up_home("ann", 5.6)))
-    send("monday/1.jsonl", upload_text(up_home("bo", 5.600088352)))
+    send("1.jsonl", upload_text(anns_morning()))
+    send("monday/1.jsonl", upload_text(sowing("bo", 5.600088352)))
     result = run_command(once)
     expect result.exit_code == 3 and result.stdout == headline("0.06 ha of 0.56 ha", 0)
     expect result.stderr.lines().size == 1
@@ -535,7 +549,7 @@ test "a folder in the inbox is left and logged, and the run exits with 3" with s
 test "steps that are over the gap limit or the top speed are counted and logged" with scenarios {
   with_field(home, () => {
     send("1.jsonl", upload_text(pass_in_degrees("ann", 6, (52.5, 5.6), (52.500808794, 5.6), 3, 15)))
-    var jumping = up_home("bo", 5.600147253)
+    var jumping = sowing("bo", 5.600147253)
     jumping[5].position.place = Place.at(0.0, 0.0)
     send("2.jsonl", upload_text(jumping))
     expect run_command(once) == CommandResult {
@@ -590,26 +604,18 @@ fn statement_of(rows: [Str]) -> Text {
   header + rows.map(row => "{row}\n").join("")
 }
 
-// A pass of 100 m and 40 s that starts at this time, and ends with its section lifted.
-fn sowing(machine: Str, lon: F64, start: Str, is_southward: Bool = false) -> List<Report> {
-  south = (52.5, lon)
-  north = (52.50089866, lon)
-  (from, to) = if is_southward { (north, south) } else { (south, north) }
-  var track = pass_in_degrees(machine, 6, from, to, 10)
-  start_time = time.parse("{start}Z") else panic("a test's time is valid")
-  for edit report in track { report.position.time_ms += start_time.ms() }
-  track[10].position.sections = "0"
+// With the drill lifted at the end, the way to the machine's next position isn't an undrawn step.
+fn then_lifted(take track: List<Report>) -> List<Report> {
+  track[track.size - 1].position.sections = "0"
   track
 }
-
-fn anns_morning() -> List<Report> { sowing("ann", 5.6, "2026-10-05T07:00:00") }
 
 test "a statement has a row for each machine and date" with scenarios {
   with_field(home, () => {
     expect run_command(statement) == CommandResult { stdout: statement_of([]) }
-    send("1.jsonl", upload_text(anns_morning()))
-    send("2.jsonl", upload_text(sowing("bo", 5.600073627, "2026-10-05T08:00:00", true)))
-    send("3.jsonl", upload_text(sowing("ann", 5.599919011, "2026-10-06T09:30:00")))
+    send("1.jsonl", upload_text(then_lifted(anns_morning())))
+    send("2.jsonl", upload_text(sowing("bo", 5.600073627, "08:00:00", is_southward: true)))
+    send("3.jsonl", upload_text(sowing("ann", 5.599919011, "09:30:00", day: 6)))
     expect run_command(statement) == CommandResult {
       stdout: statement_of([
         "Home,ann,2026-10-05,07:00:00,07:00:36,600.00,0.00,0.00",
@@ -624,8 +630,8 @@ test "a statement has a row for each machine and date" with scenarios {
 
 test "the earliest pass is credited, even if it came last, backward and twice" with scenarios {
   with_field(home, () => {
-    bo = sowing("bo", 5.600058901, "2026-10-05T08:00:00")
-      + sowing("bo", 5.600058901, "2026-10-05T08:01:00", true)
+    bo = then_lifted(sowing("bo", 5.600058901, "08:00:00"))
+      + sowing("bo", 5.600058901, "08:01:00", is_southward: true)
     write_file("farm/accepted/1791190000000-bo.jsonl", upload_text(bo))
     write_file("farm/accepted/1791190000001-ann.jsonl", upload_text(anns_morning()[5..]))
     send("ann-again.jsonl", upload_text(anns_morning().reversed()))
@@ -640,7 +646,7 @@ test "the earliest pass is credited, even if it came last, backward and twice" w
 
 test "a pass is split at local midnight" with scenarios {
   with_settings(FarmFile { utc_offset: "-05:30", fields: [home] }, () => {
-    send("1.jsonl", upload_text(sowing("ann", 5.6, "2026-10-06T05:29:44")))
+    send("1.jsonl", upload_text(sowing("ann", 5.6, "05:29:44", day: 6)))
     before = "Home,ann,2026-10-05,23:59:44,23:59:56,240.00,0.00,0.00"
     after = "Home,ann,2026-10-06,00:00:00,00:00:20,360.00,0.00,0.00"
     expect run_command(statement) == CommandResult { stdout: statement_of([before, after]) }
@@ -653,9 +659,9 @@ test "a pass is split at local midnight" with scenarios {
 test "ground that was sown before a period isn't sown again in its totals" with scenarios {
   with_field(home, () => {
     sent = anns_morning()
-      + sowing("bo", 5.600073627, "2026-10-06T00:00:00")
-      + sowing("bo", 5.600154616, "2026-10-07T23:59:00")
-      + sowing("cy", 5.599882197, "2026-10-08T00:00:00")
+      + then_lifted(sowing("bo", 5.600073627, "00:00:00", day: 6))
+      + sowing("bo", 5.600154616, "23:59:00", day: 7)
+      + sowing("cy", 5.599882197, "00:00:00", day: 8)
     send("1.jsonl", upload_text(sent))
     expect run_command("{statement} --totals --from 2026-10-06 --to 2026-10-07") == CommandResult {
       stdout: "field,machine,sown_m2,over_own_m2,over_others_m2\nHome,bo,1050.00,50.00,100.00\n",
@@ -685,8 +691,7 @@ test "a statement goes by the fields' order, and leaves out obstacles, gaps and 
 
   with_settings(FarmFile { fields }, () => {
     send("1.jsonl", upload_text(anns_morning()[..6] + anns_morning()[8..]))
-    var lifted = sowing("bo", 5.600147253, "2026-10-05T08:00:00")
-    for edit report in lifted { report.position.sections = "0" }
+    lifted = with_sections(sowing("bo", 5.600147253, "08:00:00"), "0")
     send("2.jsonl", upload_text(lifted))
     gap = "ann: steps not drawn: 1 over max_gap_seconds, 0 over max_speed_kmh\n"
     expect run_command(statement) == CommandResult {
@@ -706,7 +711,7 @@ test "a statement quotes names, settles a tie, and leaves a bad upload for the w
     with scenarios {
   with_field(FieldEntry { ..home, name: "Home, low" }, () => {
     send("1.jsonl", upload_text(anns_morning()))
-    send("2.jsonl", upload_text(sowing(`Zed "2"`, 5.600058901, "2026-10-05T07:00:00")) + "oops\n")
+    send("2.jsonl", upload_text(sowing(`Zed "2"`, 5.600058901)) + "oops\n")
     result = run_command(statement)
     expect result.exit_code == 3 and result.stderr.starts_with("inbox/2.jsonl: skipped line 12: ")
     expect result.stdout == statement_of([
@@ -849,39 +854,27 @@ test "whatever fails, a statement that exits with 0 is whole" with scenarios {
 
 const first_upload = "farm/accepted/1791194400000-1.jsonl"
 
-// A pass of 100 m and 40 s to the north, 6 m wide, which starts at this hour of 5 October.
-fn pass_at(hour: Int, machine: Str, lon: F64) -> List<Report> {
-  var track = sowing(machine, lon, "2026-10-05T{hour.zero_pad(2)}:00:00")
-  track[10].position.sections = "1"
-  track
-}
-
-fn anns_narrow_pass() -> List<Report> {
-  var track = pass_at(7, "ann", 5.6)
-  for edit report in track { report.position.width_mm = 4000 }
-  track
-}
-
 test "a pass that's sent again wider counts only if it's marked as a correction" with scenarios {
   with_field(home, () => {
     (value, covered, exit_code) =
       each(("true", "0.06", 0), ("false", "0.04", 0), ("null", "0.04", 0), (`"yes"`, "0.04", 3))
-    write_file(first_upload, upload_text(anns_narrow_pass()))
-    send("2.jsonl", upload_text(as_corrections(pass_at(7, "ann", 5.6))).replace("true", value))
+    write_file(first_upload, upload_text(with_width(anns_morning(), 4)))
+    send("2.jsonl", upload_text(as_corrections(anns_morning())).replace("true", value))
     result = run_command(once)
     expect result.exit_code == exit_code and result.stdout == headline("{covered} ha of 0.56 ha", 0)
     expect result.stderr.count("skipped") == if exit_code == 3 { 6 } else { 0 }
-    expect read_file(first_upload) == upload_text(anns_narrow_pass())
+    expect read_file(first_upload) == upload_text(with_width(anns_morning(), 4))
   })
 }
 
 test "ground that a correction takes from one machine goes to the next pass over it"
     with scenarios {
   with_field(home, () => {
-    sent =
-      pass_at(7, "ann", 5.599970549) + pass_at(8, "bo", 5.599882197) + pass_at(9, "cy", 5.599970549)
+    sent = sowing("ann", 5.599970549)
+      + sowing("bo", 5.599882197, "08:00:00")
+      + sowing("cy", 5.599970549, "09:00:00")
     write_file(first_upload, upload_text(sent))
-    send("2.jsonl", upload_text(as_corrections(pass_at(7, "ann", 5.6))))
+    send("2.jsonl", upload_text(as_corrections(anns_morning())))
     expected = CommandResult {
       stdout: statement_of([
         "Home,ann,2026-10-05,07:00:00,07:00:36,600.00,0.00,0.00",
@@ -899,10 +892,10 @@ test "ground that a correction takes from one machine goes to the next pass over
 test "a correction lowers sections, and leaves the machine's other positions as they are"
     with scenarios {
   with_field(home, () => {
-    var lifted = pass_at(7, "ann", 5.6)
+    var lifted = anns_morning()
     for at in 3..6 { lifted[at].position.sections = "0" }
     write_file(first_upload, upload_text(lifted))
-    send("2.jsonl", upload_text(as_corrections(pass_at(7, "ann", 5.6)[3..5])))
+    send("2.jsonl", upload_text(as_corrections(anns_morning()[3..5])))
     expect run_command(statement) == CommandResult {
       stdout: statement_of(["Home,ann,2026-10-05,07:00:00,07:00:36,540.00,0.00,0.00"]),
     }
@@ -911,18 +904,18 @@ test "a correction lowers sections, and leaves the machine's other positions as 
 
 test "a jump that's been corrected is drawn, and isn't logged" with scenarios {
   with_field(home, () => {
-    var jumping = pass_at(7, "ann", 5.6)
+    var jumping = anns_morning()
     jumping[5].position.place = Place.at(52.495506702, 5.6)
     write_file(first_upload, upload_text(jumping))
-    send("2.jsonl", upload_text(as_corrections(pass_at(7, "ann", 5.6)[5..6])))
+    send("2.jsonl", upload_text(as_corrections(anns_morning()[5..6])))
     expect run_command(once) == CommandResult { stdout: headline("0.06 ha of 0.56 ha", 0) }
   })
 }
 
 test "a correction that has nothing to replace is drawn as a position" with scenarios {
   with_field(home, () => {
-    write_file(first_upload, upload_text(pass_at(7, "ann", 5.6)[..6]))
-    send("2.jsonl", upload_text(as_corrections(pass_at(7, "ann", 5.6)[6..])))
+    write_file(first_upload, upload_text(anns_morning()[..6]))
+    send("2.jsonl", upload_text(as_corrections(anns_morning()[6..])))
     expect run_command(statement) == CommandResult {
       stdout: statement_of(["Home,ann,2026-10-05,07:00:00,07:00:36,600.00,0.00,0.00"]),
     }
@@ -1006,11 +999,10 @@ fn conflicts_line(machine: Str, count: Int) -> Text {
 test "two corrections that differ are logged, and the one that sorts first is billed"
     with scenarios {
   with_field(home, () => {
-    var wider = anns_narrow_pass()
-    for edit report in wider { report.position.width_mm = 5000 }
-    write_file(first_upload, upload_text(anns_narrow_pass()))
+    wider = with_width(anns_morning(), 5)
+    write_file(first_upload, upload_text(with_width(anns_morning(), 4)))
     write_file("farm/accepted/1791194500000-2.jsonl", upload_text(as_corrections(wider)))
-    send("3.jsonl", upload_text(as_corrections(pass_at(7, "ann", 5.6))))
+    send("3.jsonl", upload_text(as_corrections(anns_morning())))
     expect run_command(statement) == CommandResult {
       stdout: statement_of(["Home,ann,2026-10-05,07:00:00,07:00:36,500.00,0.00,0.00"]),
       stderr: conflicts_line("ann", 11),
@@ -1020,9 +1012,8 @@ test "two corrections that differ are logged, and the one that sorts first is bi
 
 test "half a pass that's resent with its sections lifted is logged" with scenarios {
   with_field(home, () => {
-    var lifted = pass_at(7, "ann", 5.6)
-    for edit report in lifted { report.position.sections = "0" }
-    write_file(first_upload, upload_text(pass_at(7, "ann", 5.6)))
+    lifted = with_sections(anns_morning(), "0")
+    write_file(first_upload, upload_text(anns_morning()))
     send("2.jsonl", upload_text(lifted[5..]))
     expect run_command(once) == CommandResult {
       stdout: headline("0.03 ha of 0.56 ha", 0),
@@ -1033,8 +1024,8 @@ test "half a pass that's resent with its sections lifted is logged" with scenari
 
 test "two machines that share a name are logged" with scenarios {
   with_field(home, () => {
-    write_file(first_upload, upload_text(pass_at(7, "ann", 5.599852747)))
-    send("2.jsonl", upload_text(pass_at(7, "ann", 5.600147253)))
+    write_file(first_upload, upload_text(sowing("ann", 5.599852747)))
+    send("2.jsonl", upload_text(sowing("ann", 5.600147253)))
     expect run_command(once) == CommandResult {
       stdout: headline("0.06 ha of 0.56 ha", 0),
       stderr: conflicts_line("ann", 11),
@@ -1044,7 +1035,7 @@ test "two machines that share a name are logged" with scenarios {
 
 test "a correction settles one of two conflicts" with scenarios {
   with_field(home, () => {
-    right = pass_at(7, "ann", 5.6)
+    right = anns_morning()
     var lost: List<Report> = [right[3], right[7]]
     for edit report in lost { report.position.place = Place.at(0.0, 0.0) }
     write_file(first_upload, upload_text(right))
@@ -1060,7 +1051,7 @@ test "a correction settles one of two conflicts" with scenarios {
 
 test "a resend that's only spelled another way is no conflict" with scenarios {
   with_field(home, () => {
-    text = upload_text(pass_at(7, "ann", 5.6))
+    text = upload_text(anns_morning())
     respelled = text.replace(`"width":6,`, `"width":6.0,"correction":false,`).replace("Z", "+00:00")
     expect respelled.count("6.0,") == 11
     send("1.jsonl", text + respelled.replace(":5.6,", ":0.560e1,"))
@@ -1088,7 +1079,7 @@ test "a boundary or an obstacle with two corners swapped is refused" with scenar
   )
 
   with_field(field, () => {
-    send("1.jsonl", upload_text(pass_at(7, "ann", 5.6)))
+    send("1.jsonl", upload_text(anns_morning()))
     expect run_command(each(statement, once, "farm")) == CommandResult {
       exit_code: 2,
       stderr: "coverage: farm.json: {ring} of Home crosses itself: "
@@ -1118,7 +1109,7 @@ test "a boundary may go in to a hole and back, and obstacles may cross it and ea
   ]
 
   with_field(FieldEntry { ..home, boundary: around + keyhole + [around[0]], obstacles }, () => {
-    send("1.jsonl", upload_text(pass_at(7, "ann", 5.6)))
+    send("1.jsonl", upload_text(anns_morning()))
     expect run_command(statement) == CommandResult {
       stdout: statement_of(["Home,ann,2026-10-05,07:00:00,07:00:36,390.00,0.00,0.00"]),
     }
@@ -1169,14 +1160,15 @@ test "at whichever moment its folder is replaced, a worker stops and leaves the 
 test "a pass that comes a position at a time is drawn, though its machine has since been parked"
     with scenarios {
   with_field(home, () => {
-    var parked = List.filled(120, anns_morning()[10])
+    morning = then_lifted(anns_morning())
+    var parked = List.filled(120, morning[10])
     for at, edit report in parked {
       report.position.time_ms += 560_000 + at * 5000
       report.position.place = Place.at(52.49955067, 5.599263734)
     }
 
     write_file(first_upload, upload_text(parked))
-    for at, report in anns_morning() { send("{at.zero_pad(2)}.jsonl", upload_text([report])) }
+    for at, report in morning { send("{at.zero_pad(2)}.jsonl", upload_text([report])) }
     expect run_command(once) == CommandResult { stdout: headline("0.06 ha of 0.56 ha", 0) }
   })
 }

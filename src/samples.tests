@@ -22,6 +22,14 @@ pub fn as_corrections(reports: [Report]) -> List<Report> {
   reports.map(it => Report { ..it, position: Position { ..it.position, is_ordinary: false } })
 }
 
+pub fn with_sections(reports: [Report], sections: Sections) -> List<Report> {
+  reports.map(it => Report { ..it, position: Position { ..it.position, sections } })
+}
+
+pub fn with_width(reports: [Report], meters: i32) -> List<Report> {
+  reports.map(it => Report { ..it, position: Position { ..it.position, width_mm: meters * 1000 } })
+}
+
 // What's sent if stretches of these reports first go out wrong, or not at all, and are corrected.
 // Some lines are sent twice, and they're all shuffled.
 pub fn with_mistakes_corrected(edit rng: random.Rng, right: [Report]) -> List<Report> {
