@@ -1,47 +1,23 @@
-// These tests run the real main on a simulated machine. The field is 8 m by 2 m, with cells of 1 m.
+// These tests run the real main on a simulated machine.
 import json
 import random
 import sim
 import tasks
 import server/scenarios {
-  CommandResult, becomes_true, checkpoint, consistently, main_host, read_file, run_command,
-  set_disk_fault, start_command, wait, write_file,
+  CommandResult, becomes_true, consistently, main_host, read_file, run_command, set_disk_fault,
+  start_command, wait, write_file,
 }
 import ./earth { Place }
 import ./positions { Report }
 import ./reports { Summary }
 import ./samples {
-  Corners, FarmFile, FieldEntry, LatLon, as_corrections, drive, one_field, pass_in_degrees,
-  rectangle, upload_text, with_sections, with_width,
+  FarmFile, FieldEntry, as_corrections, drive, pass_in_degrees, upload_text, with_sections,
+  with_width,
 }
-
-const once = "farm --once"
-
-fn with_settings(settings: FarmFile, scene: fn()) {
-  text = settings.text()
-  scenarios.run(main, autostart: false, files: [("farm/farm.json", text.bytes)], scene)
-}
-
-fn change_settings(settings: FarmFile) { write_file("farm/farm.json", settings.text()) }
-
-fn small_farm() -> FarmFile { one_field(rectangle(0.0, 0.0, 7.99, 1.99)) }
-fn with_farm(scene: fn()) { with_settings(small_farm(), scene) }
-
-// A pass from south to north, 4 m wide, which starts at this second.
-fn pass(machine: Str, start: Int, east: F64) -> Text {
-  upload_text(drive(machine, start, (east, -3.0), (east, 6.0), 3))
-}
-
-fn send(name: Str, text: Str) { write_file("farm/inbox/{name}", text) }
-
-// The saved counts of the field's southern row.
-fn saved_row() -> Text {
-  counts = read_file("farm/maps/home.asc") else return "no map"
-  counts.lines().last() else "an empty file"
-}
-
-fn names_in(folder: Str) -> List<Text> {
-  main_host().run_function(() => io.list_names("farm/{folder}"))
+import ./scenes/helpers {
+  anns_morning, box, change_settings, first_upload, headline, home, maps_of, names_at_top, names_in,
+  now_seconds, once, pass, ring_in_degrees, saved_maps, saved_row, send, small_farm, sowing,
+  statement, statement_of, then_lifted, with_farm, with_field, with_settings,
 }
 
 test "two machines' passes make one map" with scenarios {
@@ -150,8 +126,6 @@ test "ground in two fields counts in both, and one that can't be saved doesn't h
   })
 }
 
-fn now_seconds() -> Int { checkpoint().at / 1000 }
-
 test "a running worker saves regularly, but only what has changed" with scenarios {
   with_farm(() => {
     running = start_command("farm --save-every 5s")
@@ -245,18 +219,6 @@ test "a second worker refuses to share the folder" with scenarios {
     expect run_command(once)
       == CommandResult { exit_code: 1, stderr: "coverage: another worker is using this folder\n" }
   })
-}
-
-fn saved_maps(folder: Str) -> List<Text> {
-  ["asc", "json", "svg"].map(kind => read_file("{folder}/maps/home.{kind}") else "no map")
-}
-
-// The files that an undisturbed run saves for this upload, in a folder of its own.
-fn maps_of(folder: Str, upload: Str) -> List<Text> {
-  write_file("{folder}/farm.json", read_file("farm/farm.json") else panic("it's in every scene"))
-  write_file("{folder}/inbox/a", upload)
-  expect run_command("{folder} --once").exit_code == 0
-  saved_maps(folder)
 }
 
 test "whatever fails, no upload is lost or drawn twice, and no map is half written" with scenarios {
@@ -454,48 +416,6 @@ test "each time for saving logs the undrawn steps and conflicts that have change
   })
 }
 
-fn ring_in_degrees(corners: [(F64, F64)]) -> Corners {
-  corners.map(((lat, lon)) => LatLon { lat, lon })
-}
-
-// Most of the owner's cases are in this field of 40 m by 140 m.
-const home = FieldEntry {
-  name: "Home",
-  boundary: ring_in_degrees([
-    (52.499820268, 5.599705494),
-    (52.499820268, 5.600294506),
-    (52.501078392, 5.600294506),
-    (52.501078392, 5.599705494),
-  ]),
-}
-
-// The farm has just this field, and the default settings.
-fn with_field(field: FieldEntry, scene: fn()) { with_settings(FarmFile { fields: [field] }, scene) }
-
-fn headline(covered: Str, missed_m2: Int) -> Text {
-  "Home: {covered} covered, 0 m² of it twice or more, {missed_m2} m² in missed strips\n"
-}
-
-// A pass of 100 m with a 6 m drill, which has 11 positions, 4 s apart. It starts at this time in
-// UTC, on this day of October 2026.
-fn sowing(
-  machine: Str,
-  lon: F64,
-  start: Str = "07:00:00",
-  day: Int = 5,
-  is_southward: Bool = false,
-) -> List<Report> {
-  south = (52.5, lon)
-  north = (52.50089866, lon)
-  (from, to) = if is_southward { (north, south) } else { (south, north) }
-  var track = pass_in_degrees(machine, 6, from, to, 10)
-  start_time = time.parse("2026-10-{day.zero_pad(2)}T{start}Z") else panic("a test's time is valid")
-  for edit report in track { report.position.time_ms += start_time.ms() }
-  track
-}
-
-fn anns_morning() -> List<Report> { sowing("ann", 5.6) }
-
 test "a missed strip counts even if it opens onto unsown ground" with scenarios {
   with_field(home, () => {
     for (machine, lon) in [("ann", 5.59974967), ("bo", 5.599882197)] {
@@ -595,21 +515,6 @@ test "a strip that runs northeast and is over the limit isn't missed, even at it
   })
 }
 
-const statement = "farm --statement"
-
-fn names_at_top() -> List<Text> { main_host().run_function(() => io.list_names("farm")) }
-
-fn statement_of(rows: [Str]) -> Text {
-  header = "field,machine,date,first,last,sown_m2,over_own_m2,over_others_m2\n"
-  header + rows.map(row => "{row}\n").join("")
-}
-
-// With the drill lifted at the end, the way to the machine's next position isn't an undrawn step.
-fn then_lifted(take track: List<Report>) -> List<Report> {
-  track[track.size - 1].position.sections = "0"
-  track
-}
-
 test "a statement has a row for each machine and date" with scenarios {
   with_field(home, () => {
     expect run_command(statement) == CommandResult { stdout: statement_of([]) }
@@ -667,10 +572,6 @@ test "ground that was sown before a period isn't sown again in its totals" with 
       stdout: "field,machine,sown_m2,over_own_m2,over_others_m2\nHome,bo,1050.00,50.00,100.00\n",
     }
   })
-}
-
-fn box(south: F64, west: F64, north: F64, east: F64) -> Corners {
-  ring_in_degrees([(south, west), (south, east), (north, east), (north, west)])
 }
 
 test "a statement goes by the fields' order, and leaves out obstacles, gaps and lifted sections"
@@ -851,8 +752,6 @@ test "whatever fails, a statement that exits with 0 is whole" with scenarios {
     expect run_command(statement) == CommandResult { stdout: whole }
   })
 }
-
-const first_upload = "farm/accepted/1791194400000-1.jsonl"
 
 test "a pass that's sent again wider counts only if it's marked as a correction" with scenarios {
   with_field(home, () => {

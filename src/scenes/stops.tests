@@ -1,9 +1,9 @@
-// Passes with a stop or a crawl in them, run through the real main. The field is 40 m by 140 m, and
-// its cells are half a meter, so a row's centers are right at the stop, 50.25 m north.
-import server/scenarios { CommandResult, read_file, run_command, write_file }
-import ./main
-import ./positions { Position, Report, Sections }
-import ./samples { FarmFile, FieldEntry, place, rectangle, upload_text }
+// Passes with a stop or a crawl in them. Home is moved to the samples' origin, so that a row of
+// cells has its centers right at the stop, 50.25 m north.
+import server/scenarios { CommandResult, read_file, run_command }
+import ../positions { Position, Report }
+import ../samples { FieldEntry, place, rectangle, upload_text }
+import ./helpers { headline, home, once, send, with_field }
 
 type Spot = (F64, F64)
 
@@ -35,15 +35,10 @@ fn pass_with_stop() -> List<Report> {
 }
 
 fn expect_map(uploads: [List<Report>], hectares: Str, twice_m2: Int, log: Str = "") {
-  home = FieldEntry { name: "Home", boundary: rectangle(-20.0, -20.0, 19.99, 119.99) }
-  settings = FarmFile { fields: [home] }.text()
-  scenarios.run(main.main, autostart: false, files: [("farm/farm.json", settings.bytes)], () => {
-    for at, upload in uploads { write_file("farm/inbox/{at}", upload_text(upload)) }
-    covered = "{hectares} ha of 0.56 ha covered"
-    expect run_command("farm --once") == CommandResult {
-      stdout: "Home: {covered}, {twice_m2} m² of it twice or more, 0 m² in missed strips\n",
-      stderr: log,
-    }
+  with_field(FieldEntry { ..home, boundary: rectangle(-20.0, -20.0, 19.99, 119.99) }, () => {
+    for at, upload in uploads { send("{at}", upload_text(upload)) }
+    expect run_command(once)
+      == CommandResult { stdout: headline("{hectares} ha of 0.56 ha", 0, twice_m2), stderr: log }
 
     saved = read_file("farm/maps/Home.asc") else panic("the run saved it")
     counts = saved.lines()[7..].flat_map(row => row.words().filter_map(it => it.to_int()))
