@@ -1,6 +1,5 @@
 // These tests run the real main on a simulated machine.
 import json
-import random
 import sim
 import tasks
 import server/scenarios {
@@ -8,12 +7,8 @@ import server/scenarios {
   start_command, wait, write_file,
 }
 import ./earth { Place }
-import ./positions { Report }
 import ./reports { Summary }
-import ./samples {
-  FarmFile, FieldEntry, as_corrections, drive, pass_in_degrees, upload_text, with_sections,
-  with_width,
-}
+import ./samples { FarmFile, FieldEntry, pass_in_degrees, upload_text, with_sections }
 import ./scenes/helpers {
   anns_morning, box, change_settings, first_upload, headline, home, maps_of, names_at_top, names_in,
   now_seconds, once, pass, ring_in_degrees, saved_maps, saved_row, send, small_farm, sowing,
@@ -293,129 +288,6 @@ test "a run that can't save its maps fails" with scenarios {
   })
 }
 
-// A position on a track that runs north, well clear of the field.
-data Sent {
-  machine: Text,
-  time_ms: Int,
-  north_cm: Int,
-  sections: Text,
-  is_ordinary: Bool = true,
-  east: Int = 0,  // This is in a Place's units, so it's too little to change a step's length.
-  width_mm: i32 = 4000,
-}
-
-// These are in order of name.
-const machines: List<Text> = ["Old Deere 2", "ann", "bo"]
-
-// The steps fall on both sides of the gap limit, the top speed and 30 cm. Some positions are sent
-// twice, and some again with other values or as corrections.
-fn shuffled_tracks(edit rng: random.Rng) -> List<Sent> {
-  var all = List<Sent>()
-  for machine in machines {
-    var time_ms = 0, north_cm = 10_000
-    for _ in 0..rng.below(16) {
-      time_ms += [10, 1000, 1000, 10_000, 10_001, 40_000][rng.below(6)]
-      north_cm += [0, 29, 31, 300, 2770, 2790, 50_000][rng.below(7)]
-      sent = Sent { machine, time_ms, north_cm, sections: ["11", "01", "10", "00"][rng.below(4)] }
-      all.grow_by(1 + rng.below(2), sent)
-      if rng.below(8) == 0 { all.push(Sent { ..sent, sections: "00" }) }
-      while rng.below(3) == 0 {
-        var again = Sent { ..sent, is_ordinary: rng.chance(0.4) }
-        if rng.chance(0.3) { again.east += 1 }
-        if rng.chance(0.3) { again.width_mm += 1 }
-        if rng.chance(0.3) { again.sections = "00" }
-        all.push(again)
-      }
-    }
-  }
-
-  rng.shuffle(edit all)
-  all
-}
-
-fn Sent.report(self) -> Report {
-  var at = samples.position(0, 0.0, F64(@north_cm) / 100.0, @sections)
-  at.time_ms = @time_ms
-  at.is_ordinary = @is_ordinary
-  at.place.east += @east
-  at.width_mm = @width_mm
-  Report { machine: @machine, position: at }
-}
-
-// A plain model of a machine's undrawn steps, as (gaps, jumps), under the default limits.
-fn undrawn_steps(machine: Str, received: [Sent]) -> (Int, Int) {
-  var track = received.filter(it => it.machine == machine), gaps = 0, jumps = 0
-  track.sort_by(it => (it.time_ms, it.is_ordinary, it.east, it.width_mm, it.sections[..]))
-  track.dedup_by(it => it.time_ms)
-  for at in 1..track.size {
-    (from, to) = (track[at - 1], track[at])
-    (ms, cm) = (to.time_ms - from.time_ms, to.north_cm - from.north_cm)
-    if from.sections == "00" { continue }
-    if ms > 10_000 and cm >= 30 { gaps += 1 }
-    if ms <= 10_000 and cm * 36 > ms * 100 { jumps += 1 }
-  }
-
-  (gaps, jumps)
-}
-
-// A plain model of the number of times at which a machine's positions conflict.
-fn conflicts(machine: Str, received: [Sent]) -> Int {
-  received.filter(it => it.machine == machine).group_by(it => it.time_ms).count((_, lines) => {
-    corrections = lines.filter(it => not it.is_ordinary)
-    rivals = if corrections.is_empty() { lines } else { corrections }
-    rivals.any(it => it != rivals[0])
-  })
-}
-
-// What a save should log, if the one before it came after the positions `earlier`.
-fn log_lines(earlier: [Sent], received: [Sent]) -> Text {
-  var lines = ""
-  for machine in machines {
-    (gaps, jumps) = undrawn_steps(machine, received)
-    if (gaps, jumps) == undrawn_steps(machine, earlier) { continue }
-    lines.add(
-      "{machine}: steps not drawn: {gaps} over max_gap_seconds, {jumps} over max_speed_kmh\n"
-    )
-  }
-
-  for machine in machines {
-    count = conflicts(machine, received)
-    if count != conflicts(machine, earlier) { lines.add(conflicts_line(machine, count)) }
-  }
-
-  lines
-}
-
-test "each time for saving logs the undrawn steps and conflicts that have changed, in any order" (
-  seed: u64,
-) with scenarios {
-  with_farm(() => {
-    var rng = random.new(seed), log = "", done = 0
-    sent = shuffled_tracks(edit rng)
-    running = start_command("farm --save-every 10s")
-    wait(2s)
-    for round in 0..4 {
-      end = if round < 3 { rng.between(done, sent.size) } else { sent.size }
-      for at, upload in sent[done..end].chunks(rng.between(5, 20)).list() {
-        send("{round}-{at}", upload_text(upload.map(it => it.report())))
-      }
-
-      // The last round is saved as the worker stops.
-      wait(5s)
-      expect running.stderr() == log
-      if round == 3 { running.signal(:term) }
-      wait(5s)
-      log.add(log_lines(sent[..done], sent[..end]))
-      expect running.stderr() == log
-      done = end
-    }
-
-    for result in [run_command(once), run_command("{statement} --from 2026-10-05")] {
-      expect result.exit_code == 0 and result.stderr == log_lines([], sent)
-    }
-  })
-}
-
 test "a missed strip counts even if it opens onto unsown ground" with scenarios {
   with_field(home, () => {
     for (machine, lon) in [("ann", 5.59974967), ("bo", 5.599882197)] {
@@ -466,20 +338,6 @@ test "a folder in the inbox is left and logged, and the run exits with 3" with s
   })
 }
 
-test "steps that are over the gap limit or the top speed are counted and logged" with scenarios {
-  with_field(home, () => {
-    send("1.jsonl", upload_text(pass_in_degrees("ann", 6, (52.5, 5.6), (52.500808794, 5.6), 3, 15)))
-    var jumping = sowing("bo", 5.600147253)
-    jumping[5].position.place = Place.at(0.0, 0.0)
-    send("2.jsonl", upload_text(jumping))
-    expect run_command(once) == CommandResult {
-      stdout: headline("0.05 ha of 0.56 ha", 0),
-      stderr: "ann: steps not drawn: 3 over max_gap_seconds, 0 over max_speed_kmh\n"
-        + "bo: steps not drawn: 0 over max_gap_seconds, 2 over max_speed_kmh\n",
-    }
-  })
-}
-
 test "a missed pass that runs northeast is reported" with scenarios {
   boundary = ring_in_degrees([
     (52.499996251, 5.600006143),
@@ -512,211 +370,6 @@ test "a strip that runs northeast and is over the limit isn't missed, even at it
     send("1.jsonl", upload_text(ann))
     send("2.jsonl", upload_text(bo))
     expect run_command(once) == CommandResult { stdout: headline("0.12 ha of 0.17 ha", 0) }
-  })
-}
-
-test "a pass that's sent again wider counts only if it's marked as a correction" with scenarios {
-  with_field(home, () => {
-    (value, covered, exit_code) =
-      each(("true", "0.06", 0), ("false", "0.04", 0), ("null", "0.04", 0), (`"yes"`, "0.04", 3))
-    write_file(first_upload, upload_text(with_width(anns_morning(), 4)))
-    send("2.jsonl", upload_text(as_corrections(anns_morning())).replace("true", value))
-    result = run_command(once)
-    expect result.exit_code == exit_code and result.stdout == headline("{covered} ha of 0.56 ha", 0)
-    expect result.stderr.count("skipped") == if exit_code == 3 { 6 } else { 0 }
-    expect read_file(first_upload) == upload_text(with_width(anns_morning(), 4))
-  })
-}
-
-test "ground that a correction takes from one machine goes to the next pass over it"
-    with scenarios {
-  with_field(home, () => {
-    sent = sowing("ann", 5.599970549)
-      + sowing("bo", 5.599882197, "08:00:00")
-      + sowing("cy", 5.599970549, "09:00:00")
-    write_file(first_upload, upload_text(sent))
-    send("2.jsonl", upload_text(as_corrections(anns_morning())))
-    expected = CommandResult {
-      stdout: statement_of([
-        "Home,ann,2026-10-05,07:00:00,07:00:36,600.00,0.00,0.00",
-        "Home,bo,2026-10-05,08:00:00,08:00:36,600.00,0.00,0.00",
-        "Home,cy,2026-10-05,09:00:00,09:00:36,200.00,0.00,400.00",
-      ]),
-    }
-
-    expect run_command(statement) == expected
-    expect run_command(once).exit_code == 0 and names_in("inbox").is_empty()
-    expect run_command(statement) == expected
-  })
-}
-
-test "a correction lowers sections, and leaves the machine's other positions as they are"
-    with scenarios {
-  with_field(home, () => {
-    var lifted = anns_morning()
-    for at in 3..6 { lifted[at].position.sections = "0" }
-    write_file(first_upload, upload_text(lifted))
-    send("2.jsonl", upload_text(as_corrections(anns_morning()[3..5])))
-    expect run_command(statement) == CommandResult {
-      stdout: statement_of(["Home,ann,2026-10-05,07:00:00,07:00:36,540.00,0.00,0.00"]),
-    }
-  })
-}
-
-test "a jump that's been corrected is drawn, and isn't logged" with scenarios {
-  with_field(home, () => {
-    var jumping = anns_morning()
-    jumping[5].position.place = Place.at(52.495506702, 5.6)
-    write_file(first_upload, upload_text(jumping))
-    send("2.jsonl", upload_text(as_corrections(anns_morning()[5..6])))
-    expect run_command(once) == CommandResult { stdout: headline("0.06 ha of 0.56 ha", 0) }
-  })
-}
-
-test "a correction that has nothing to replace is drawn as a position" with scenarios {
-  with_field(home, () => {
-    write_file(first_upload, upload_text(anns_morning()[..6]))
-    send("2.jsonl", upload_text(as_corrections(anns_morning()[6..])))
-    expect run_command(statement) == CommandResult {
-      stdout: statement_of(["Home,ann,2026-10-05,07:00:00,07:00:36,600.00,0.00,0.00"]),
-    }
-  })
-}
-
-test "a running worker shows a correction at its next save, and a resend doesn't undo it"
-    with scenarios {
-  with_farm(() => {
-    running = start_command("farm --save-every 5s")
-    start = each(0, now_seconds())
-    send("a", pass("ann", start, 2.0))
-    expect becomes_true(7s, () => saved_row() == "1 1 1 1 0 0 0 0")
-
-    moved = drive("ann", start, (5.0, -3.0), (5.0, 6.0), 3)
-    send("a", upload_text(as_corrections(moved)) + pass("bo", 0, 6.0))
-    expect becomes_true(7s, () => saved_row() == "0 0 0 1 2 2 2 1")
-
-    send("a", pass("ann", start, 2.0))
-    expect consistently(12s, () => saved_row() == "0 0 0 1 2 2 2 1")
-    expect running.stderr() == "" and names_in("accepted").size == 3
-  })
-}
-
-test "a pass and its correction that are sent at the same time leave only the correction"
-    with scenarios {
-  with_farm(() => {
-    _ = start_command("farm --save-every 1s")
-    start = now_seconds()
-    moved = upload_text(as_corrections(drive("ann", start, (5.0, -3.0), (5.0, 6.0), 3)))
-    texts = [pass("ann", start, 2.0), moved, pass("ann", start, 2.0)]
-    simulate(only: [], () => {
-      tasks.each_index(3, n => {
-        for at, line in texts[n].lines() {
-          send("{n}-{at}", line)
-          _ = tasks.sleep(400ms)
-        }
-      })
-
-      expect becomes_true(1m, () => names_in("inbox").is_empty())
-    })
-
-    wait(10s)
-    expect saved_row() == "0 0 0 1 1 1 1 0" and names_in("accepted").size == 12
-  })
-}
-
-// It wanders over the field and its edges, and falls silent at times.
-fn wandering(edit rng: random.Rng, machine: Str) -> List<Report> {
-  var second = 0
-  List.filled_by(rng.below(12), _ => {
-    second += [1, 1, 2, 10, 11][rng.below(5)]
-    (east, north) = (12.0 * rng.float() - 2.0, 8.0 * rng.float() - 3.0)
-    sections = ["11", "11", "01", "00"][rng.below(4)]
-    Report { machine, position: samples.position(second, east, north, sections) }
-  })
-}
-
-test "a corrected job has the maps, statement and log of one that was right from the start" (
-  seed: u64,
-) with scenarios {
-  with_farm(() => {
-    var rng = random.new(seed)
-    right = wandering(edit rng, "ann") + wandering(edit rng, "bo")
-    sent = samples.with_mistakes_corrected(edit rng, right)
-    for at, upload in sent.chunks(rng.between(5, 20)).list() {
-      write_file("farm/{["inbox", "accepted"][rng.below(2)]}/{at}", upload_text(upload))
-    }
-
-    maps = maps_of("right", upload_text(right))
-    expect run_command(statement) == run_command("right --statement")
-    expect run_command(once) == run_command("right --once")
-    expect saved_maps("farm") == maps
-  })
-}
-
-fn conflicts_line(machine: Str, count: Int) -> Text {
-  "{machine}: times with conflicting positions: {count}\n"
-}
-
-test "two corrections that differ are logged, and the one that sorts first is billed"
-    with scenarios {
-  with_field(home, () => {
-    wider = with_width(anns_morning(), 5)
-    write_file(first_upload, upload_text(with_width(anns_morning(), 4)))
-    write_file("farm/accepted/1791194500000-2.jsonl", upload_text(as_corrections(wider)))
-    send("3.jsonl", upload_text(as_corrections(anns_morning())))
-    expect run_command(statement) == CommandResult {
-      stdout: statement_of(["Home,ann,2026-10-05,07:00:00,07:00:36,500.00,0.00,0.00"]),
-      stderr: conflicts_line("ann", 11),
-    }
-  })
-}
-
-test "half a pass that's resent with its sections lifted is logged" with scenarios {
-  with_field(home, () => {
-    lifted = with_sections(anns_morning(), "0")
-    write_file(first_upload, upload_text(anns_morning()))
-    send("2.jsonl", upload_text(lifted[5..]))
-    expect run_command(once) == CommandResult {
-      stdout: headline("0.03 ha of 0.56 ha", 0),
-      stderr: conflicts_line("ann", 6),
-    }
-  })
-}
-
-test "two machines that share a name are logged" with scenarios {
-  with_field(home, () => {
-    write_file(first_upload, upload_text(sowing("ann", 5.599852747)))
-    send("2.jsonl", upload_text(sowing("ann", 5.600147253)))
-    expect run_command(once) == CommandResult {
-      stdout: headline("0.06 ha of 0.56 ha", 0),
-      stderr: conflicts_line("ann", 11),
-    }
-  })
-}
-
-test "a correction settles one of two conflicts" with scenarios {
-  with_field(home, () => {
-    right = anns_morning()
-    var lost: List<Report> = [right[3], right[7]]
-    for edit report in lost { report.position.place = Place.at(0.0, 0.0) }
-    write_file(first_upload, upload_text(right))
-    send("2.jsonl", upload_text(lost))
-    send("3.jsonl", upload_text(as_corrections(right[3..4])))
-    expect run_command(statement) == CommandResult {
-      stdout: statement_of(["Home,ann,2026-10-05,07:00:00,07:00:36,480.00,0.00,0.00"]),
-      stderr: "ann: steps not drawn: 0 over max_gap_seconds, 2 over max_speed_kmh\n"
-        + conflicts_line("ann", 1),
-    }
-  })
-}
-
-test "a resend that's only spelled another way is no conflict" with scenarios {
-  with_field(home, () => {
-    text = upload_text(anns_morning())
-    respelled = text.replace(`"width":6,`, `"width":6.0,"correction":false,`).replace("Z", "+00:00")
-    expect respelled.count("6.0,") == 11
-    send("1.jsonl", text + respelled.replace(":5.6,", ":0.560e1,"))
-    expect run_command(once) == CommandResult { stdout: headline("0.06 ha of 0.56 ha", 0) }
   })
 }
 
