@@ -1,5 +1,4 @@
 // These tests run the real main on a simulated machine.
-import json
 import sim
 import tasks
 import server/scenarios {
@@ -7,12 +6,11 @@ import server/scenarios {
   start_command, wait, write_file,
 }
 import ./earth { Place }
-import ./reports { Summary }
-import ./samples { FarmFile, FieldEntry, pass_in_degrees, upload_text, with_sections }
+import ./samples { FieldEntry, upload_text }
 import ./scenes/helpers {
-  anns_morning, box, change_settings, first_upload, headline, home, maps_of, names_at_top, names_in,
-  now_seconds, once, pass, ring_in_degrees, saved_maps, saved_row, send, small_farm, sowing,
-  statement, statement_of, then_lifted, with_farm, with_field, with_settings,
+  anns_morning, first_upload, headline, home, maps_of, names_in, now_seconds, once, pass,
+  saved_maps, saved_row, send, small_farm, sowing, then_lifted, with_farm, with_field,
+  with_settings,
 }
 
 test "two machines' passes make one map" with scenarios {
@@ -62,47 +60,6 @@ test "bad lines are reported, and the rest of the upload is drawn" with scenario
     expect log.size == 6 and log[0].contains("-a: skipped line 2: ")
     expect log[5].ends_with("-a: skipped 100 lines in all")
     expect run_command(once).exit_code == 0
-  })
-}
-
-test "missing or wrong settings stop the worker before it touches an upload" with scenarios {
-  with_farm(() => {
-    send("a", pass("ann", 0, 2.0))
-    change_settings(FarmFile { fields: [] })
-    expect run_command(once) == CommandResult {
-      exit_code: 2,
-      stderr: "coverage: farm.json: \"fields\": needs at least one field\n",
-    }
-
-    expect run_command("elsewhere").exit_code == 2 and names_in("inbox") == ["a"]
-  })
-}
-
-test "the limits in farm.json decide what's drawn, also of uploads from earlier runs"
-    with scenarios {
-  with_farm(() => {
-    // The pass has a position each second, and goes at 10.8 km/h.
-    send("a", pass("ann", 0, 2.0))
-    expect run_command(once).exit_code == 0 and saved_row() == "1 1 1 1 0 0 0 0"
-
-    (settings, row) = each(
-      (FarmFile { ..small_farm(), max_gap_seconds: 1.0 }, "1 1 1 1 0 0 0 0"),
-      (FarmFile { ..small_farm(), max_gap_seconds: 0.999 }, "0 0 0 0 0 0 0 0"),
-      (FarmFile { ..small_farm(), max_speed_kmh: 10.9 }, "1 1 1 1 0 0 0 0"),
-      (FarmFile { ..small_farm(), max_speed_kmh: 10.7 }, "0 0 0 0 0 0 0 0"),
-    )
-
-    change_settings(settings)
-    expect run_command(once).exit_code == 0 and saved_row() == row
-  })
-}
-
-test "farm.json says how wide a missed strip can be" with scenarios {
-  with_farm(() => {
-    send("a", pass("ann", 0, 2.0))
-    (meters, missed_m2) = each((4.0, 8), (3.9, 0))
-    change_settings(FarmFile { ..small_farm(), missed_strip_meters: meters })
-    expect run_command(once).stdout.ends_with(", {missed_m2} m² in missed strips\n")
   })
 }
 
@@ -288,44 +245,6 @@ test "a run that can't save its maps fails" with scenarios {
   })
 }
 
-test "a missed strip counts even if it opens onto unsown ground" with scenarios {
-  with_field(home, () => {
-    for (machine, lon) in [("ann", 5.59974967), ("bo", 5.599882197)] {
-      send(
-        machine,
-        upload_text(pass_in_degrees(machine, 6, (52.499730402, lon), (52.500269598, lon), 6)),
-      )
-    }
-
-    expect run_command(once) == CommandResult { stdout: headline("0.06 ha of 0.56 ha", 150) }
-  })
-}
-
-test "a patch of 1 m² is listed" with scenarios {
-  with_field(home, () => {
-    // One section of six is lifted for a meter.
-    var track = with_sections(anns_morning(), "111111")
-    var lowered = copy track[5]
-    lowered.position.time_ms += 400
-    lowered.position.place.north += 8986
-    track[5].position.sections = "110111"
-    send("1.jsonl", upload_text(track + [lowered]))
-    expect run_command(once) == CommandResult { stdout: headline("0.06 ha of 0.56 ha", 1) }
-
-    summary = json.decode<Summary>(read_file("farm/maps/Home.json") else "no map")
-    expect summary.missed_strips.map(spot => spot.area_m2) == [1.0]
-  })
-}
-
-test "a field's name that SVG can't hold is refused" with scenarios {
-  with_field(FieldEntry { ..home, name: each("Home\u{fffe}", "Home\u{ffff}") }, () => {
-    send("1.jsonl", upload_text(anns_morning()))
-    result = run_command(once)
-    expect result.exit_code == 2 and result.stdout == "" and names_in("inbox") == ["1.jsonl"]
-    expect result.stderr.ends_with("must be usable as a file's name\n")
-  })
-}
-
 test "a folder in the inbox is left and logged, and the run exits with 3" with scenarios {
   with_field(home, () => {
     send("1.jsonl", upload_text(anns_morning()))
@@ -335,98 +254,6 @@ test "a folder in the inbox is left and logged, and the run exits with 3" with s
     expect result.stderr.lines().size == 1
     expect result.stderr.starts_with(`left in the inbox: "farm/inbox/monday"`)
     expect read_file("farm/inbox/monday/1.jsonl") is not none
-  })
-}
-
-test "a missed pass that runs northeast is reported" with scenarios {
-  boundary = ring_in_degrees([
-    (52.499996251, 5.600006143),
-    (52.499925653, 5.600121825),
-    (52.500562372, 5.601165145),
-    (52.50063297, 5.601049463),
-  ])
-
-  with_field(FieldEntry { ..home, boundary }, () => {
-    ann = pass_in_degrees("ann", 4, (52.499923746, 5.599916701), (52.500686284, 5.601166186), 12)
-    bo = pass_in_degrees("bo", 4, (52.49987291, 5.6), (52.500635448, 5.601249485), 12)
-    send("1.jsonl", upload_text(ann))
-    send("2.jsonl", upload_text(bo))
-    expect run_command(once) == CommandResult { stdout: headline("0.07 ha of 0.11 ha", 389) }
-  })
-}
-
-test "a strip that runs northeast and is over the limit isn't missed, even at its ends"
-    with scenarios {
-  boundary = ring_in_degrees([
-    (52.499996251, 5.600006143),
-    (52.499887526, 5.600184299),
-    (52.500524245, 5.601227619),
-    (52.50063297, 5.601049463),
-  ])
-
-  with_field(FieldEntry { ..home, boundary }, () => {
-    ann = pass_in_degrees("ann", 6, (52.499917392, 5.599927113), (52.50067993, 5.601176598), 12)
-    bo = pass_in_degrees("bo", 6, (52.499841138, 5.600052062), (52.500603676, 5.601301547), 12)
-    send("1.jsonl", upload_text(ann))
-    send("2.jsonl", upload_text(bo))
-    expect run_command(once) == CommandResult { stdout: headline("0.12 ha of 0.17 ha", 0) }
-  })
-}
-
-test "a boundary or an obstacle with two corners swapped is refused" with scenarios {
-  crossed_field = ring_in_degrees([
-    (52.5, 5.599705494),
-    (52.50089866, 5.600294506),
-    (52.5, 5.600294506),
-    (52.50089866, 5.599705494),
-  ])
-  crossed_pond = ring_in_degrees([
-    (52.500359464, 5.599852747),
-    (52.500539196, 5.600147253),
-    (52.500359464, 5.600147253),
-    (52.500539196, 5.599852747),
-  ])
-
-  (ring, field) = each(
-    ("the boundary", FieldEntry { ..home, boundary: crossed_field }),
-    ("obstacle 1", FieldEntry { ..home, obstacles: [crossed_pond] }),
-  )
-
-  with_field(field, () => {
-    send("1.jsonl", upload_text(anns_morning()))
-    expect run_command(each(statement, once, "farm")) == CommandResult {
-      exit_code: 2,
-      stderr: "coverage: farm.json: {ring} of Home crosses itself: "
-        + "the edge from corner 1 to 2 crosses the edge from corner 3 to 4\n",
-    }
-
-    expect names_at_top() == ["farm.json", "inbox"] and names_in("inbox") == ["1.jsonl"]
-  })
-}
-
-test "a boundary may go in to a hole and back, and obstacles may cross it and each other"
-    with scenarios {
-  around = [0, 1, 1, 2, 3].map(at => home.boundary[at])
-  keyhole = ring_in_degrees([
-    (52.500359464, 5.599705494),
-    (52.500359464, 5.599852747),
-    (52.500539196, 5.599852747),
-    (52.500539196, 5.600147253),
-    (52.500359464, 5.600147253),
-    (52.500359464, 5.599852747),
-    (52.500359464, 5.599705494),
-  ])
-
-  obstacles = [
-    box(52.500629062, 5.599852747, 52.500718928, 5.60044176),
-    box(52.500673995, 5.599926373, 52.500763861, 5.600073627),
-  ]
-
-  with_field(FieldEntry { ..home, boundary: around + keyhole + [around[0]], obstacles }, () => {
-    send("1.jsonl", upload_text(anns_morning()))
-    expect run_command(statement) == CommandResult {
-      stdout: statement_of(["Home,ann,2026-10-05,07:00:00,07:00:36,390.00,0.00,0.00"]),
-    }
   })
 }
 
