@@ -10,7 +10,7 @@ import ../positions { Report }
 import ../samples { as_corrections, drive, upload_text, with_width }
 import ./helpers {
   anns_morning, first_upload, headline, home, maps_of, names_in, now_seconds, once, pass,
-  saved_maps, saved_row, send, sowing, statement, statement_of, with_farm, with_field,
+  saved_maps, saved_row, send, sowing, statement, statement_of, undrawn_line, with_farm, with_field,
 }
 
 test "a pass that's sent again wider counts only if it's marked as a correction" with scenarios {
@@ -77,6 +77,17 @@ test "a correction that has nothing to replace is drawn as a position" with scen
     send("2.jsonl", upload_text(as_corrections(anns_morning()[6..])))
     expect run_command(statement) == CommandResult {
       stdout: statement_of(["Home,ann,2026-10-05,07:00:00,07:00:36,600.00,0.00,0.00"]),
+    }
+  })
+}
+
+test "a correction can't mend a wrong time, and counts as a second pass" with scenarios {
+  with_field(home, () => {
+    write_file(first_upload, upload_text(anns_morning()))
+    send("2.jsonl", upload_text(as_corrections(sowing("ann", 5.6, "08:00:00"))))
+    expect run_command(statement) == CommandResult {
+      stdout: statement_of(["Home,ann,2026-10-05,07:00:00,08:00:36,600.00,600.00,0.00"]),
+      stderr: undrawn_line("ann", gaps: 1, jumps: 0),
     }
   })
 }

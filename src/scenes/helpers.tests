@@ -115,3 +115,7 @@ pub fn statement_of(rows: [Str]) -> Text {
   header = "field,machine,date,first,last,sown_m2,over_own_m2,over_others_m2\n"
   header + rows.map(row => "{row}\n").join("")
 }
+
+pub fn undrawn_line(machine: Str, gaps: Int, jumps: Int) -> Text {
+  "{machine}: steps not drawn: {gaps} over max_gap_seconds, {jumps} over max_speed_kmh\n"
+}

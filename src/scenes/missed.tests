@@ -4,8 +4,8 @@ import server/scenarios { CommandResult, read_file, run_command }
 import ../reports { Summary }
 import ../samples { FarmFile, FieldEntry, pass_in_degrees, upload_text, with_sections }
 import ./helpers {
-  anns_morning, change_settings, headline, home, once, pass, ring_in_degrees, send, small_farm,
-  with_farm, with_field,
+  anns_morning, box, change_settings, headline, home, once, pass, ring_in_degrees, send, small_farm,
+  sowing, with_farm, with_field, with_settings,
 }
 
 test "farm.json says how wide a missed strip can be" with scenarios {
@@ -14,6 +14,15 @@ test "farm.json says how wide a missed strip can be" with scenarios {
     (meters, missed_m2) = each((4.0, 8), (3.9, 0))
     change_settings(FarmFile { ..small_farm(), missed_strip_meters: meters })
     expect run_command(once).stdout.ends_with(", {missed_m2} m² in missed strips\n")
+  })
+}
+
+test "finer cells and a wider limit find a missed strip of 7.75 m" with scenarios {
+  field = FieldEntry { ..home, boundary: box(52.5, 5.599705494, 52.50089866, 5.600294506) }
+  with_settings(FarmFile { cell_meters: 0.25, missed_strip_meters: 8.0, fields: [field] }, () => {
+    send("1.jsonl", upload_text(sowing("ann", 5.599896923)))
+    send("2.jsonl", upload_text(sowing("bo", 5.600099396)))
+    expect run_command(once) == CommandResult { stdout: headline("0.12 ha of 0.40 ha", 775) }
   })
 }
 

@@ -1,9 +1,11 @@
 // What farm.json decides, and when it's refused.
-import server/scenarios { CommandResult, run_command }
+import json
+import server/scenarios { CommandResult, run_command, write_file }
 import ../samples { FarmFile, FieldEntry, upload_text }
 import ./helpers {
   anns_morning, box, change_settings, home, names_at_top, names_in, once, pass, ring_in_degrees,
-  saved_row, send, small_farm, statement, statement_of, with_farm, with_field,
+  saved_row, send, small_farm, sowing, statement, statement_of, undrawn_line, with_farm, with_field,
+  with_settings,
 }
 
 test "the limits in farm.json decide what's drawn, also of uploads from earlier runs"
@@ -22,6 +24,41 @@ test "the limits in farm.json decide what's drawn, also of uploads from earlier 
 
     change_settings(settings)
     expect run_command(once).exit_code == 0 and saved_row() == row
+  })
+}
+
+test "a statement bills a gap of just the limit in farm.json, and logs a longer one"
+    with scenarios {
+  with_settings(FarmFile { max_gap_seconds: 12.0, fields: [home] }, () => {
+    send("1.jsonl", upload_text([0, 3, 4, 8, 9, 10].map(at => anns_morning()[at])))
+    expect run_command(statement) == CommandResult {
+      stdout: statement_of(["Home,ann,2026-10-05,07:00:00,07:00:36,360.00,0.00,0.00"]),
+      stderr: undrawn_line("ann", gaps: 1, jumps: 0),
+    }
+  })
+}
+
+test "a statement logs a pass that's over the top speed in farm.json, and doesn't bill it"
+    with scenarios {
+  with_settings(FarmFile { max_speed_kmh: 10.0, fields: [home] }, () => {
+    // Ann goes at 9 km/h, and Bo at 12.
+    var hurried = sowing("bo", 5.600147253)
+    for at, edit report in hurried { report.position.time_ms -= at * 1000 }
+    send("1.jsonl", upload_text(anns_morning()))
+    send("2.jsonl", upload_text(hurried))
+    expect run_command(statement) == CommandResult {
+      stdout: statement_of(["Home,ann,2026-10-05,07:00:00,07:00:36,600.00,0.00,0.00"]),
+      stderr: undrawn_line("bo", gaps: 0, jumps: 10),
+    }
+  })
+}
+
+test "a misspelled setting is refused" with scenarios {
+  with_field(home, () => {
+    write_file("farm/farm.json", json.object().put("max_gap", 12).put("fields", [home]).finish())
+    send("1.jsonl", upload_text(anns_morning()))
+    result = run_command(once)
+    expect result.exit_code == 2 and result.stdout == "" and result.stderr.contains("max_gap")
   })
 }
 
@@ -75,6 +112,27 @@ test "a boundary or an obstacle with two corners swapped is refused" with scenar
     }
 
     expect names_at_top() == ["farm.json", "inbox"] and names_in("inbox") == ["1.jsonl"]
+  })
+}
+
+test "a boundary may pass through itself exactly at a corner, and both its loops are inside"
+    with scenarios {
+  boundary = ring_in_degrees([
+    (52.5, 5.599705494),
+    (52.5, 5.6),
+    (52.50044933, 5.6),
+    (52.50089866, 5.6),
+    (52.50089866, 5.600294506),
+    (52.50044933, 5.600294506),
+    (52.50044933, 5.6),
+    (52.50044933, 5.599705494),
+  ])
+
+  with_field(FieldEntry { ..home, boundary }, () => {
+    send("1.jsonl", upload_text(anns_morning()))
+    expect run_command(statement) == CommandResult {
+      stdout: statement_of(["Home,ann,2026-10-05,07:00:00,07:00:36,300.00,0.00,0.00"]),
+    }
   })
 }
 

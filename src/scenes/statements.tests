@@ -7,8 +7,9 @@ import server/scenarios {
 }
 import ../samples { FarmFile, FieldEntry, upload_text, with_sections }
 import ./helpers {
-  anns_morning, box, change_settings, home, names_at_top, names_in, once, pass, saved_row, send,
-  sowing, statement, statement_of, then_lifted, with_farm, with_field, with_settings,
+  anns_morning, box, change_settings, first_upload, home, names_at_top, names_in, once, pass,
+  saved_row, send, sowing, statement, statement_of, then_lifted, undrawn_line, with_farm,
+  with_field, with_settings,
 }
 
 test "a statement has a row for each machine and date" with scenarios {
@@ -90,7 +91,7 @@ test "a statement goes by the fields' order, and leaves out obstacles, gaps and 
     send("1.jsonl", upload_text(anns_morning()[..6] + anns_morning()[8..]))
     lifted = with_sections(sowing("bo", 5.600147253, "08:00:00"), "0")
     send("2.jsonl", upload_text(lifted))
-    gap = "ann: steps not drawn: 1 over max_gap_seconds, 0 over max_speed_kmh\n"
+    gap = undrawn_line("ann", gaps: 1, jumps: 0)
     expect run_command(statement) == CommandResult {
       stdout: statement_of([
         "West,ann,2026-10-05,07:00:00,07:00:36,250.00,0.00,0.00",
@@ -101,6 +102,22 @@ test "a statement goes by the fields' order, and leaves out obstacles, gaps and 
 
     expect run_command("{statement} --from 2026-10-06")
       == CommandResult { stdout: statement_of([]), stderr: gap }
+  })
+}
+
+test "sections go from the driver's left, whichever way a pass runs along the boundary"
+    with scenarios {
+  boundary = box(52.499820268, 5.6, 52.501078392, 5.600294506)
+  with_field(FieldEntry { ..home, boundary }, () => {
+    southward = sowing("bo", 5.6, "08:00:00", is_southward: true)
+    send("1.jsonl", upload_text(with_sections(anns_morning(), "110")))
+    send("2.jsonl", upload_text(with_sections(southward, "110")))
+    expect run_command(statement) == CommandResult {
+      stdout: statement_of([
+        "Home,ann,2026-10-05,07:00:00,07:00:36,100.00,0.00,0.00",
+        "Home,bo,2026-10-05,08:00:00,08:00:36,200.00,0.00,100.00",
+      ]),
+    }
   })
 }
 
@@ -158,6 +175,19 @@ test "a statement prints nothing if an accepted upload can't be read" with scena
     main_host().edit_disk(disk => { disk.denied = ["farm/accepted/a"] })
     result = run_command(statement)
     expect result.exit_code == 1 and result.stdout == "" and result.stderr.contains("accepted/a")
+  })
+}
+
+test "an accepted upload that's cut off leaves the bill short, with exit code 0" with scenarios {
+  with_field(home, () => {
+    write_file(
+      first_upload,
+      upload_text(anns_morning()[..6]) + `{"machine":"ann","width":6,"sections":"1`,
+    )
+    send(".2.jsonl", upload_text(sowing("bo", 5.600147253)))
+    result = run_command(statement)
+    expect result.exit_code == 0 and result.stderr.contains("1.jsonl: skipped line 7: ")
+    expect result.stdout == statement_of(["Home,ann,2026-10-05,07:00:00,07:00:16,300.00,0.00,0.00"])
   })
 }
 

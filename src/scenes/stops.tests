@@ -3,7 +3,7 @@
 import server/scenarios { CommandResult, read_file, run_command }
 import ../positions { Position, Report }
 import ../samples { FieldEntry, place, rectangle, upload_text }
-import ./helpers { headline, home, once, send, with_field }
+import ./helpers { headline, home, once, send, undrawn_line, with_field }
 
 type Spot = (F64, F64)
 
@@ -79,7 +79,7 @@ test "a neighbor who crosses a stop makes a second pass, and no more" with scena
 
 test "a pass with a stop still isn't drawn across a long gap" with scenarios {
   pass = pass_with_stop()
-  log = "ann: steps not drawn: 1 over max_gap_seconds, 0 over max_speed_kmh\n"
+  log = undrawn_line("ann", gaps: 1, jumps: 0)
   expect_map([pass[..4] + pass[14..]], "0.04", 0, log)
 }
 

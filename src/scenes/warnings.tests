@@ -6,7 +6,7 @@ import ../positions { Report }
 import ../samples { as_corrections, pass_in_degrees, upload_text, with_sections, with_width }
 import ./helpers {
   anns_morning, first_upload, headline, home, once, send, sowing, statement, statement_of,
-  with_farm, with_field,
+  undrawn_line, with_farm, with_field,
 }
 
 test "steps that are over the gap limit or the top speed are counted and logged" with scenarios {
@@ -17,8 +17,7 @@ test "steps that are over the gap limit or the top speed are counted and logged"
     send("2.jsonl", upload_text(jumping))
     expect run_command(once) == CommandResult {
       stdout: headline("0.05 ha of 0.56 ha", 0),
-      stderr: "ann: steps not drawn: 3 over max_gap_seconds, 0 over max_speed_kmh\n"
-        + "bo: steps not drawn: 0 over max_gap_seconds, 2 over max_speed_kmh\n",
+      stderr: undrawn_line("ann", gaps: 3, jumps: 0) + undrawn_line("bo", gaps: 0, jumps: 2),
     }
   })
 }
@@ -74,8 +73,7 @@ test "a correction settles one of two conflicts" with scenarios {
     send("3.jsonl", upload_text(as_corrections(right[3..4])))
     expect run_command(statement) == CommandResult {
       stdout: statement_of(["Home,ann,2026-10-05,07:00:00,07:00:36,480.00,0.00,0.00"]),
-      stderr: "ann: steps not drawn: 0 over max_gap_seconds, 2 over max_speed_kmh\n"
-        + conflicts_line("ann", 1),
+      stderr: undrawn_line("ann", gaps: 0, jumps: 2) + conflicts_line("ann", 1),
     }
   })
 }
@@ -170,9 +168,7 @@ fn log_lines(earlier: [Sent], received: [Sent]) -> Text {
   for machine in machines {
     (gaps, jumps) = undrawn_steps(machine, received)
     if (gaps, jumps) == undrawn_steps(machine, earlier) { continue }
-    lines.add(
-      "{machine}: steps not drawn: {gaps} over max_gap_seconds, {jumps} over max_speed_kmh\n"
-    )
+    lines.add(undrawn_line(machine, gaps, jumps))
   }
 
   for machine in machines {
