@@ -1,5 +1,5 @@
 import random
-import ./samples { drive, plot, position, strips_of }
+import ./samples { drive, plot, position, strips_of, wandering }
 import ./shapes { Point }
 
 fn counts(map: FieldMap) -> List<u32> {
@@ -97,12 +97,14 @@ test "in any order, and with resends, the counts are those of a plain model" (se
   // The machines wander around the point where four tiles meet, and over the field's edges.
   var sent = List<Report>(), expected = List.filled(140 * 140, u32(0))
   for machine in ["ann", "bo", "cy"] {
-    var second = 0
-    track = List.filled_by(12, _ => {
-      second += [1, 2, 5, 10, 11][rng.below(5)]
-      sections = ["111", "101", "011", "000"][rng.below(4)]
-      position(second, 115.0 + 30.0 * rng.float(), 25.0 - 30.0 * rng.float(), sections)
-    })
+    track = wandering(
+      edit rng,
+      12,
+      from: (115.0, 25.0),
+      to: (145.0, -5.0),
+      pauses: [1, 2, 5, 10, 11],
+      sections: ["111", "101", "011", "000"],
+    )
 
     for it in track {
       sent.grow_by(1 + rng.below(2), Report { machine, position: it })

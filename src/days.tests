@@ -2,7 +2,7 @@ import random
 import time
 import ./coverage { Coverage }
 import ./positions { Position, Report }
-import ./samples { drive, one_field, plot, position, rectangle, ring, strips_of }
+import ./samples { drive, one_field, plot, rectangle, ring, strips_of, wandering }
 import ./shapes { Point }
 import ./surveys { Survey }
 
@@ -90,16 +90,6 @@ fn model(settings: Farm, tracks: [List<Position>]) -> List<Day> {
   days.sorted_by(it => (it.machine[..], it.number))
 }
 
-// It wanders over the field and its edges, mostly around midnights, and falls silent at times.
-fn wandering(edit rng: random.Rng, midnight: Int) -> List<Position> {
-  var second = midnight - 12
-  List.filled_by(rng.below(14), _ => {
-    second += [1, 1, 2, 2, 10, 11, 86_390][rng.below(7)]
-    sections = ["111", "101", "011", "000"][rng.below(4)]
-    position(second, 24.0 * rng.float() - 4.0, 24.0 * rng.float() - 4.0, sections)
-  })
-}
-
 test "in any order, and with resends, the days are a plain model's, and add up to the map" (
   seed: u64,
 ) {
@@ -107,7 +97,20 @@ test "in any order, and with resends, the days are a plain model's, and add up t
   boundary = ring([(0.0, 0.0), (2.0, 16.0), (9.0, 11.0), (16.0, 15.0), (14.0, 1.0)])
   var settings = one_field(boundary, [rectangle(5.0, -2.0, 8.0, 6.0)]).parsed()
   settings.utc_offset = 1m * rng.between(-840, 840)
-  tracks = names.map(_ => wandering(edit rng, -settings.utc_offset.seconds()))
+
+  // They wander over the field and its edges, mostly around midnights, and fall silent at times.
+  tracks = names.map(_ => {
+    count = rng.below(14)
+    wandering(
+      edit rng,
+      count,
+      from: (-4.0, -4.0),
+      to: (20.0, 20.0),
+      pauses: [1, 1, 2, 2, 10, 11, 86_390],
+      sections: ["111", "101", "011", "000"],
+      start: -settings.utc_offset.seconds() - 12,
+    )
+  })
 
   var sent = List<Report>()
   for at, track in tracks {

@@ -1,11 +1,7 @@
 import system { FakeDisk }
+import ./samples { make_folder }
 
 with Fs, Disk, FileInfo, FileControl = FakeDisk.new()
-
-fn farm() -> Folder {
-  for name in ["accepted", "inbox"] { io.make_folders("farm/{name}") }
-  Folder.at("farm")
-}
 
 // Puts an upload in the inbox, and returns it as it's listed.
 fn send(folder: Folder, text: Str) -> io.Entry {
@@ -14,7 +10,7 @@ fn send(folder: Folder, text: Str) -> io.Entry {
 }
 
 test "an upload never takes the place of an earlier one, even if the clock was set back" {
-  folder = farm()
+  folder = make_folder()
   upload = send(folder, "new")
   now = Clock.now().ms()
   for stamp in now..now + 500 { Fs.files["farm/accepted/{stamp}-a"] = copy "old".bytes }
@@ -25,7 +21,7 @@ test "an upload never takes the place of an earlier one, even if the clock was s
 }
 
 test "an upload that has changed since it was listed waits for the next look" {
-  folder = farm()
+  folder = make_folder()
   listed = send(folder, "half")
   whole = send(folder, "half, and the rest")
   expect folder.accept(listed) fails io.Error { reason: :changed, .. }

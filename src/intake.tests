@@ -1,7 +1,7 @@
 import file_details
 import system { FakeDisk }
 import ./lanes { Lanes }
-import ./samples { drive, upload_text }
+import ./samples { drive, make_folder, upload_text }
 
 with Fs, Disk, FileInfo, FileControl = FakeDisk.new(), Batches = Lanes.new()
 
@@ -23,15 +23,11 @@ fn ten_minutes(machine: Str, ago: Duration) -> Text {
   upload_text(drive(machine, start, (0.0, 0.0), (0.0, 600.0), 600))
 }
 
-fn send(name: Str, text: Str) {
-  for folder in ["accepted", "inbox"] { io.make_folders("farm/{folder}") }
-  io.save("farm/inbox/{name}", text)
-}
-
 // Takes in these uploads while nothing is drawn, and returns whether they were whole.
 fn take_in_all(texts: [Text]) -> Bool {
-  for at, text in texts { send("{at}", text) }
-  run(Folder.at("farm"), Options { once: true, live_within: 2m })
+  folder = make_folder()
+  for at, text in texts { io.save(folder.in_inbox("{at}"), text) }
+  run(folder, Options { once: true, live_within: 2m })
 }
 
 // The machine of each upload that comes through a lane, where each has this many positions.
@@ -141,8 +137,7 @@ fn times_logged(name: Str) -> Int {
 test "an upload's trouble holds up no other, is logged once, and ends when it's mended" (
   rounds: [([Sent; 4], Bool); 3],
 ) {
-  for name in ["accepted", "inbox"] { io.make_folders("farm/{name}") }
-  folder = Folder.at("farm")
+  folder = make_folder()
   end = Clock.now() + 30s
   var all_troubled = List<Text>()
   (_, _, drawn) = tasks.all(
@@ -188,8 +183,7 @@ test "a single run logs each upload that it leaves, and is whole only if it leav
   meddlings: [Meddling?; 3],
   moment: u8,
 ) {
-  for name in ["accepted", "inbox"] { io.make_folders("farm/{name}") }
-  folder = Folder.at("farm")
+  folder = make_folder()
   troubled = send_all(sent)
   var open_files = List<io.File>()
   for at, meddling in meddlings {
@@ -233,7 +227,7 @@ test "whatever is in the inbox is drawn, or else left and logged once, unless it
   things: [(Thing, Bool); 4],
   once: Bool,
 ) {
-  for name in ["accepted", "inbox"] { io.make_folders("farm/{name}") }
+  folder = make_folder()
   var uploads = List<Text>(), others = List<Text>()
   for at, (thing, is_hidden) in things {
     name = if is_hidden { ".{at}" } else { "{at}" }
@@ -242,7 +236,6 @@ test "whatever is in the inbox is drawn, or else left and logged once, unless it
     if thing is :upload { uploads.push(name) } else { others.push(name) }
   }
 
-  folder = Folder.at("farm")
   (is_whole, drawn) = tasks.all(
     () => tasks.limit_waits(5s, () => run(folder, Options { once, live_within: 2m })),
     () => machines_drawn(),

@@ -1,8 +1,10 @@
 // Places and positions for the tests, in meters from a point in the Netherlands.
+import io
 import json { Json }
 import random
 import ./earth { Offset, Place }
 import ./farm { Farm }
+import ./folders { Folder }
 import ./positions { Position, Report, Sections }
 import ./strips { Limits, Strip, Sweeper }
 
@@ -122,6 +124,27 @@ pub fn drive(
   })
 }
 
+// A track whose places are anywhere between two corners. The seconds before each position, and its
+// sections, are picked from these lists.
+pub fn wandering(
+  edit rng: random.Rng,
+  count: Size,
+  from: (F64, F64),
+  to: (F64, F64),
+  pauses: [Int],
+  sections: [Str],
+  start: Int = 0,
+) -> List<Position> {
+  var second = start
+  List.filled_by(count, _ => {
+    second += pauses[rng.below(pauses.size)]
+    lowered = sections[rng.below(sections.size)]
+    east = from.0 + (to.0 - from.0) * rng.float()
+    north = from.1 + (to.1 - from.1) * rng.float()
+    position(second, east, north, lowered)
+  })
+}
+
 // A straight pass in equal steps, between two places that are given as (latitude, longitude).
 pub fn pass_in_degrees(
   machine: Str,
@@ -159,4 +182,10 @@ pub fn upload_text(reports: [Report]) -> Text {
       (if position.is_ordinary { line } else { line.put("correction", true) }).finish() + "\n"
     })
     .join("")
+}
+
+// Makes the folder "farm" on the test's disk, with accepted/ and inbox/ in it.
+pub fn make_folder() -> Folder {
+  for name in ["accepted", "inbox"] { io.make_folders("farm/{name}") }
+  Folder.at("farm")
 }

@@ -107,8 +107,8 @@ fn apply(edit standing: Set<Strip>, changes: [Change]) {
   }
 }
 
-// A drive that wanders, crawls, stands and falls silent.
-fn wandering(edit rng: random.Rng, gap_seconds: Int) -> List<Position> {
+// A drive that winds, crawls, stands and falls silent.
+fn winding(edit rng: random.Rng, gap_seconds: Int) -> List<Position> {
   var drive = List<Position>(), second = 0, east = 0.0, north = 0.0, angle = 0.0, step = 0.0
   for _ in 0..80 {
     if rng.below(8) == 0 { step = [0.0, 0.15, 0.7, 1.2, 3.0, 100.0][rng.below(6)] }
@@ -145,7 +145,7 @@ test "any order of uploads, with resends and conflicts, leaves the whole track's
   drive = if each(false, true) {
     halting(edit rng, gap_seconds)
   } else {
-    wandering(edit rng, gap_seconds)
+    winding(edit rng, gap_seconds)
   }
 
   var sent = copy drive
@@ -169,7 +169,7 @@ test "any order of uploads, with resends and conflicts, leaves the whole track's
 
 test "a drive that's been corrected has the strips and undrawn steps of the right one" (seed: u64) {
   var rng = random.new(seed)
-  right = if each(false, true) { halting(edit rng, 10) } else { wandering(edit rng, 10) }
+  right = if each(false, true) { halting(edit rng, 10) } else { winding(edit rng, 10) }
   reports = right.map(it => Report { machine: "ann", position: it })
   sent = samples.with_mistakes_corrected(edit rng, reports)
 

@@ -1,7 +1,7 @@
 import random
 import sim
 import system { FakeDisk }
-import ./samples { drive, plot, upload_text }
+import ./samples { drive, make_folder, plot, upload_text }
 
 with Fs, Disk, FileInfo, FileControl = FakeDisk.new(),
   Maps = Board.new(plot(4.0, 4.0)),
@@ -21,12 +21,11 @@ test "uploads that wait together are drawn in each machine's order, whatever the
   }
 
   rng.shuffle(edit texts)
-  for name in ["accepted", "inbox"] { io.make_folders("farm/{name}") }
+  folder = make_folder()
   for at, text in texts {
     Fs.write_file("farm/{if is_restart { "accepted" } else { "inbox" }}/{at}", text)
   }
 
-  folder = Folder.at("farm")
   redraw_accepted(folder)
   _ = draw_uploads(folder, intake.Options { once: true, live_within: 2m })
 
@@ -50,12 +49,11 @@ test "uploads that wait together are drawn in one batch, as one upload would be"
   start = if is_live { Clock.now().seconds() } else { 0 }
   var sent = ["ann", "bo"].flat_map(machine => drive(machine, start, (0.0, 0.0), (0.0, 60.0), 19))
   rng.shuffle(edit sent)
-  for name in ["accepted", "inbox"] { io.make_folders("farm/{name}") }
+  folder = make_folder()
   for at, upload in sent.chunks(rng.between(1, 20)).list() {
     Fs.write_file("farm/{if is_restart { "accepted" } else { "inbox" }}/{at}", upload_text(upload))
   }
 
-  folder = Folder.at("farm")
   redraw_accepted(folder)
   _ = draw_uploads(folder, intake.Options { once: true, live_within: 2m })
   expect Maps.add.calls.map(call => call.args.reports.size) == [40]

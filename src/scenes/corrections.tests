@@ -7,7 +7,7 @@ import server/scenarios {
 }
 import ../earth { Place }
 import ../positions { Report }
-import ../samples { as_corrections, drive, upload_text, with_width }
+import ../samples { as_corrections, drive, upload_text, wandering, with_width }
 import ./helpers {
   anns_morning, first_upload, headline, home, maps_of, names_in, now_seconds, once, pass,
   saved_maps, saved_row, send, sowing, statement, statement_of, undrawn_line, with_farm, with_field,
@@ -133,23 +133,26 @@ test "a pass and its correction that are sent at the same time leave only the co
   })
 }
 
-// It wanders over the field and its edges, and falls silent at times.
-fn wandering(edit rng: random.Rng, machine: Str) -> List<Report> {
-  var second = 0
-  List.filled_by(rng.below(12), _ => {
-    second += [1, 1, 2, 10, 11][rng.below(5)]
-    (east, north) = (12.0 * rng.float() - 2.0, 8.0 * rng.float() - 3.0)
-    sections = ["11", "11", "01", "00"][rng.below(4)]
-    Report { machine, position: samples.position(second, east, north, sections) }
-  })
-}
-
 test "a corrected job has the maps, statement and log of one that was right from the start" (
   seed: u64,
 ) with scenarios {
   with_farm(() => {
     var rng = random.new(seed)
-    right = wandering(edit rng, "ann") + wandering(edit rng, "bo")
+
+    // They wander over the field and its edges, and fall silent at times.
+    right = ["ann", "bo"].flat_map(machine => {
+      count = rng.below(12)
+      track = wandering(
+        edit rng,
+        count,
+        from: (-2.0, -3.0),
+        to: (10.0, 5.0),
+        pauses: [1, 1, 2, 10, 11],
+        sections: ["11", "11", "01", "00"],
+      )
+      track.map(position => Report { machine, position })
+    })
+
     sent = samples.with_mistakes_corrected(edit rng, right)
     for at, upload in sent.chunks(rng.between(5, 20)).list() {
       write_file("farm/{["inbox", "accepted"][rng.below(2)]}/{at}", upload_text(upload))
