@@ -1,9 +1,22 @@
-# What the scripts about backlogs share. Places are in meters east and north of 0°, 0°.
+# What the scripts share. Places are in meters east and north of 0°, 0°, and times are in seconds
+# from 1 October 2026.
 export LC_ALL=C
 
-places='
+awk_functions='
   function place(x, y) { return sprintf("\"lat\":%.9f,\"lon\":%.9f", y / 110574.276, x / 111319.491) }
   function corner(x, y) { return "{" place(x, y) "}" }
+
+  # A field for farm.json.
+  function field(name, west, south, east, north) {
+    return sprintf("{\"name\":\"%s\",\"boundary\":[%s,%s,%s,%s]}", name,
+      corner(west, south), corner(west, north), corner(east, north), corner(east, south))
+  }
+
+  # A line of an upload.
+  function report(machine, s, where, width, sections) {
+    return sprintf("{\"machine\":\"%s\",\"time\":\"2026-10-%02dT%02d:%02d:%04.1fZ\",%s,\"width\":%d,\"sections\":\"%s\"}",
+      machine, 1 + s / 86400, s / 3600 % 24, s / 60 % 60, s % 60, where, width, sections)
+  }
 
   # Where a machine is after this many seconds, going up and down in passes of 400 m, 6 m apart.
   function sowing(s) { return place(3 + int(s / 200) * 6, 2 * (s % 400 < 200 ? s % 200 : 200 - s % 200)) }
@@ -11,20 +24,18 @@ places='
 
 # field NAME WEST EAST: prints a field for farm.json, which runs 400 m to the north.
 field() {
-  awk -v name="$1" -v west="$2" -v east="$3" "$places"'BEGIN {
-    printf "{\"name\":\"%s\",\"boundary\":[%s,%s,%s,%s]}", name,
-      corner(west, 0), corner(west, 399.99), corner(east - 0.01, 399.99), corner(east - 0.01, 0)
+  awk -v name="$1" -v west="$2" -v east="$3" "$awk_functions"'BEGIN {
+    print field(name, west, 0, east - 0.01, 399.99)
   }'
 }
 
-# reports MACHINE FROM TO RATE SECTIONS PLACE: prints RATE positions a second, of a 6 m drill. The
-# times are in seconds from 1 October 2026, and PLACE is an awk expression of the time, s.
+# reports MACHINE FROM TO RATE SECTIONS PLACE: prints RATE positions a second, of a 6 m drill. PLACE
+# is an awk expression of the time, s.
 reports() {
-  awk -v machine="$1" -v from="$2" -v to="$3" -v rate="$4" -v sections="$5" "$places"'BEGIN {
+  awk -v machine="$1" -v from="$2" -v to="$3" -v rate="$4" -v sections="$5" "$awk_functions"'BEGIN {
     for (tick = from * rate; tick < to * rate; tick++) {
       s = tick / rate
-      printf "{\"machine\":\"%s\",\"time\":\"2026-10-%02dT%02d:%02d:%04.1fZ\",%s,\"width\":6,\"sections\":\"%s\"}\n",
-        machine, 1 + s / 86400, s / 3600 % 24, s / 60 % 60, s % 60, '"$6"', sections
+      print report(machine, s, '"$6"', 6, sections)
     }
   }'
 }
@@ -45,17 +56,37 @@ within() {
   done
 }
 
+# exits_with STATUS COMMAND...
+exits_with() {
+  wanted=$1 status=0
+  shift
+  "$@" || status=$?
+  test $status = "$wanted"
+}
+
+# in_background ARGUMENT...: starts a worker, which is killed if the script ends first.
+in_background() {
+  "$PROGRAM" "$@" > worker.out &
+  worker=$!
+  trap 'kill -KILL $worker 2> /dev/null || true' EXIT
+}
+
+# Returns the worker's exit status.
+wait_for_worker() {
+  worker_status=0
+  wait $worker || worker_status=$?
+  trap - EXIT
+  return $worker_status
+}
+
 # Starts a worker on farm/, and waits for its first save.
 start_worker() {
   rm -rf farm/maps
-  "$PROGRAM" farm --save-every 1s > out &
-  worker=$!
-  trap 'kill -KILL $worker 2> /dev/null || true' EXIT
+  in_background farm --save-every 1s
   within 60 test -e farm/maps/Home.json
 }
 
 kill_worker() {
   kill -KILL $worker
-  wait $worker 2> /dev/null || true
-  trap - EXIT
+  wait_for_worker 2> /dev/null || true
 }

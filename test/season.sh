@@ -2,30 +2,23 @@
 # Runs a season's uploads through the built program, $PROGRAM: 1,200,000 positions from four
 # machines, over twenty fields of 36 ha. It runs in an empty folder.
 set -eu
-export LC_ALL=C
+. "$(dirname "$0")/helpers.sh"
 
 mkdir -p ordered/inbox mixed/inbox
-awk '
-  function place(x, y) { return sprintf("\"lat\":%.9f,\"lon\":%.9f", y / 110574.276, x / 111319.491) }
-  function corner(x, y) { return "{" place(x, y) "}" }
-
-  BEGIN {
-    for (field = 0; field < 20; field++) {
-      west = field * 700
-      fields = fields (field ? "," : "") "{\"name\":\"field" field "\",\"boundary\":[" corner(west, 0) "," \
-        corner(west, 599.9) "," corner(west + 599.9, 599.9) "," corner(west + 599.9, 0) "]}"
-      for (pass = 0; pass < 100; pass++) {
-        for (step = 0; step <= 600; step++) {
-          tick = pass * 700 + step  # There are two to a second.
-          printf "{\"machine\":\"m%d\",\"time\":\"2026-10-%02dT%02d:%02d:%04.1fZ\",%s,\"width\":6,\"sections\":\"1111\"}\n",
-            field % 4, 1 + field / 4, tick / 7200, tick / 120 % 60, tick % 120 / 2,
-            place(west + 3 + pass * 6, pass % 2 ? 600 - step : step) > "season"
-        }
+awk "$awk_functions"'BEGIN {
+  for (n = 0; n < 20; n++) {
+    west = n * 700
+    fields = fields (n ? "," : "") field("field" n, west, 0, west + 599.9, 599.9)
+    for (pass = 0; pass < 100; pass++) {
+      for (step = 0; step <= 600; step++) {
+        s = int(n / 4) * 86400 + pass * 350 + step / 2
+        where = place(west + 3 + pass * 6, pass % 2 ? 600 - step : step)
+        print report("m" (n % 4), s, where, 6, "1111") > "season"
       }
     }
-    print "{\"fields\":[" fields "]}" > "ordered/farm.json"
   }
-'
+  print "{\"fields\":[" fields "]}" > "ordered/farm.json"
+}'
 cp ordered/farm.json mixed/
 
 # One worker gets the season in order. The other gets the odd lines, then the even lines backward,

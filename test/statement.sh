@@ -2,7 +2,7 @@
 # Runs statements through the built program, $PROGRAM: on the demo, beside a busy worker, and on the
 # largest field. It runs in an empty folder.
 set -eu
-export LC_ALL=C
+. "$(dirname "$0")/helpers.sh"
 
 listing() { ls -lARi --full-time "$1"; }
 
@@ -24,35 +24,25 @@ grep -q '"covered_m2": 34605.38,' 'demo/maps/Long Acre.json'
 mkdir -p busy/inbox
 cp demo/farm.json busy/
 sort -u demo/accepted/* | split -a 3 -l 2 - busy/inbox/
-"$PROGRAM" busy --once > /dev/null &
-worker=$!
-trap 'kill $worker 2> /dev/null || true' EXIT
+in_background busy --once
 for _ in $(seq 20); do
   "$PROGRAM" busy --statement > out
   diff expected out
 done
-wait $worker
-trap - EXIT
+wait_for_worker
 
 # The largest field has 20,000 cells each way. Ann sows it all, and then Bo goes over her first pass.
 mkdir -p large/inbox
-awk '
-  function place(x, y) { return sprintf("\"lat\":%.9f,\"lon\":%.9f", y / 110574.276, x / 111319.491) }
-  function corner(x, y) { return "{" place(x, y) "}" }
-
-  BEGIN {
-    print "{\"fields\":[{\"name\":\"large\",\"boundary\":[" corner(0, 0) "," corner(0, 9999.9) "," \
-      corner(9999.9, 9999.9) "," corner(9999.9, 0) "]}]}" > "large/farm.json"
-    for (pass = 0; pass <= 400; pass++) {
-      for (step = 0; step <= 102; step++) {
-        second = (pass * 103 + step) * 5
-        printf "{\"machine\":\"%s\",\"time\":\"2026-10-%02dT%02d:%02d:%02dZ\",%s,\"width\":25,\"sections\":\"%d\"}\n",
-          pass < 400 ? "ann" : "bo", 1 + second / 86400, second / 3600 % 24, second / 60 % 60, second % 60,
-          place(12.5 + pass % 400 * 25, step * 100 - 100), (step < 102) > "large/inbox/1"
-      }
+awk "$awk_functions"'BEGIN {
+  print "{\"fields\":[" field("large", 0, 0, 9999.9, 9999.9) "]}" > "large/farm.json"
+  for (pass = 0; pass <= 400; pass++) {
+    machine = pass < 400 ? "ann" : "bo"
+    for (step = 0; step <= 102; step++) {
+      where = place(12.5 + pass % 400 * 25, step * 100 - 100)
+      print report(machine, (pass * 103 + step) * 5, where, 25, step < 102) > "large/inbox/1"
     }
   }
-'
+}'
 "$PROGRAM" large --statement --totals > out
 diff - out <<'END'
 field,machine,sown_m2,over_own_m2,over_others_m2

@@ -2,24 +2,17 @@
 # Runs a pass with an eight-hour stop through the built program, $PROGRAM. The drill is 12 m wide,
 # stays down, and reports ten times a second with up to 5 cm of wobble. It runs in an empty folder.
 set -eu
-export LC_ALL=C
+. "$(dirname "$0")/helpers.sh"
 
 mkdir -p ordered/inbox mixed/inbox
-awk '
-  function place(x, y) { return sprintf("\"lat\":%.9f,\"lon\":%.9f", y / 110574.276, x / 111319.491) }
-  function corner(x, y) { return "{" place(x, y) "}" }
-
-  BEGIN {
-    print "{\"fields\":[{\"name\":\"home\",\"boundary\":[" corner(-5.5, 0) "," corner(-5.5, 99.99) "," \
-      corner(5.49, 99.99) "," corner(5.49, 0) "]}]}" > "ordered/farm.json"
-    for (y = -5; y < 105; tick++) {
-      if (y != 50.25 || stood++ == 288000) y += 0.25
-      printf "{\"machine\":\"ann\",\"time\":\"2026-10-05T%02d:%02d:%04.1fZ\",%s,\"width\":12,\"sections\":\"1\"}\n",
-        tick / 36000, tick / 600 % 60, tick % 600 / 10,
-        place(0.07 * (rand() - 0.5), y + 0.07 * (rand() - 0.5)) > "pass"
-    }
+awk "$awk_functions"'BEGIN {
+  print "{\"fields\":[" field("home", -5.5, 0, 5.49, 99.99) "]}" > "ordered/farm.json"
+  for (y = -5; y < 105; tick++) {
+    if (y != 50.25 || stood++ == 288000) y += 0.25
+    where = place(0.07 * (rand() - 0.5), y + 0.07 * (rand() - 0.5))
+    print report("ann", tick / 10, where, 12, 1) > "pass"
   }
-'
+}'
 cp ordered/farm.json mixed/
 
 # One worker gets an upload for each minute. The other gets the odd lines, and then the even lines
