@@ -29,6 +29,10 @@ spec fn Strip.is_on(self, run: Run) -> Bool {
   }
 }
 
+spec fn Step.runs(self, from_ms: Int, to_ms: Int) -> Bool {
+  @from.time_ms == from_ms and @to.time_ms == to_ms
+}
+
 spec fn Run.has(self, step: Step) -> Bool {
   any at in 1..@positions.size {
     @positions[at - 1] == step.from and @positions[at] == step.to

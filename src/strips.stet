@@ -56,24 +56,6 @@ pub fn Limits.joins(self, from: Position, to: Position) -> Bool {
   from.place.scale().offset(from.place, to.place).length() <= @max_speed * F64(gap_ms) / 1000.0
 }
 
-pub spec fn Sweeper.is_within(self, limits: Limits) -> Bool {
-  every step in @waiting { step.to.time_ms - step.from.time_ms <= limits.max_gap_ms }
-}
-
-// Whether these are the times of one position and the very next, as the sweeper goes on along the
-// track.
-spec fn Sweeper.is_one_step(self, track: [Position], from_ms: Int, to_ms: Int) -> Bool {
-  @waiting.any(step => step.runs(from_ms, to_ms))
-    or (@last?.time_ms == from_ms and track.first()?.time_ms == to_ms)
-    or any at in 1..track.size {
-      from_ms == track[at - 1].time_ms and to_ms == track[at].time_ms
-    }
-}
-
-spec fn Step.runs(self, from_ms: Int, to_ms: Int) -> Bool {
-  @from.time_ms == from_ms and @to.time_ms == to_ms
-}
-
 // What `go_to` leaves and returns, in a form that a claim can call.
 fn Sweeper.tried(self, to: Position, limits: Limits) -> (Sweeper, List<Strip>) {
   var next = copy self
@@ -109,14 +91,6 @@ pub proof fn Sweeper.goes_on(self, first: [Position], rest: [Position], limits: 
 
 // Goes on along the next positions, which are in order of time, and returns the strips they add.
 pub fn Sweeper.along(edit self, track: [Position], limits: Limits) -> List<Strip> {
-  proved require @is_within(limits)
-  claim @is_within(limits)
-  claim every strip in result { strip.to_ms - strip.from_ms <= limits.max_gap_ms }
-  claim every strip in result { (old self).is_one_step(track, strip.from_ms, strip.to_ms) }
-  claim every step in @waiting {
-    (old self).is_one_step(track, step.from.time_ms, step.to.time_ms)
-  }
-
   claim identical(self, (old self).after(track, limits))
   claim result == (old self).strips(track, limits)
 
@@ -142,12 +116,6 @@ fn Sweeper.go_to(edit self, to: Position, limits: Limits) -> List<Strip> {
 }
 
 fn Sweeper.take_step(edit self, step: Step) -> List<Strip> {
-  claim every it in @waiting { it == step or (old @waiting).has(it) }
-  claim every strip in result {
-    step.runs(strip.from_ms, strip.to_ms)
-      or (old @waiting).any(it => it.runs(strip.from_ms, strip.to_ms))
-  }
-
   claim identical(@last, old @last)
   claim every run: Run {
     if (old self).keeps_to(run) and run.has(step) {

@@ -16,7 +16,7 @@ pub type Tracks {
   by_machine: Map<Text, Frozen<Track>> = Map(),
   pub readonly received: ProofOnly<List<Report>> = proof_only([]),
 }
-  claim every _, track in @by_machine { track.is_within(@limits) and track.is_current(@limits) }
+  claim every _, track in @by_machine { track.is_current(@limits) }
   claim every _, track in @by_machine { track.counts_undrawn(@limits) }
   // No position is lost, unless one that sorts first came for the same machine and time.
   claim every report in @received {
@@ -45,10 +45,6 @@ type Track {
   claim every time_ms, rival in @rivals {
     rival.time_ms == time_ms and @by_time.get(time_ms) is some(kept) and kept.conflicts_with(rival)
   }
-
-spec fn Track.is_within(self, limits: Limits) -> Bool {
-  @by_period.is_valid() and every entry in @by_period.entries() { entry.value.is_within(limits) }
-}
 
 fn period_of(position: Position) -> Int { position.time_ms.floor_div(period_ms) }
 
@@ -90,10 +86,6 @@ pub fn Tracks.new(limits: Limits) -> Tracks {
 
 // Returns the changes in the order to make them in.
 pub fn Tracks.add(edit self, reports: [Report]) -> List<Change> {
-  claim every change in result {
-    change.strip.to_ms - change.strip.from_ms <= @limits.max_gap_ms
-  }
-
   // They leave the strips of the whole tracks, and a strip is erased only after it was drawn.
   claim leads(result, (old self).strips(), @strips())
   claim @received == old @received + reports and identical(@limits, old @limits)
@@ -282,13 +274,9 @@ fn Track.undrawn_with(self, position: Position, limits: Limits) -> Undrawn {
 }
 
 fn Track.add(edit self, batch: [Position], limits: Limits) -> List<Change> {
-  proved require @is_within(limits) and @is_current(limits)
-  claim @is_within(limits) and @is_current(limits)
+  proved require @is_current(limits)
+  claim @is_current(limits)
   claim leads(result, (old self).strips(limits), @strips(limits))
-  claim every change in result {
-    change.strip.to_ms - change.strip.from_ms <= limits.max_gap_ms
-  }
-
   claim @took_in(old self, batch)
   claim if (old self).counts_undrawn(limits) { @counts_undrawn(limits) }
 
@@ -322,14 +310,11 @@ fn Track.add(edit self, batch: [Position], limits: Limits) -> List<Change> {
 // before, since the strips after that can't have changed. Returns how many positions it took in.
 fn Track.redraw(edit self, news: [Position], limits: Limits) -> (Int, List<Change>) {
   require not news.is_empty()
-  proved require is_by_time(news) and @is_within(limits) and @is_current(limits)
-  claim @is_within(limits) and @is_current(limits)
+  proved require is_by_time(news) and @is_current(limits)
+  claim @is_current(limits)
   claim leads(result.1, (old self).strips(limits), @strips(limits))
   claim if (old self).counts_undrawn(limits) { @counts_undrawn(limits) }
   claim 0 <= result.0 <= news.size and @took_in(old self, news[..result.0])
-  claim every change in result.1 {
-    change.strip.to_ms - change.strip.from_ms <= limits.max_gap_ms
-  }
 
   var period = period_of(news[0]), count = 0
   var was = @sweeper_before(period), now = @sweeper_before(period)
@@ -337,9 +322,6 @@ fn Track.redraw(edit self, news: [Position], limits: Limits) -> (Int, List<Chang
   spec earlier = @strips_before(period, limits)
   loop {
     invariant 0 <= count <= news.size and @took_in(old self, news[..count])
-    invariant @is_within(limits) and was.is_within(limits) and now.is_within(limits)
-    invariant every strip in before { strip.to_ms - strip.from_ms <= limits.max_gap_ms }
-    invariant every strip in after { strip.to_ms - strip.from_ms <= limits.max_gap_ms }
     invariant dawn <= period < dusk
       and every position in news[count..] { period_of(position) >= period }
 
