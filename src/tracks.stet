@@ -172,8 +172,11 @@ pub fn Tracks.sweep(self, machine: Text) -> List<Strip> {
   sweeper.along(track.by_time.values(), @limits)
 }
 
+// Whether the position is the one that's kept for its time, and so is drawn.
 spec fn Track.has(self, position: Position) -> Bool { @by_time.get(position.time_ms) == position }
 
+// Whether it's stored at all, either on the track or as the rival that shows a conflict. A rival is
+// never drawn.
 spec fn Track.knows(self, position: Position) -> Bool {
   @has(position) or @rivals.get(position.time_ms) == position
 }
@@ -206,11 +209,12 @@ spec fn Track.took_in(self, was: Track, batch: [Position]) -> Bool {
 fn Track.is_news(self, position: Position) -> Bool {
   claim result == not @settles(position)
 
-  known = @by_time.get(position.time_ms) else return true
-  position < known or (known.conflicts_with(position) and not @rivals.has(position.time_ms))
+  kept = @by_time.get(position.time_ms) else return true
+  position < kept or (kept.conflicts_with(position) and not @rivals.has(position.time_ms))
 }
 
-fn Track.keep(edit self, position: Position, limits: Limits) {
+// Decides between a position and any other for its time, and records whether they conflict.
+fn Track.take_in(edit self, position: Position, limits: Limits) {
   claim @took_in(old self, [position])
   claim if (old self).counts_undrawn(limits) { @counts_undrawn(limits) }
   claim every it: Position {
@@ -218,19 +222,31 @@ fn Track.keep(edit self, position: Position, limits: Limits) {
   }
 
   if not @is_news(position) { return }
-  if @by_time.get(position.time_ms) is some(known) and known < position {
-    @rivals[position.time_ms] = position
-    return
+  if @by_time.get(position.time_ms) is some(kept) {
+    if kept < position {
+      @rivals[position.time_ms] = position
+      return
+    }
+
+    _ = @rivals.swap_remove(position.time_ms)
+  }
+
+  if @keep(position, limits) is some(replaced) and replaced.conflicts_with(position) {
+    @rivals[position.time_ms] = replaced
+  }
+}
+
+// Puts a position on the track, and returns the one that it replaces.
+fn Track.keep(edit self, position: Position, limits: Limits) -> Position? {
+  proved require not @rivals.has(position.time_ms)
+  claim result == (old @by_time).get(position.time_ms) and @has(position)
+  claim if (old self).counts_undrawn(limits) { @counts_undrawn(limits) }
+  claim every time_ms: Int {
+    time_ms == position.time_ms or @by_time.get(time_ms) == (old @by_time).get(time_ms)
   }
 
   @undrawn = @undrawn_with(position, limits)
-  if @by_time.put(position.time_ms, position) is some(replaced) {
-    if replaced.conflicts_with(position) {
-      @rivals[position.time_ms] = replaced
-    } else {
-      _ = @rivals.swap_remove(position.time_ms)
-    }
-  }
+  replaced = @by_time.put(position.time_ms, position)
 
   proof same_on_both_sides(self, old self, position.time_ms)
   prove every why: Reason {
@@ -240,6 +256,8 @@ fn Track.keep(edit self, position: Position, limits: Limits) {
     @splits_at(position.time_ms, limits, why)
     (old self).splits_at(position.time_ms, limits, why)
   }
+
+  replaced
 }
 
 // A new position changes only the steps between its two neighbors.
@@ -337,10 +355,10 @@ fn Track.redraw(edit self, news: [Position], limits: Limits) -> (Int, List<Chang
     while news.get(count) is some(position) and period_of(position) == period {
       invariant 0 <= count <= news.size and @took_in(old self, news[..count])
 
-      // Keeping the news leaves the other periods alone.
+      // Taking in the news leaves the other periods alone.
       invariant @differs_only_in(period, start) and identical(@by_period, start.by_period)
 
-      @keep(position, limits)
+      @take_in(position, limits)
       count += 1
     }
 
