@@ -8,7 +8,7 @@ import ./shapes { Quad, Span }
 import ./strips { Strip }
 import ./tiles { Mark, Tile, side }
 import ./tracks { Tracks }
-import ./undrawn { Undrawn }
+import ./warnings { Warnings }
 
 pub type Coverage { tracks: Tracks, pub readonly maps: List<FieldMap> }
   claim every map in @maps { map.shows(@tracks.strips()) }
@@ -182,8 +182,7 @@ pub fn Coverage.snapshot(self) -> List<FieldMap> {
   @maps
 }
 
-pub fn Coverage.undrawn(self) -> Map<Text, Undrawn> { @tracks.undrawn() }
-pub fn Coverage.conflicts(self) -> Map<Text, Int> { @tracks.conflicts() }
+pub fn Coverage.warnings(self) -> Map<Text, Warnings> { @tracks.warnings() }
 
 proof fn passes_follow_strips(
   changes: [Change],

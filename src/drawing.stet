@@ -9,12 +9,12 @@ import ./coverage { Coverage, FieldMap }
 import ./farm { Farm }
 import ./lanes
 import ./positions { Report }
-import ./undrawn { Undrawn }
+import ./warnings { Warnings }
 
 // A worker that's stopping gives up a draft that has taken this long. The next start draws it.
 const patience = 3s
 
-pub shared port Maps = Board { add, start_draft, adopt, snapshot, undrawn, conflicts }
+pub shared port Maps = Board { add, start_draft, adopt, snapshot, warnings }
 
 pub type Board {
   shown: Coverage,
@@ -26,8 +26,7 @@ pub type Board {
 pub fn Board.new(settings: Farm) -> Board { Board { shown: Coverage.new(settings) } }
 
 fn Board.snapshot(self) -> List<FieldMap> { @shown.snapshot() }
-fn Board.undrawn(self) -> Map<Text, Undrawn> { @shown.undrawn() }
-fn Board.conflicts(self) -> Map<Text, Int> { @shown.conflicts() }
+fn Board.warnings(self) -> Map<Text, Warnings> { @shown.warnings() }
 
 fn Board.add(edit self, reports: [Report]) {
   claim @shown.received() == (old @shown).received() + reports

@@ -51,6 +51,6 @@ test "drafts change no count, and a map that has changed always has a new revisi
       expect after.row(at) == before.row(at) or after.revision > before.revision
     }
 
-    expect Maps.undrawn() == plain.undrawn() and Maps.conflicts() == plain.conflicts()
+    expect Maps.warnings() == plain.warnings()
   }
 }

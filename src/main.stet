@@ -94,7 +94,7 @@ fn print_statement(folder: Folder, settings: Farm, options: Options) -> u8 {
 
   job = jobs.read(folder, settings.limits) catch e { return io.report(1, "coverage: {e}") }
   var logger = warnings.Logger.new()
-  logger.log_changed(job.tracks.undrawn(), job.tracks.conflicts())
+  logger.log_changed(job.tracks.warnings())
 
   work = days.in_each_field(settings, job.tracks)
   period = Period { from: options.from, to: options.to }

@@ -66,7 +66,8 @@ pub proof fn same_positions_give_the_same_strips(a: Tracks, b: Tracks) {
 // The same goes for each machine's counts of undrawn steps, as they're read out for the log.
 pub proof fn same_positions_give_the_same_undrawn_steps(a: Tracks, b: Tracks, machine: Text) {
   require identical(a.limits, b.limits), a.got_the_same_as(b)
-  claim (a.undrawn().get(machine) else Undrawn {}) == (b.undrawn().get(machine) else Undrawn {})
+  claim (a.warnings().get(machine)?.undrawn else Undrawn {})
+    == (b.warnings().get(machine)?.undrawn else Undrawn {})
 
   same_track(a, b, machine)
 }
@@ -74,7 +75,8 @@ pub proof fn same_positions_give_the_same_undrawn_steps(a: Tracks, b: Tracks, ma
 // And for its count of conflicts.
 pub proof fn same_positions_give_the_same_conflicts(a: Tracks, b: Tracks, machine: Text) {
   require a.got_the_same_as(b)
-  claim (a.conflicts().get(machine) else 0) == (b.conflicts().get(machine) else 0)
+  claim (a.warnings().get(machine)?.conflicts else 0)
+    == (b.warnings().get(machine)?.conflicts else 0)
 
   a.count_each_conflict_once(machine)
   b.count_each_conflict_once(machine)
@@ -104,7 +106,7 @@ spec fn Tracks.times_in_conflict(self, machine: Text) -> [Int] {
 // A machine's count is the number of those times.
 pub proof fn Tracks.count_each_conflict_once(self, machine: Text) {
   spec times = @times_in_conflict(machine)
-  claim (@conflicts().get(machine) else 0) == times.size
+  claim (@warnings().get(machine)?.conflicts else 0) == times.size
   claim every j in 0..times.size, i in 0..j { times[i] != times[j] }
   claim every time_ms: Int { times.has(time_ms) == @got_a_conflict(machine, time_ms) }
 

@@ -9,6 +9,7 @@ import ./changes { Change, difference, leads, leads_among_others, one_leads_to_a
 import ./positions { Position, Report }
 import ./strips { Limits, Strip, Sweeper, no_strip_crosses_a_gap }
 import ./undrawn { Reason, Undrawn, one_if_undrawn }
+import ./warnings { Warnings }
 
 // A copy shares each machine's track until that's added to.
 pub type Tracks {
@@ -144,20 +145,20 @@ pub fn Tracks.add(edit self, reports: [Report]) -> List<Change> {
   changes
 }
 
-pub fn Tracks.undrawn(self) -> Map<Text, Undrawn> {
-  claim every machine: Text { result.get(machine) == @by_machine.get(machine)?.undrawn }
+pub fn Tracks.warnings(self) -> Map<Text, Warnings> {
+  claim every machine: Text {
+    result.get(machine)?.undrawn == @by_machine.get(machine)?.undrawn
+  }
 
-  var found = Map<Text, Undrawn>()
-  for machine, track in @by_machine { found[machine] = track.undrawn }
-  found
-}
+  claim every machine: Text {
+    result.get(machine)?.conflicts == @by_machine.get(machine)?.rivals.size
+  }
 
-// The number of each machine's times that have conflicting positions.
-pub fn Tracks.conflicts(self) -> Map<Text, Int> {
-  claim every machine: Text { result.get(machine) == @by_machine.get(machine)?.rivals.size }
+  var found = Map<Text, Warnings>()
+  for machine, track in @by_machine {
+    found[machine] = Warnings { undrawn: track.undrawn, conflicts: track.rivals.size }
+  }
 
-  var found = Map<Text, Int>()
-  for machine, track in @by_machine { found[machine] = track.rivals.size }
   found
 }
 

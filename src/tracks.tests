@@ -177,5 +177,5 @@ test "a drive that's been corrected has the strips and undrawn steps of the righ
   for upload in sent.chunks(1 + rng.below(20)) { apply(edit standing, tracks.add(upload)) }
   _ = plain.add(reports)
   expect standing == Set.of(strips_of(right)) and tracks.sweep("ann") == strips_of(right)
-  expect tracks.undrawn() == plain.undrawn()
+  expect tracks.warnings() == plain.warnings()
 }

@@ -28,7 +28,7 @@ pub fn run(folder: Folder, settings: Farm, options: Options) -> Ending {
     )
 
     var saver = last_saver, logger = last_logger
-    logger.log_changed(Maps.undrawn(), Maps.conflicts())
+    logger.log_changed(Maps.warnings())
     tasks.uncanceled(forever, () => saver.save_changed(Maps.snapshot())) catch e {
       return :failed(e)
     }
@@ -41,7 +41,7 @@ pub fn run(folder: Folder, settings: Farm, options: Options) -> Ending {
 fn save_regularly(folder: Folder, settings: Farm, interval: Duration) -> (Saver, warnings.Logger) {
   var saver = Saver.new(folder, settings.missed_strip_meters), logger = warnings.Logger.new()
   while tasks.sleep(interval) is :woke {
-    logger.log_changed(Maps.undrawn(), Maps.conflicts())
+    logger.log_changed(Maps.warnings())
 
     // The disk may have room by the next time, and meanwhile the work goes on.
     saver.save_changed(Maps.snapshot()) catch e {
