@@ -102,7 +102,7 @@ fn take_in(folder: Folder, upload: io.Entry, lane: Lane) {
 
   name = accepted else return
   Ledger.note_taken(upload.name)
-  if not uploads.read(folder, name, batch => lanes.put(lane, batch)) { Ledger.skip_lines() }
+  if not uploads.read(folder, name, piece => lanes.put(lane, piece)) { Ledger.skip_lines() }
 }
 
 // Takes in the new uploads that are live, and returns the other new ones, oldest first.

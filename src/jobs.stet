@@ -1,5 +1,6 @@
 // Reads a whole job from its folder, and leaves that as it is. A worker may be using it.
 import io
+import ./batches
 import ./folders { Folder }
 import ./intake
 import ./positions { Report }
@@ -9,9 +10,6 @@ import ./uploads
 
 // `is_whole` is false if something in the inbox, or a part of it, had to be skipped.
 pub data Job { tracks: Tracks, is_whole: Bool }
-
-// A track lists the strips that each batch draws, so batches keep the memory down.
-const batch_size = 50_000
 
 // A worker only moves uploads from inbox/ to accepted/. So accepted/ is listed after the inbox has
 // been read, and by then it has each upload that got away.
@@ -43,7 +41,7 @@ pub fn read(folder: Folder, limits: Limits) -> Job {
   }
 
   for name in accepted {
-    _ = uploads.read(folder, name, batch => reports.append(batch))
+    _ = uploads.read(folder, name, piece => reports.append(piece))
   }
 
   Job { tracks: tracks_of(reports, limits), is_whole }
@@ -60,7 +58,7 @@ fn waiting(folder: Folder, name: Str) -> Upload {
   intake.check_ready(path, io.stat_no_follow(path) else fail io.error(path, :missing))
 
   var reports = List<Report>()
-  is_whole = uploads.read_in_inbox(folder, name, batch => reports.append(batch))
+  is_whole = uploads.read_in_inbox(folder, name, piece => reports.append(piece))
   Upload { reports, is_whole }
 }
 
@@ -68,6 +66,6 @@ fn waiting(folder: Folder, name: Str) -> Upload {
 fn tracks_of(take reports: List<Report>, limits: Limits) -> Tracks {
   var tracks = Tracks.new(limits)
   reports.sort_by_int(report => report.position.time_ms)
-  for batch in reports.chunks(batch_size) { _ = tracks.add(batch) }
+  for batch in reports.chunks(batches.full_size) { _ = tracks.add(batch) }
   tracks
 }

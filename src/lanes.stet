@@ -1,22 +1,17 @@
-// The positions that are waiting to be drawn. Live ones have a lane of their own.
-//
-// A position from before a long stop makes its track sweep all of that stop again, once for each
-// batch. So a lane gathers uploads that wait together into one batch.
+// The positions that are waiting to be drawn. Live ones have a lane of their own. Each lane gathers
+// the uploads that wait together into one batch, which goes on growing while the last is drawn.
 import tasks
+import ./batches { Batch }
 import ./positions { Report }
+import ./uploads { Piece }
 
 pub table Lane | max_gathering: Duration {
   live         | 1s
   backlog      | 5s
 }
 
-pub type Batch = List<Report>
-
-// A larger batch would save little time, and take more memory.
-pub const full_batch = 50_000
-
 // Readers wait when their lane is full, so that a burst stays on the disk until its turn.
-const max_waiting = 10 * full_batch
+const max_waiting = 10 * batches.full_size
 
 const changed = tasks.Notify.new()
 
@@ -24,25 +19,25 @@ pub shared port Batches = Lanes { add, release, next, waiting, is_gathering, clo
 
 pub type Lanes { live: Line = Line {}, backlog: Line = Line {}, has_closed: Bool = false }
 
-type Line { reports: Batch = [], expects_more: Bool = false }
+type Line { batch: Batch = Batch.new(), expects_more: Bool = false }
 
 fn Lanes.line(self, lane: Lane) -> edit Line {
   if lane is :live { @live } else { @backlog }
 }
 
 spec fn Lanes.in_line(self, lane: Lane) -> [Report] {
-  if lane is :live { @live.reports } else { @backlog.reports }
+  if lane is :live { @live.batch.reports } else { @backlog.batch.reports }
 }
 
 pub fn Lanes.new() -> Lanes { Lanes {} }
 
-fn Lanes.add(edit self, lane: Lane, take batch: Batch) {
+fn Lanes.add(edit self, lane: Lane, take piece: Piece) {
   claim every it: Lane {
-    @in_line(it) == (old self).in_line(it) + if it == lane { old batch } else { [] }
+    @in_line(it) == (old self).in_line(it) + if it == lane { old piece } else { [] }
   }
 
   edit line = @line(lane)
-  line.reports.append(batch)
+  line.batch.add(piece)
   line.expects_more = true
   changed.wake_all()
 }
@@ -55,7 +50,7 @@ fn Lanes.release(edit self, lane: Lane) {
   changed.wake_all()
 }
 
-fn Lanes.next(edit self, lane: Lane) -> Batch {
+fn Lanes.next(edit self, lane: Lane) -> List<Report> {
   // It hands out all that's in one lane, whatever is in the other, and loses nothing.
   claim result == (old self).in_line(lane)
   claim every it: Lane {
@@ -63,13 +58,13 @@ fn Lanes.next(edit self, lane: Lane) -> Batch {
   }
 
   changed.wake_all()
-  replace(edit @line(lane).reports, [])
+  @line(lane).batch.hand_over()
 }
 
-fn Lanes.waiting(self, lane: Lane) -> Size { @line(lane).reports.size }
+fn Lanes.waiting(self, lane: Lane) -> Size { @line(lane).batch.reports.size }
 
 fn Lanes.is_gathering(self, lane: Lane) -> Bool {
-  @line(lane).expects_more and @waiting(lane) < full_batch and not @has_closed
+  @line(lane).expects_more and not @line(lane).batch.is_full() and not @has_closed
 }
 
 // Says that nothing more will be added.
@@ -80,14 +75,14 @@ fn Lanes.close(edit self) {
 
 fn Lanes.is_closed(self) -> Bool { @has_closed }
 
-// Adds a batch, and waits until there's room for another, or the task is canceled.
-pub fn put(lane: Lane, take batch: Batch) {
-  Batches.add(lane, batch)
+// Adds a piece, and waits until there's room for another, or the task is canceled.
+pub fn put(lane: Lane, take piece: Piece) {
+  Batches.add(lane, piece)
   _ = changed.wait_until(() => Batches.waiting(lane) < max_waiting)
 }
 
 // Handles a lane's positions until it's empty, and either it's closed or the task is canceled.
-pub fn take_each(lane: Lane, handle: fn(Batch)) {
+pub fn take_each(lane: Lane, handle: fn([Report])) {
   loop {
     _ = changed.wait_until(() => Batches.waiting(lane) > 0 or Batches.is_closed())
     _ = changed.wait_until(lane.max_gathering, () => not Batches.is_gathering(lane))

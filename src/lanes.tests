@@ -3,7 +3,7 @@ import ./samples { position }
 
 with Batches = Lanes.new()
 
-fn batch_from(machine: Str) -> Batch { [Report { machine, position: position(0, 0.0, 0.0) }] }
+fn piece_from(machine: Str) -> Piece { [Report { machine, position: position(0, 0.0, 0.0) }] }
 
 // Takes a second over each batch, and returns the machines in order.
 fn draw_slowly(lane: Lane) -> Text {
@@ -17,9 +17,9 @@ fn draw_slowly(lane: Lane) -> Text {
 }
 
 test "a full lane holds up its own reader, and not the other lane" {
-  put(:backlog, List.filled(max_waiting - 1, batch_from("bo")[0]))
-  expect tasks.within(1h, () => put(:backlog, batch_from("bo"))) is :cut_short(_)
-  expect tasks.within(1h, () => put(:live, batch_from("ann"))) is :whole(_)
+  put(:backlog, List.filled(max_waiting - 1, piece_from("bo")[0]))
+  expect tasks.within(1h, () => put(:backlog, piece_from("bo"))) is :cut_short(_)
+  expect tasks.within(1h, () => put(:live, piece_from("ann"))) is :whole(_)
   Batches.close()
   expect draw_slowly(:live) == "ann" and Batches.waiting(:backlog) == max_waiting
 }
@@ -28,12 +28,12 @@ test "a lane gathers until it's released or has a full batch, but only for a few
   sim.set_max_delay(0ms)
   (lane, size, is_released, expected) = each(
     (Lane.live, 1, false, 1s),
-    (Lane.backlog, full_batch - 1, false, 5s),
-    (Lane.backlog, full_batch, false, 0s),
+    (Lane.backlog, batches.full_size - 1, false, 5s),
+    (Lane.backlog, batches.full_size, false, 0s),
     (Lane.backlog, 1, true, 0s),
   )
 
-  put(lane, List.filled(size, batch_from("bo")[0]))
+  put(lane, List.filled(size, piece_from("bo")[0]))
   if is_released { Batches.release(lane) }
   start = Clock.now()
   var waits = List<Duration>()
@@ -42,7 +42,7 @@ test "a lane gathers until it's released or has a full batch, but only for a few
 }
 
 test "what's in a lane at a cancel is still handed out" {
-  put(:backlog, batch_from("bo"))
+  put(:backlog, piece_from("bo"))
   expect tasks.limit_waits(0s, () => draw_slowly(:backlog)) == "bo"
 }
 
@@ -53,7 +53,7 @@ test "however the tasks take turns, each position is drawn once, in its lane's o
       () => {
         _ = tasks.map(Lane.all, lane => {
           for n in 0..4 {
-            put(lane, batch_from("{lane.name}{n}"))
+            put(lane, piece_from("{lane.name}{n}"))
             _ = tasks.sleep(400ms)
           }
         })

@@ -5,7 +5,9 @@ import ./folders { Folder }
 import ./positions { Report }
 
 // An upload may be of any size, so it's passed on in pieces.
-const max_batch_size = 2000
+pub type Piece = List<Report>
+
+const max_piece_size = 2000
 
 // A file of the wrong kind shouldn't flood the log.
 const max_logged_lines = 5
@@ -13,14 +15,14 @@ const max_logged_lines = 5
 // How much of an accepted upload is searched for its first position.
 const head_bytes = 64 << 10
 
-type Batcher { reports: List<Report> = [] }
+type Cutter { reports: List<Report> = [] }
 
-// Returns the batch if this fills it.
-fn Batcher.add(edit self, take report: Report) -> List<Report>? {
+// Returns the piece if this fills it.
+fn Cutter.add(edit self, take report: Report) -> Piece? {
   claim (result else []) + @reports == old @reports + [report]
 
   @reports.push(report)
-  if @reports.size < max_batch_size { return none }
+  if @reports.size < max_piece_size { return none }
   replace(edit @reports, [])
 }
 
@@ -47,15 +49,15 @@ pub fn accepted_oldest_first(folder: Folder) -> List<Text> {
   starts.sorted().map(it => it.1)
 }
 
-// Passes on an accepted upload's positions in batches. Logs the lines that aren't positions, and
+// Passes on an accepted upload's positions in pieces. Logs the lines that aren't positions, and
 // returns false if there were any.
-pub fn read<E>(folder: Folder, name: Str, deliver: fn(take List<Report>) fails E) -> Bool {
+pub fn read<E>(folder: Folder, name: Str, deliver: fn(take Piece) fails E) -> Bool {
   path = folder.in_accepted(name)
   read_lines(io.reader(path), path, "accepted/{name}", deliver)
 }
 
 // The same for an upload that's left in the inbox. It may be moved meanwhile, but not changed.
-pub fn read_in_inbox(folder: Folder, name: Str, deliver: fn(take List<Report>)) -> Bool {
+pub fn read_in_inbox(folder: Folder, name: Str, deliver: fn(take Piece)) -> Bool {
   path = folder.in_inbox(name)
   file = io.open(path)
   stat = file.stat()
@@ -68,9 +70,9 @@ fn read_lines<E>(
   take reader: io.Reader,
   path: Path,
   label: LogLine,
-  deliver: fn(take List<Report>) fails E,
+  deliver: fn(take Piece) fails E,
 ) -> Bool {
-  var batcher = Batcher {}, line_number = 0, skipped = 0
+  var cutter = Cutter {}, line_number = 0, skipped = 0
   reader.each_line(line => {
     line_number += 1
     if not tasks.yield_now() { fail io.error(path, :canceled) }
@@ -82,10 +84,10 @@ fn read_lines<E>(
       return
     }
 
-    if batcher.add(report) is some(batch) { deliver(batch) }
+    if cutter.add(report) is some(piece) { deliver(piece) }
   })
 
-  if not batcher.reports.is_empty() { deliver(batcher.reports) }
+  if not cutter.reports.is_empty() { deliver(cutter.reports) }
   if skipped > max_logged_lines { Log.line("{label}: skipped {skipped} lines in all") }
   skipped == 0
 }

@@ -1,6 +1,7 @@
 // Runs the intake, the drawing and the saving side by side.
 import io
 import tasks
+import ./batches { Batch }
 import ./drawing { Board, Maps }
 import ./farm { Farm }
 import ./folders { Folder }
@@ -53,18 +54,19 @@ fn save_regularly(folder: Folder, settings: Farm, interval: Duration) -> (Saver,
   (saver, logger)
 }
 
+// Nothing else goes on meanwhile, so this draws each batch itself, with no lane to wait in.
 fn redraw_accepted(folder: Folder) {
   claim if succeeds { uploads.read never failed }
 
-  var gathered = lanes.Batch()
+  var batch = Batch.new()
   for name in uploads.accepted_oldest_first(folder) {
-    _ = uploads.read(folder, name, batch => {
-      gathered.append(batch)
-      if gathered.size >= lanes.full_batch { Maps.add(replace(edit gathered, [])) }
+    _ = uploads.read(folder, name, piece => {
+      batch.add(piece)
+      if batch.is_full() { Maps.add(batch.hand_over()) }
     })
   }
 
-  if not gathered.is_empty() { Maps.add(gathered) }
+  if not batch.reports.is_empty() { Maps.add(batch.reports) }
 }
 
 fn draw_uploads(folder: Folder, options: intake.Options) -> Ending {
