@@ -55,14 +55,6 @@ fn Board.adopt(edit self, take draft: Coverage) {
   @shown.adopt(draft)
 }
 
-locked port Threads = cores.Crew<Coverage>
-locked port Finished = Tray { put, remove }
-
-type Tray { draft: Coverage? = none }
-
-fn Tray.put(edit self, take draft: Coverage) { @draft = draft }
-fn Tray.remove(edit self) -> Coverage? { @draft.take() }
-
 // Draws both lanes until they end. A single run saves nothing meanwhile, so it needs no drafts.
 // Only main's own task can call this, since it starts threads.
 pub fn run(once: Bool) {
@@ -78,6 +70,17 @@ fn give_up_if_stopping(start: MonotonicTime) {
   if not tasks.yield_now() and Clock.monotonic() - start > patience { fail NoAnswer {} }
 }
 
+locked port Threads = cores.Crew<Coverage>
+
+// A thread's work can't return a value, and only this core may use Maps. So the thread leaves its
+// draft on a tray, which stays empty if it gave up.
+locked port Finished = Tray { put, remove }
+
+type Tray { draft: Coverage? = none }
+
+fn Tray.put(edit self, take draft: Coverage) { @draft = draft }
+fn Tray.remove(edit self) -> Coverage? { @draft.take() }
+
 // `cores.compute` would be shorter, but it would mark the tiles on one core.
 fn draw_aside(batch: [Report], go_on: concurrent fn(MonotonicTime) fails NoAnswer) {
   start = Clock.monotonic()
@@ -91,6 +94,8 @@ fn draw_aside(batch: [Report], go_on: concurrent fn(MonotonicTime) fails NoAnswe
     )
 
     if Finished.remove() is some(draft) { Maps.adopt(draft) }
+
+    // The system may refuse a thread. The batch still has to be drawn, so live positions then wait.
     if not has_thread { Maps.add(batch) }
   }
 }
