@@ -1,5 +1,9 @@
 // The worker's folder. An upload is renamed from inbox/ to accepted/ before it's read, and stays
 // there, so the maps can always be made again and there's no other state to save.
+//
+// What a worker has read and locked belongs to that folder, so it mustn't go on if another is put
+// in its place. Each look, move and save checks for that first, and fails with `:replaced`. A
+// failed look stops the worker, and its last save is then refused like any other.
 import io
 
 // `original` is what the path led to at first.
@@ -7,20 +11,35 @@ pub type Folder { top: Path, original: io.Stat? }
 
 pub fn Folder.at(top: Path) -> Folder { Folder { top, original: io.stat(top) } }
 
-// Fails unless the path still leads there. What a worker has read and locked belongs to that
-// folder, so it mustn't go on in another.
+// Why a worker's work on its folder failed.
+pub type Failure = replaced | in_use | file(io.Error)
+
+pub Failure is Shown {
+  fn text(self) -> LogLine {
+    match self {
+      :replaced => "this worker's folder was replaced or moved"
+      :in_use => "another worker is using this folder"
+      :file(e) => "{e}"
+    }
+  }
+}
+
+// Fails if the path now leads to another folder, or to none.
 pub fn Folder.check_in_place(self) {
   if (@original, io.stat(@top)) is (some(original), some(now)) and now.is_same_file(original) {
     return
   }
 
-  fail io.error(@top, :missing)
+  fail Failure.replaced
 }
 
-// Whether the path is known to lead to another folder, or to none.
-pub fn Folder.is_replaced(self) -> Bool {
-  @check_in_place() catch e { return e.reason is :missing }
-  false
+// Does some work on the folder's files, and finds the cause if that fails. Once the folder is
+// replaced, any call may fail before a check does.
+pub fn Folder.attempt<R>(self, work: fn() -> R fails io.Error | Failure) -> R {
+  work() catch io.Error(e) {
+    @check_in_place() catch io.Error(_) {}  // If there's no telling, the first error stands.
+    fail Failure.file(e)
+  }
 }
 
 pub fn Folder.settings(self) -> Path { "{@top}/farm.json" }
@@ -34,14 +53,18 @@ pub fn Folder.in_maps(self, name: Str) -> Path { "{@top}/maps/{name}" }
 pub fn Folder.open(self) -> io.Lock {
   claim never uses files except [io.stat, io.lock, io.make_folders, io.sync]
 
-  lock = io.lock("{@top}/", 0s)
-  @check_in_place()
-  for name in ["accepted", "inbox", "maps"] {
-    io.make_folders("{@top}/{name}")
-    io.sync("{@top}/{name}")  // The last run may have been killed in the middle of a rename.
-  }
+  @attempt(() => {
+    lock = io.lock("{@top}/", 0s)
+    @check_in_place()
+    for name in ["accepted", "inbox", "maps"] {
+      io.make_folders("{@top}/{name}")
+      io.sync("{@top}/{name}")  // The last run may have been killed in the middle of a rename.
+    }
 
-  lock
+    lock
+  }) catch :file(io.Error { reason: :busy, .. }) {
+    fail Failure.in_use
+  }
 }
 
 pub fn Folder.inbox(self) -> List<Text> { visible_names(@inbox_path()) }

@@ -94,7 +94,7 @@ fn leave(name: Str, why: io.Error) {
 pub fn log_left(why: io.Error) { Log.line("left in the inbox: {why}") }
 
 fn take_in(folder: Folder, upload: io.Entry, lane: Lane) {
-  accepted = folder.accept(upload) catch e {
+  accepted = folder.accept(upload) catch io.Error(e) {
     // After a failure of the disk, the upload may have moved, and it takes a new start to draw it.
     if e.reason is not :denied | :busy | :changed { fail e }
     return leave(upload.name, e)

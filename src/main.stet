@@ -67,21 +67,14 @@ fn main() -> u8 {
   settings = farm.parse(text) catch e { return io.report(2, "coverage: farm.json: {e}") }
   if options.statement { return print_statement(folder, settings, options) }
 
-  _lock = folder.open() catch e {
-    if e.reason is :busy {
-      return report_failure(folder, "another worker is using this folder")
-    }
-
-    return report_failure(folder, "{e}")
-  }
-
+  _lock = folder.open() catch e { return io.report(1, "coverage: {e}") }
   worker_options = worker.Options {
     intake: intake.Options { once: options.once, live_within: options.live_within },
     save_every: options.save_every,
   }
 
   (exit_code, received) = sockets.until_signal([:int, :term, :hup], grace, () => {
-    report(folder, worker.run(folder, settings, worker_options))
+    report(worker.run(folder, settings, worker_options))
   })
 
   if received is some(signal) { Signals.exit_with_signal(signal) }
@@ -108,19 +101,10 @@ fn print_statement(folder: Folder, settings: Farm, options: Options) -> u8 {
   if job.is_whole { 0 } else { 3 }
 }
 
-fn report(folder: Folder, ending: worker.Ending) -> u8 {
+fn report(ending: worker.Ending) -> u8 {
   match ending {
     :done | :stopped => 0
     :skipped_some => 3
-    :failed(e) => report_failure(folder, "{e}")
+    :failed(e) => io.report(1, "coverage: {e}")
   }
-}
-
-// Once the folder is replaced, any call on its files may be the first to fail.
-fn report_failure(folder: Folder, why: LogLine) -> u8 {
-  if folder.is_replaced() {
-    return io.report(1, "coverage: this worker's folder was replaced or moved")
-  }
-
-  io.report(1, "coverage: {why}")
 }

@@ -3,7 +3,7 @@ import cores
 import io
 import json
 import ./coverage { FieldMap }
-import ./folders { Folder }
+import ./folders { Failure, Folder }
 import ./pictures
 import ./reports { Summary }
 import ./surveys { Survey }
@@ -34,11 +34,11 @@ pub fn Saver.save_changed(edit self, maps: [FieldMap]) {
     any name: Text { path == (old self).folder.in_maps(name) }
   }
 
-  var failure: io.Error? = none
+  var failure: Failure? = none
   for map in maps {
     if @saved_revisions.get(map.field.name) == map.revision { continue }
-    @save(map) catch e {
-      @folder.check_in_place()  // Or else none of the others could be saved either.
+    @folder.attempt(() => @save(map)) catch e {
+      if e is :replaced { fail e }  // None of the others could be saved either.
       failure = e
       continue
     }

@@ -1,10 +1,9 @@
 // Runs the intake, the drawing and the saving side by side.
-import io
 import tasks
 import ./batches { Batch }
 import ./drawing { Board, Maps }
 import ./farm { Farm }
-import ./folders { Folder }
+import ./folders { Failure, Folder }
 import ./intake
 import ./lanes { Batches, Lanes }
 import ./saving { Saver }
@@ -13,7 +12,7 @@ import ./warnings
 
 pub data Options { intake: intake.Options, save_every: Duration }
 
-pub type Ending = done | skipped_some | stopped | failed(io.Error)
+pub type Ending = done | skipped_some | stopped | failed(Failure)
 
 // Works until it's canceled, or with `once`, until the inbox is done, and then saves the maps.
 pub fn run(folder: Folder, settings: Farm, options: Options) -> Ending {
@@ -21,7 +20,7 @@ pub fn run(folder: Folder, settings: Farm, options: Options) -> Ending {
   claim before Saver.save_changed(_, _) { redraw_accepted returned _ }
 
   with Maps = Board.new(settings), Batches = Lanes.new() {
-    redraw_accepted(folder) catch e { return ending_after(e) }
+    folder.attempt(() => redraw_accepted(folder)) catch e { return ending_after(e) }
 
     (ending, (last_saver, last_logger)) = tasks.race(
       () => draw_uploads(folder, options.intake),
@@ -46,7 +45,7 @@ fn save_regularly(folder: Folder, settings: Farm, interval: Duration) -> (Saver,
 
     // The disk may have room by the next time, and meanwhile the work goes on.
     saver.save_changed(Maps.snapshot()) catch e {
-      is_ending = tasks.is_canceled() or folder.is_replaced()  // The next look finds that too.
+      is_ending = tasks.is_canceled() or e is :replaced  // The next look finds that too.
       if not is_ending { Log.line("couldn't save the maps, and will try again: {e}") }
     }
   }
@@ -72,7 +71,7 @@ fn redraw_accepted(folder: Folder) {
 fn draw_uploads(folder: Folder, options: intake.Options) -> Ending {
   (_, is_whole) = tasks.all(
     () => drawing.run(options.once),
-    () => intake.run(folder, options),
+    () => folder.attempt(() => intake.run(folder, options)),
   ) catch e {
     return ending_after(e)
   }
@@ -81,6 +80,6 @@ fn draw_uploads(folder: Folder, options: intake.Options) -> Ending {
 }
 
 // A cancel makes file calls fail. What was being read is read again in the next run.
-fn ending_after(failure: io.Error) -> Ending {
+fn ending_after(failure: Failure) -> Ending {
   if tasks.is_canceled() { :stopped } else { :failed(failure) }
 }
