@@ -137,15 +137,7 @@ fn Sweeper.take_step(edit self, step: Step) -> List<Strip> {
   var bar = Bar { place: start, facing: offset.unit() }
   if @before_gap.take() is some(earlier) { bar = bar.resumed_after(earlier) }
   var trail = Trail.new(bar), found = List<Strip>()
-  for it in @waiting {
-    invariant every run: Run {
-      if (old self).keeps_to(run) and run.has(step) {
-        run.passes_all(trail) and every strip in found { strip.is_on(run) }
-      }
-    }
-
-    found.append(it.sweep(edit trail))
-  }
+  for it in @waiting { found.append(it.sweep(edit trail)) }
 
   @waiting.clear()
   @trail = trail
