@@ -275,8 +275,8 @@ two consecutive ones.
   tested.
 - **A machine's count of conflicts is the number of its times that have differing lines,** leaving
   out ordinary lines that a correction replaces.
-- **A track has one position for each time that its machine reported, and no others.** It's the
-  one that sorts first. The order in which lines sort is only tested.
+- **A track has one position for each time that its machine reported, and no others.** Of lines that
+  conflict, it keeps the one that sorts first. The order in which they sort is only tested.
 - **A correction always replaces an ordinary line** for its machine and time. The cells' counts and
   the undrawn steps are then as if that line had never been sent. It doesn't always replace another
   correction. That it's drawn just like an ordinary line with its values is only tested.
