@@ -63,12 +63,41 @@ spec fn are_abreast(center: Place, a: Place, b: Place) -> Bool {
 pub proof fn no_strip_crosses_a_gap(track: [Position], limits: Limits) {
   claim every strip in Sweeper.new().strips(track, limits) { strip.avoids_gaps(track, limits) }
 
-  // The earlier positions' strips still avoid the gaps, and the last one's are on the last run.
-  if track.size > 0 {
+  if track.last() is some(last) {
     earlier = track[..track.size - 1]
     no_strip_crosses_a_gap(earlier, limits)
     sweeper_stays_on_the_last_run(earlier, limits)
+
+    // The earlier strips keep their runs.
+    prove every strip in Sweeper.new().strips(earlier, limits) {
+      strip.avoids_gaps(track, limits)
+    } by {
+      strip.still_avoids_gaps(track, limits)
+    }
+
+    run = last_run(track, limits)
+    before = Sweeper.new().after(earlier, limits)
+
+    // The last position's strips are on the last run.
+    if before.tried(last, limits) returns _ {
+      prove every strip in before.tried(last, limits).1 { strip.is_on(run) }
+      prove every strip in before.tried(last, limits).1 { strip.avoids_gaps(track, limits) } by {
+        strip.avoids_gaps_on(track, track.size - run.positions.size, track.size, limits)
+      }
+    }
   }
+}
+
+proof fn Strip.avoids_gaps_on(self, track: [Position], start: Int, end: Int, limits: Limits) {
+  require 0 <= start < end <= track.size
+
+  spec run = Run { positions: track[start..end] }
+  claim if run.is_unbroken(limits) and @is_on(run) { @avoids_gaps(track, limits) }
+}
+
+proof fn Strip.still_avoids_gaps(self, track: [Position], limits: Limits) {
+  require track.size > 0, @avoids_gaps(track[..track.size - 1], limits)
+  claim @avoids_gaps(track, limits)
 }
 
 // The positions since the track's last gap.
